@@ -1,0 +1,141 @@
+// A tree as the teacher describes it, and the file that describes one.
+import random
+import ./rings { RingWidth, Rings }
+import ./script { Bearing, Mistake, Statement }
+import ./species { Species }
+import ./units { Mm }
+
+// These are beyond any tree that a mill has seen.
+const max_years = 5000
+pub const max_radius: Mm = 6000
+const max_length: Mm = 30_000
+
+// Lets the same description grow another tree, with other small irregularities.
+pub type Seed = Int where 0 <= it <= 1_000_000_000
+
+pub data Lean { degrees: Int = 0, toward: Bearing = 0 }
+
+pub data Tree {
+  species: Species,
+  seed: Seed,
+  rings: Rings,
+  length: Mm,
+  taper: Mm,  // How much diameter the trunk loses in each meter of height.
+  lean: Lean,
+}
+
+// Each year's wood is a cone around those before it. So at a height, the pith has already passed
+// through this much of the ring record: the years before the tree was that tall.
+pub fn Tree.depth_of_pith(self, height: F64) -> F64 { height * units.to_float(@taper) / 2000 }
+
+table Growth | usual_width: Mm {
+  good       | 5
+  fair       | 3
+  lean       | 1.2
+}
+
+// A year that's only described by a word gets its width once the seed is known.
+type YearsGrowth = described(Growth) | measured(RingWidth)
+
+table Keyword | may_repeat: Bool {
+  species     | false
+  seed        | false
+  length      | false
+  taper       | false
+  lean        | false
+  years       | true
+  rings       | true
+}
+
+// What the file has said so far.
+type Description {
+  species: Species = :pine,
+  seed: Seed = 0,
+  length: Mm? = none,
+  taper: Mm = 10,
+  lean: Lean = Lean {},
+  years: List<YearsGrowth> = [],
+}
+
+pub fn parse(text: Str) -> Tree {
+  var description = Description {}, seen = Set<Keyword>(), statements = script.statements(text)
+  for edit statement in statements {
+    keyword = statement.read(one_of(Keyword.all.map(each => each.name)), Keyword.from_name)
+    if seen.has(keyword) and not keyword.may_repeat {
+      fail statement.mistake("'{keyword.name}' was already given")
+    }
+
+    seen.add(keyword)
+    description.read(keyword, edit statement)
+    statement.finish()
+    if description.years.size > max_years {
+      fail statement.mistake("a tree can't be more than {max_years} years old")
+    }
+  }
+
+  description.grow()
+}
+
+fn one_of(names: [Str]) -> Text { "one of {names.join(", ")}" }
+
+fn Description.read(edit self, keyword: Keyword, edit statement: Statement) {
+  match keyword {
+    :species =>
+      @species = statement.read(one_of(Species.all.map(each => each.name)), Species.from_name)
+    :seed => @seed = statement.whole_number("a seed", 0, 1_000_000_000)
+    :length => @length = statement.length("a length", 100, max_length)
+    :taper => @taper = statement.length("a taper", 0, 200)
+    :lean => {
+      degrees = statement.whole_number("degrees", 0, 45)
+      statement.keyword("toward")
+      @lean = Lean { degrees, toward: statement.bearing() }
+    }
+    :years => {
+      count = statement.whole_number("a number of years", 1, max_years)
+      growth = statement.read("good, fair or lean", Growth.from_name)
+      @years.grow_by(count, :described(growth))
+    }
+    :rings => loop {
+      @years.push(:measured(statement.length("a ring's width", 0.05, 50)))
+      if statement.is_finished() { break }
+    }
+  }
+}
+
+fn Description.grow(self) -> Tree {
+  length = @length else fail file_mistake("the log needs a length, such as 'length 2400'")
+  if @years.is_empty() {
+    fail file_mistake("the tree needs some years, such as 'years 30 fair'")
+  }
+
+  rings = grow_rings(@years, @seed)
+  if rings.radius() > max_radius {
+    fail file_mistake("the rings add up to more than {units.show(max_radius)} mm")
+  }
+
+  tree = Tree { species: @species, seed: @seed, rings, length, taper: @taper, lean: @lean }
+  if tree.depth_of_pith(units.to_float(length)) >= units.to_float(rings.radius()) {
+    fail file_mistake("the tree tapers to nothing before the top of the log")
+  }
+
+  tree
+}
+
+fn file_mistake(message: Str) -> Mistake { Mistake { line: none, message } }
+
+fn grow_rings(years: [YearsGrowth], seed: Seed) -> Rings {
+  claim result.years() == years.size
+
+  var rings = Rings.new(), weather = random.new(seed)
+  for index, year in years {
+    invariant rings.years() == index
+
+    percent = weather.between(75, 125)
+    rings.grow_year(match year {
+      :described(growth) => Mm.units(growth.usual_width.units * percent / 100)
+      :measured(width) => width
+    })
+  }
+
+  rings
+}
