@@ -1,0 +1,24 @@
+// Places in the log, in millimeters. Seen from the base, x runs right and y runs up from the pith,
+// and z is the height above the base.
+import vectors
+
+pub type Vec2 = vectors.Vec2<F64>
+pub type Vec3 = vectors.Vec3<F64>
+
+pub fn vec2(x: F64, y: F64) -> Vec2 { vectors.vec2(x, y) }
+
+pub fn vec3(x: F64, y: F64, z: F64) -> Vec3 { vectors.vec3(x, y, z) }
+
+// The unit vector that's this many degrees clockwise from the top.
+pub fn toward(degrees: F64) -> Vec2 { vec2(degrees.to_radians().sin(), degrees.to_radians().cos()) }
+
+// Eases from 0 to 1 as x goes from `from` to `to`, which may be the smaller of the two.
+pub fn ease(from: F64, to: F64, x: F64) -> F64 {
+  part = ((x - from) / (to - from)).clamp(0, 1)
+  part * part * (3 - 2 * part)
+}
+
+pub fn mix(from: F64, to: F64, part: F64) -> F64 { from + (to - from) * part }
+
+expect (toward(90) - vec2(1, 0)).length() < 0.000001
+expect ease(4, 2, 5) == 0 and ease(4, 2, 3) == 0.5 and ease(4, 2, 1) == 1
