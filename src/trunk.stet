@@ -5,6 +5,11 @@ import ./space { Vec2, Vec3 }
 import ./tree { Tree }
 import ./units
 
+// How far a ring strays from a circle: by a share of its radius, and then by millimeters.
+const lobe_share = 0.045
+const wave_height = 1.6
+const ripple_height = 0.3
+
 pub type Trunk {
   pub readonly length: F64,
   // The direction of the lean, times how far it pushes each ring off center, as a part of its
@@ -52,10 +57,10 @@ pub fn Trunk.depth_at(self, place: Vec3) -> F64 {
   offset = @offset_from_pith(place)
   outward = offset.normalize_or_zero()
   lobe = @lobes.at(outward.x * 1.4 + 0.3, outward.y * 1.4 + 0.6, place.z / 1100)
-  radius = @ring_radius(offset) * (1 + 0.045 * lobe)
+  radius = @ring_radius(offset) * (1 + lobe_share * lobe)
 
-  wave = 1.6 * @waves.at(place.x / 45, place.y / 45, place.z / 260)
-  ripple = 0.3 * @ripples.at(place.x / 8, place.y / 8, place.z / 45)
+  wave = wave_height * @waves.at(place.x / 45, place.y / 45, place.z / 260)
+  ripple = ripple_height * @ripples.at(place.x / 8, place.y / 8, place.z / 45)
   radius + (wave + ripple) * min(radius / 25, 1) + place.z * @depth_per_height
 }
 
@@ -70,4 +75,9 @@ fn Trunk.ring_radius(self, offset: Vec2) -> F64 {
 pub fn Trunk.growth_direction(self, place: Vec3) -> Vec2 {
   offset = @offset_from_pith(place)
   (offset - @wide_side * @ring_radius(offset)).normalize_or_zero()
+}
+
+// No place at this depth, or a smaller one, is farther than this from the pith.
+pub fn Trunk.farthest_radius(self, depth: F64) -> F64 {
+  (depth + wave_height + ripple_height) / (1 - lobe_share) * (1 + @lean.length())
 }

@@ -1,0 +1,127 @@
+// The color of the log at any place, and pictures of flat surfaces through it.
+import shading { Rgb, srgb }
+import ./grain { Grain, Wood }
+import ./noise { Noise }
+import ./picture { Color, Picture }
+import ./space { Vec3, ease }
+
+// What shows where there's no log.
+pub const backdrop: Color = 0x23282d
+
+const bark_color = srgb(0x5a4030)
+const pith_color = srgb(0x5e3a20)
+
+pub type Painter {
+  pub readonly grain: Grain,
+  backdrop: Rgb,
+  sapwood: Rgb,
+  heartwood: Rgb,
+  latewood: Rgb,
+  heartwood_depth: F64?,  // A young tree has no heartwood.
+  pith_radius: F64,
+  fibers: Noise,
+  streaks: Noise,
+  rays: Noise,
+}
+
+pub fn Painter.new(take grain: Grain) -> Painter {
+  tree = grain.tree
+  heartwood_years = tree.rings.years() - tree.species.sapwood_years
+  Painter {
+    backdrop: srgb(backdrop),
+    sapwood: srgb(tree.species.sapwood),
+    heartwood: srgb(tree.species.heartwood),
+    latewood: srgb(tree.species.latewood),
+    heartwood_depth: if heartwood_years > 0 {
+      tree.rings.depth_after(heartwood_years)
+    } else {
+      none
+    },
+    pith_radius: min(1.6, tree.rings.depth_after(1) * 0.3),  // It mustn't hide the first ring.
+    fibers: Noise(tree.seed, 5),
+    streaks: Noise(tree.seed, 6),
+    rays: Noise(tree.seed, 7),
+    grain,
+  }
+}
+
+// A flat rectangle of pixels in the log. `right` and `down` are each one pixel's step.
+pub data View { top_left: Vec3, right: Vec3, down: Vec3, width: Size, height: Size }
+
+pub fn View.place(self, column: F64, row: F64) -> Vec3 { @top_left + @right * column + @down * row }
+
+// Where each pixel is sampled. No two share a row or a column, which keeps fine rings smooth.
+const samples: [(F64, F64); 4] = [(0.375, 0.125), (0.875, 0.375), (0.625, 0.875), (0.125, 0.625)]
+
+pub fn Painter.picture(self, view: View) -> Picture {
+  Picture.of(view.width, view.height, (column, row) => {
+    var light = shading.black
+    for (x, y) in samples {
+      light += @color_at(view.place(F64(column) + x, F64(row) + y))
+    }
+
+    to_color(light / F32(samples.size))
+  })
+}
+
+fn to_color(light: Rgb) -> Color {
+  [red, green, blue, _] = light.opaque().to_packed().le_bytes()
+  (u32(red) << 16) | (u32(green) << 8) | u32(blue)
+}
+
+fn Painter.color_at(self, place: Vec3) -> Rgb {
+  match @grain.at(place) {
+    :air => @backdrop
+    :bark(furrow) => dim(bark_color, 1.25 - 1.1 * furrow)
+    :wood(wood) => @wood_color(place, wood)
+  }
+}
+
+fn Painter.wood_color(self, place: Vec3, wood: Wood) -> Rgb {
+  offset = @grain.trunk.offset_from_pith(place)
+  if offset.length() < @pith_radius { return pith_color }
+
+  // Both follow the depth, so they bend wherever the rings do.
+  fiber = @fibers.at(place.x * 0.8, place.y * 0.8, wood.depth * 0.7 + place.z / 60)
+  streak = @streaks.at(wood.depth / 9, (place.x + place.y) / 70, place.z / 500)
+
+  heart = if @heartwood_depth is some(edge) {
+    ease(edge + 4, edge - 4, wood.depth + 3 * streak)
+  } else {
+    0.0
+  }
+
+  earlywood = blend(@sapwood, @heartwood, heart)
+  late = @latewood_share(offset.normalize_or_zero(), wood.season.progress + 0.07 * fiber)
+  ringed = blend(earlywood, earlywood * @latewood, late)
+  blend(
+    dim(ringed, 1 + 0.07 * fiber + 0.09 * streak),
+    dim(earlywood, 1.22),
+    @ray_share(place, offset),
+  )
+}
+
+// Wood darkens through the season. Under a leaning conifer it does so early: that's compression
+// wood.
+fn Painter.latewood_share(self, outward: space.Vec2, progress: F64) -> F64 {
+  compression = if @grain.tree.species.is_conifer {
+    max(@grain.trunk.lean.dot(outward), 0)
+  } else {
+    0.0
+  }
+
+  0.15 * progress + 0.85 * ease(0.55 - compression, 0.88 - 0.5 * compression, progress)
+}
+
+// Rays are thin ribbons that run out from the pith, so only a quarter-sawn face shows their sides.
+fn Painter.ray_share(self, place: Vec3, offset: space.Vec2) -> F64 {
+  strength = @grain.tree.species.rays
+  if strength == 0 { return 0 }
+
+  ray = @rays.at(offset.y.atan2(offset.x) * 150, offset.length() / 22, place.z / 7)
+  0.6 * strength * ease(0.35, 0.5, ray)
+}
+
+fn blend(from: Rgb, to: Rgb, part: F64) -> Rgb { from.mix(to, F32(part)) }
+
+fn dim(color: Rgb, brightness: F64) -> Rgb { color * F32(brightness) }
