@@ -1,6 +1,7 @@
 // A tree as the teacher describes it, and the file that describes one.
 import random
-import ./rings { RingWidth, Rings }
+import ./branch { Branch }
+import ./rings { RingWidth, Rings, Year }
 import ./script { Bearing, Mistake, Statement }
 import ./species { Species }
 import ./units { Mm }
@@ -22,6 +23,7 @@ pub data Tree {
   length: Mm,
   taper: Mm,  // How much diameter the trunk loses in each meter of height.
   lean: Lean,
+  branches: List<Branch> = [],
 }
 
 // Each year's wood is a cone around those before it. So at a height, the pith has already passed
@@ -45,6 +47,8 @@ table Keyword | may_repeat: Bool {
   lean        | false
   years       | true
   rings       | true
+  branch      | true
+  whorl       | true
 }
 
 // What the file has said so far.
@@ -55,6 +59,20 @@ type Description {
   taper: Mm = 10,
   lean: Lean = Lean {},
   years: List<YearsGrowth> = [],
+  whorls: List<Whorl> = [],
+}
+
+// Branches that are alike, evenly spaced around the trunk. A single branch is a whorl of one.
+type Whorl {
+  line: Int,
+  count: Int,
+  height: Mm,
+  facing: Bearing,
+  diameter: branch.Diameter,
+  rise: branch.Rise,
+  born: Year?,
+  died: Year?,
+  shed: Year?,
 }
 
 pub fn parse(text: Str) -> Tree {
@@ -99,7 +117,35 @@ fn Description.read(edit self, keyword: Keyword, edit statement: Statement) {
       @years.push(:measured(statement.length("a ring's width", 0.05, 50)))
       if statement.is_finished() { break }
     }
+    :branch => @whorls.push(read_whorl(1, edit statement))
+    :whorl => {
+      count = statement.whole_number("a number of branches", 1, 12)
+      @whorls.push(read_whorl(count, edit statement))
+    }
   }
+}
+
+fn read_whorl(count: Int, edit statement: Statement) -> Whorl {
+  statement.keyword("at")
+  height = statement.length("a height", 0, max_length)
+  statement.keyword("facing")
+  facing = statement.bearing()
+  statement.keyword("diameter")
+  diameter = statement.length("a diameter", 1, 1000)
+  rise = if statement.accept("rise") { statement.whole_number("degrees", 0, 70) } else { 20 }
+  born = read_year("born", edit statement)
+  died = read_year("died", edit statement)
+  shed = read_year("shed", edit statement)
+  if not statement.is_finished() {
+    fail statement.expected("rise, born, died or shed, in that order")
+  }
+
+  Whorl { line: statement.line, count, height, facing, diameter, rise, born, died, shed }
+}
+
+fn read_year(keyword: Str, edit statement: Statement) -> Year? {
+  if not statement.accept(keyword) { return none }
+  Year(statement.whole_number("a year", 1, max_years))
 }
 
 fn Description.grow(self) -> Tree {
@@ -113,13 +159,65 @@ fn Description.grow(self) -> Tree {
     fail file_mistake("the rings add up to more than {units.show(max_radius)} mm")
   }
 
-  tree = Tree { species: @species, seed: @seed, rings, length, taper: @taper, lean: @lean }
+  var tree = Tree { species: @species, seed: @seed, rings, length, taper: @taper, lean: @lean }
   if tree.depth_of_pith(units.to_float(length)) >= units.to_float(rings.radius()) {
     fail file_mistake("the tree tapers to nothing before the top of the log")
   }
 
+  for whorl in @whorls {
+    first = whorl.first_branch(tree)
+    for index in 0..whorl.count {
+      facing = (first.facing + index * 360 / whorl.count).floor_mod(360)
+      tree.branches.push(Branch { ..first, facing })
+    }
+  }
+
   tree
 }
+
+// Fails if this tree couldn't have had such a branch.
+fn Whorl.first_branch(self, tree: Tree) -> Branch {
+  if @height > tree.length { fail @mistake("the branch is above the top of the log") }
+
+  arrival = tree.rings.season_at(tree.depth_of_pith(units.to_float(@height)))
+    else panic("the tree reaches the top of the log")
+
+  born = @born else arrival.year
+  if born < arrival.year {
+    fail @mistake("the tree wasn't that tall until year {arrival.year}")
+  }
+
+  if @died is some(died) and died < born {
+    fail @mistake("the branch can't die before it's born, in year {born}")
+  }
+
+  if @shed is some(shed) and not (@died is some(died) and died <= shed) {
+    fail @mistake("the branch can't be shed before it has died")
+  }
+
+  if (@shed else @died else born) > tree.rings.years() {
+    fail @mistake("the tree was felled after year {tree.rings.years()}")
+  }
+
+  first = Branch {
+    height: @height,
+    facing: @facing,
+    rise: @rise,
+    diameter: @diameter,
+    born,
+    died: @died,
+    shed: @shed,
+  }
+
+  // A knot in the base would hide some of its rings.
+  if units.to_float(@height) <= first.half_height() {
+    fail @mistake("the branch is so low that it would cut through the base of the log")
+  }
+
+  first
+}
+
+fn Whorl.mistake(self, message: Str) -> Mistake { Mistake { line: @line, message } }
 
 fn file_mistake(message: Str) -> Mistake { Mistake { line: none, message } }
 

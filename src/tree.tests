@@ -41,3 +41,45 @@ test "a tree that can't make a log is refused" {
     == "the tree tapers to nothing before the top of the log"
   expect complaint("length 999\ntaper 10\nrings 5") == "nothing"
 }
+
+// It grows 3 mm each year and loses 6 mm of radius in each meter, so it rises half a meter a year.
+const steady_tree = "length 2000\ntaper 12\nrings 3 3 3 3 3 3 3 3 3 3\n"
+
+test "a branch is born when the tree reaches its height, unless it's said to be later" {
+  tree = parse(
+    steady_tree + """
+      branch at 1200 facing 45 diameter 20
+      branch at 1200 facing 90 diameter 8.5 rise 0 born 5 died 7 shed 9
+      """
+  )
+
+  expect tree.branches == [
+    Branch { height: 1200, facing: 45, rise: 20, diameter: 20, born: 3, died: none, shed: none },
+    Branch { height: 1200, facing: 90, rise: 0, diameter: 8.5, born: 5, died: 7, shed: 9 },
+  ]
+}
+
+test "a whorl's branches are evenly spaced" {
+  tree = parse(steady_tree + "whorl 3 at 700 facing 200 diameter 20")
+  expect tree.branches.map(each => each.facing) == [200, 320, 80]
+}
+
+fn complaint_about_branch(height: Int, life: Str) -> Text {
+  complaint(steady_tree + "branch at {height} facing 0 diameter 20 {life}")
+}
+
+test "a branch that the tree couldn't have had is refused" {
+  expect complaint_about_branch(2001, "") == "4: the branch is above the top of the log"
+  expect complaint_about_branch(10, "")
+    == "4: the branch is so low that it would cut through the base of the log"
+  expect complaint_about_branch(1200, "born 2") == "4: the tree wasn't that tall until year 3"
+  expect complaint_about_branch(1200, "died 2")
+    == "4: the branch can't die before it's born, in year 3"
+  expect complaint_about_branch(1200, each("shed 5", "died 6 shed 5"))
+    == "4: the branch can't be shed before it has died"
+  expect complaint_about_branch(1200, each("born 11", "died 11", "died 5 shed 11"))
+    == "4: the tree was felled after year 10"
+  expect complaint_about_branch(1200, "died 5 born 4")
+    == "4: expected rise, born, died or shed, in that order, but found 'born'"
+  expect complaint_about_branch(2000, "born 10 died 10 shed 10") == "nothing"
+}
