@@ -1,34 +1,106 @@
 // The solid log: what it's made of at any place. It knows nothing of the saw, so every way of
 // cutting it finds the same wood.
+import ./branch { Condition }
+import ./knot { Influence, Knot }
 import ./noise { Noise }
-import ./rings { Season }
+import ./rings { Season, Year }
 import ./space { Vec3 }
 import ./tree { Tree }
 import ./trunk { Trunk }
 import ./units
 
-pub data Wood { depth: F64, season: Season }
+// `bend` is how far knots have pushed the rings outward here.
+pub data Wood { depth: F64, season: Season, bend: F64 }
 
-pub type Material = air | bark(furrow: F64) | wood(Wood)
+pub data KnotWood {
+  knot: Size,  // Its position in `Grain.knots`.
+  year: Year,  // The trunk's ring that's around it here.
+  condition: Condition,
+  from_axis: F64,
+  radius: F64,
+}
 
-pub type Grain { pub readonly tree: Tree, pub readonly trunk: Trunk, bark_ridges: Noise }
+pub type Material = air | bark(furrow: F64) | wood(Wood) | knot(KnotWood)
+
+// The swellings die away over this height above the base, so that they can't fold a ring there.
+const calm_height = 40.0
+
+const band_height = 50.0
+
+pub type Grain {
+  pub readonly tree: Tree,
+  pub readonly trunk: Trunk,
+  pub readonly knots: List<Knot>,
+  knots_by_band: List<List<Size>>,  // For each band of heights, the knots that can affect it.
+  bark_ridges: Noise,
+}
 
 pub fn Grain.new(take tree: Tree) -> Grain {
-  Grain { trunk: Trunk(tree), bark_ridges: Noise(tree.seed, 4), tree }
+  trunk = Trunk(tree)
+  knots = tree.branches.map(branch => Knot(branch, tree.rings, trunk))
+  last_band = band_of(trunk.length)
+  var knots_by_band = List.filled(last_band + 1, List<Size>())
+  for index, knot in knots {
+    (low, high) = knot.heights()
+    for band in band_of(max(low, 0))..=band_of(min(high, trunk.length)) {
+      knots_by_band[band].push(index)
+    }
+  }
+
+  Grain { trunk, knots, knots_by_band, bark_ridges: Noise(tree.seed, 4), tree }
+}
+
+fn band_of(height: F64) -> Int {
+  (height / band_height).floor().to_int() else panic("a height is a finite number")
 }
 
 pub fn Grain.at(self, place: Vec3) -> Material {
-  depth = @trunk.depth_at(place)
+  // A knot is loose only in a ring that grew after its branch had died, and always is there.
+  claim if result is :knot(found) {
+    found.knot < @knots.size
+      and (found.condition == :loose)
+        == (@knots[found.knot].branch.died is some(last_alive) and last_alive < found.year)
+  }
+
+  if not (0 <= place.z <= @trunk.length) { return :air }
+
+  (bend, inside) = @knots_at(place)
+  straight_depth = @trunk.depth_at(place)
+
+  // However many knots crowd together, they can't push the first ring off the pith.
+  depth = max(straight_depth - bend, straight_depth / 2)
   season = @tree.rings.season_at(depth) else return @outside_the_wood(place, depth)
-  :wood(Wood { depth, season })
+  (index, influence) = inside else return :wood(Wood { depth, season, bend })
+  :knot(KnotWood {
+    knot: index,
+    year: season.year,
+    condition: @knots[index].branch.condition_in(season.year),
+    from_axis: influence.from_axis,
+    radius: influence.radius,
+  })
+}
+
+// Returns how far all the knots bend the rings at a place, and the one that it's deepest inside.
+fn Grain.knots_at(self, place: Vec3) -> (F64, (Size, Influence)?) {
+  var squares = 0.0, inside: (Size, Influence)? = none, deepest = 0.0
+  for index in @knots_by_band[band_of(place.z)] {
+    influence = @knots[index].influence_at(place) else continue
+    squares += influence.swelling * influence.swelling  // Swellings that meet merge smoothly.
+    if influence.is_inside and influence.radius - influence.from_axis > deepest {
+      inside = (index, influence)
+      deepest = influence.radius - influence.from_axis
+    }
+  }
+
+  (squares.sqrt() * space.ease(0, calm_height, place.z), inside)
 }
 
 fn Grain.outside_the_wood(self, place: Vec3, depth: F64) -> Material {
   out = (depth - units.to_float(@tree.rings.radius())) / @thickest_bark()
   if out >= 1 { return :air }
 
-  furrow = @bark_ridges.at(place.x / 6, place.y / 6, place.z / 30).abs()
-  if out < 1 - 0.55 * furrow { :bark(furrow) } else { :air }
+  furrow = space.ease(0.45, 0, @bark_ridges.at(place.x / 11, place.y / 11, place.z / 45).abs())
+  if out < 1 - 0.4 * furrow { :bark(furrow) } else { :air }
 }
 
 fn Grain.thickest_bark(self) -> F64 { 2 + units.to_float(@tree.rings.radius()) * 0.045 }

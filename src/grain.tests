@@ -1,8 +1,6 @@
+import ./samples { SampleTree, grown }
 import ./script { Bearing }
-import ./rings { RingWidth }
-import ./tree { Seed }
-
-type LeanDegrees = Int where 0 <= it <= 45
+import ./space { vec3 }
 
 // Walks out from the pith across the base, and lists each ring that it enters.
 fn years_on_base(grain: Grain, bearing: Bearing) -> List<Int> {
@@ -15,20 +13,99 @@ fn years_on_base(grain: Grain, bearing: Bearing) -> List<Int> {
   years
 }
 
-test "the base shows exactly one ring for each year" (
-  widths: [RingWidth; 6],
-  seed: Seed,
-  degrees: LeanDegrees,
-  bearing: Bearing,
-) {
-  grain = Grain(tree.parse("""
+test "the base shows exactly one ring for each year" (sample: SampleTree, bearing: Bearing) {
+  grain = sample.grain()
+  for direction in [bearing] + grain.tree.branches.map(branch => branch.facing) {
+    expect years_on_base(grain, direction) == List.filled_by(12, index => index + 1)
+    expect grain.at(Vec3.of(space.toward(F64(direction)) * grain.base_reach(), 0)) is :air
+  }
+}
+
+test "rings of any width, and the lowest branch, leave the base whole" {
+  grain = grown("""
     length 100
     taper 0.5
-    seed {seed}
-    lean {degrees} toward 200
-    rings {widths.map(units.show).join(" ")}
-    """))
+    lean {each(0, 45)} toward 200
+    rings 0.05 50 0.05 0.05 50 0.05
+    branch at 30.01 facing 20 diameter 60 rise 0 died 2
+    """)
 
-  expect years_on_base(grain, bearing) == [1, 2, 3, 4, 5, 6]
-  expect grain.at(Vec3.of(space.toward(F64(bearing)) * grain.base_reach(), 0)) is :air
+  expect years_on_base(grain, each(20, 30, 200)) == [1, 2, 3, 4, 5, 6]
+}
+
+// Twenty rings of 5 mm, and a level branch that points right.
+fn with_branch(life: Str) -> Grain {
+  grown("""
+    length 1000
+    taper 0
+    rings {"5 ".repeat(20)}
+    branch at 500 facing 90 diameter 16 rise 0 {life}
+    """)
+}
+
+// What a drill would pass through along that branch, and the trunk's ring where each part begins.
+// It reads the ring from the plain wood just beside the knot.
+fn drilled(grain: Grain) -> List<(Text, Int)> {
+  var found = List<(Text, Int)>()
+  for step in 1..1200 {
+    x = F64(step) / 10
+    name = match grain.at(vec3(x, 0, 500)) {
+      :knot(knot) => knot.condition.name
+      :wood(_) => "wood"
+      :bark(_) | :air => break
+    }
+
+    if found.last() is some((last, _)) and last == name { continue }
+
+    // Half a ring further on, so that it's clear of the edge between two years.
+    beside = space.crossing(z => grain.at(vec3(x + 2.5, 0, 500 + z)) is not :knot(_))
+    :wood(wood) = grain.at(vec3(x + 2.5, 0, 500 + beside)) else panic("wood surrounds the knot")
+    found.push((name, wood.season.year))
+  }
+
+  found
+}
+
+test "a knot is sound while its branch lives, then loose, and ends where it was shed" {
+  expect drilled(with_branch("")) == [("sound", 1)]
+  expect drilled(with_branch("died 20")) == [("sound", 1)]
+  expect drilled(with_branch("died 19")) == [("sound", 1), ("loose", 20)]
+  expect drilled(with_branch("born 4 died 9 shed 14"))
+    == [("wood", 1), ("sound", 4), ("loose", 10), ("wood", 15)]
+}
+
+test "the wood beside a loose knot grew after the branch died" (sample: SampleTree) {
+  grain = sample.grain()
+  for index, knot in grain.knots {
+    for step in 1..100 {
+      place = knot.axis_at(knot.end * F64(step) / 100)
+      :knot(found) = grain.at(place) else continue
+      if found.knot != index or found.condition == :sound { continue }
+
+      // Knots only push rings outward, so with no knots this place would be in a later ring still.
+      died = knot.branch.died else panic("a living branch's knot was called loose")
+      expect grain.trunk.depth_at(place) >= grain.tree.rings.depth_after(died)
+    }
+  }
+}
+
+fn depth_at(grain: Grain, place: Vec3) -> F64 {
+  :wood(wood) = grain.at(place) else panic("that's plain wood")
+  wood.depth
+}
+
+test "rings bend outward around a knot, and less the farther they are from it" {
+  grain = with_branch("died 10")
+  bends = [9.0, 20, 35, 70].map(above => {
+    place = vec3(70, 0, 500 + above)
+    grain.trunk.depth_at(place) - depth_at(grain, place)
+  })
+
+  expect bends[0] > 5 and bends[0] > bends[1] > bends[2] > 0 and bends[3] == 0
+}
+
+test "a knot is as thick as its branch was" {
+  grain = with_branch("died 10")
+  expect grain.at(vec3(80, 7.9, 500)) is :knot(_) and grain.at(vec3(80, 8.1, 500)) is :wood(_)
+  expect grain.at(vec3(20, 7, 500)) is :wood(_)
 }

@@ -1,6 +1,6 @@
 // The color of the log at any place, and pictures of flat surfaces through it.
 import shading { Rgb, srgb }
-import ./grain { Grain, Wood }
+import ./grain { Grain, KnotWood, Wood }
 import ./noise { Noise }
 import ./picture { Color, Picture }
 import ./space { Vec3, ease }
@@ -10,6 +10,8 @@ pub const backdrop: Color = 0x23282d
 
 const bark_color = srgb(0x5a4030)
 const pith_color = srgb(0x5e3a20)
+const dead_wood_color = srgb(0x4d3b2c)
+const trapped_bark_color = srgb(0x150e0a)
 
 pub type Painter {
   pub readonly grain: Grain,
@@ -17,6 +19,7 @@ pub type Painter {
   sapwood: Rgb,
   heartwood: Rgb,
   latewood: Rgb,
+  knot: Rgb,
   heartwood_depth: F64?,  // A young tree has no heartwood.
   pith_radius: F64,
   fibers: Noise,
@@ -32,6 +35,7 @@ pub fn Painter.new(take grain: Grain) -> Painter {
     sapwood: srgb(tree.species.sapwood),
     heartwood: srgb(tree.species.heartwood),
     latewood: srgb(tree.species.latewood),
+    knot: srgb(tree.species.knot),
     heartwood_depth: if heartwood_years > 0 {
       tree.rings.depth_after(heartwood_years)
     } else {
@@ -72,8 +76,9 @@ fn to_color(light: Rgb) -> Color {
 fn Painter.color_at(self, place: Vec3) -> Rgb {
   match @grain.at(place) {
     :air => @backdrop
-    :bark(furrow) => dim(bark_color, 1.25 - 1.1 * furrow)
+    :bark(furrow) => dim(bark_color, 1.15 - 0.55 * furrow)
     :wood(wood) => @wood_color(place, wood)
+    :knot(knot) => @knot_color(place, knot)
   }
 }
 
@@ -91,7 +96,8 @@ fn Painter.wood_color(self, place: Vec3, wood: Wood) -> Rgb {
     0.0
   }
 
-  earlywood = blend(@sapwood, @heartwood, heart)
+  resin = 0.5 * ease(0, 16, wood.bend)
+  earlywood = blend(blend(@sapwood, @heartwood, heart), @knot, resin)
   late = @latewood_share(offset.normalize_or_zero(), wood.season.progress + 0.07 * fiber)
   ringed = blend(earlywood, earlywood * @latewood, late)
   blend(
@@ -120,6 +126,33 @@ fn Painter.ray_share(self, place: Vec3, offset: space.Vec2) -> F64 {
 
   ray = @rays.at(offset.y.atan2(offset.x) * 150, offset.length() / 22, place.z / 7)
   0.6 * strength * ease(0.35, 0.5, ray)
+}
+
+// A sound knot blends into the wood around it. A loose one is grayer, and ringed by its own bark.
+fn Painter.knot_color(self, place: Vec3, found: KnotWood) -> Rgb {
+  mottle = @fibers.at(place.x / 2.5, place.y / 2.5, place.z / 2.5)
+  from_edge = found.radius - found.from_axis
+  if found.condition == :loose and from_edge < min(1.7 + 0.6 * mottle, found.radius * 0.4) {
+    return trapped_bark_color
+  }
+
+  depth = @grain.knots[found.knot].depth_in_branch(found.from_axis)
+  late = if @grain.tree.rings.season_at(depth) is some(season) {
+    ease(0.4, 0.9, season.progress)
+  } else {
+    1.0
+  }
+
+  body = match found.condition {
+    :sound => dim(@knot, 1.3 - 0.5 * ease(0.55, 1, found.from_axis / found.radius))
+    :loose => blend(@knot, dead_wood_color, 0.65)
+  }
+
+  blend(
+    dim(body, 1.1 - 0.35 * late + 0.15 * mottle),
+    dim(pith_color, 0.6),
+    ease(1.6, 0.4, found.from_axis),
+  )
 }
 
 fn blend(from: Rgb, to: Rgb, part: F64) -> Rgb { from.mix(to, F32(part)) }

@@ -20,5 +20,22 @@ pub fn ease(from: F64, to: F64, x: F64) -> F64 {
 
 pub fn mix(from: F64, to: F64, part: F64) -> F64 { from + (to - from) * part }
 
+// Returns the distance at which `is_past` turns true. It has to stay true from some distance on.
+pub fn crossing(is_past: fn(F64) -> Bool) -> F64 {
+  var near = 0.0, far = 1.0
+  while not is_past(far) {
+    near = far
+    far *= 2
+  }
+
+  while far - near > 0.001 {
+    middle = (near + far) / 2
+    if is_past(middle) { far = middle } else { near = middle }
+  }
+
+  far
+}
+
+expect crossing(distance => distance * distance > 200).is_near(14.142, 0.002)
 expect (toward(90) - vec2(1, 0)).length() < 0.000001
 expect ease(4, 2, 5) == 0 and ease(4, 2, 3) == 0.5 and ease(4, 2, 1) == 1

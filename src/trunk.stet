@@ -44,7 +44,7 @@ pub fn Trunk.new(tree: Tree) -> Trunk {
 
 // The pith is at x = 0 and y = 0 at both ends of the log.
 pub fn Trunk.pith_at(self, height: F64) -> Vec2 {
-  part = height / @length
+  part = min(height / @length, 1)  // A steep branch's axis may go on above the log.
   @sweep * (4 * part * (1 - part))
 }
 

@@ -1,8 +1,7 @@
+import ./samples { LeanDegrees }
 import ./script { Bearing }
 import ./space { vec2, vec3 }
 import ./tree { Seed }
-
-type LeanDegrees = Int where 0 <= it <= 45
 
 fn trunk_of(more: Str) -> Trunk { Trunk(tree.parse("length 2000\nyears 40 fair\n{more}")) }
 

@@ -1,0 +1,128 @@
+// The shape of the knot that a branch leaves in the trunk, and of the swelling around it.
+//
+// A knot is a cone that widens while its branch lives, and then a cylinder. Places along it are
+// given by their "reach": how far out from the pith they are, not counting the rise.
+import ./branch { Branch }
+import ./rings { Rings }
+import ./space { Vec2, Vec3, ease, mix }
+import ./trunk { Trunk }
+import ./units
+
+// How far the rings bend around a knot, in knot radii: beside it, above and below it, and past the
+// end of a stub. Grain runs along the trunk, so it takes longer to close up in that direction.
+const bend_beside = 2.6
+const bend_along = 7.0
+const bend_past_end = 4.0
+
+pub type Knot {
+  pub readonly branch: Branch,
+  pub readonly origin: Vec3,  // Where its axis meets the pith.
+  pub readonly outward: Vec2,
+  pub readonly slope: F64,
+  pub readonly stretch: F64,  // An upright cut through it is this many times taller than wide.
+  pub readonly full_radius: F64,
+  // The reaches at which it begins, stops widening and ends.
+  pub readonly start: F64 = 0,
+  full_grown: F64 = 0,
+  pub readonly end: F64 = 0,
+  // The part of the ring record that the branch lived through.
+  birth_depth: F64,
+  death_depth: F64,
+}
+
+pub fn Knot.new(branch: Branch, rings: Rings, trunk: Trunk) -> Knot {
+  height = units.to_float(branch.height)
+  origin = Vec3.of(trunk.pith_at(height), height)
+  rise = F64(branch.rise).to_radians()
+  var knot = Knot {
+    branch,
+    origin,
+    outward: space.toward(F64(branch.facing)),
+    slope: rise.tan(),
+    stretch: 1 / rise.cos(),
+    full_radius: units.to_float(branch.diameter) / 2,
+    birth_depth: max(rings.depth_after(branch.born - 1), trunk.depth_at(origin)),
+    death_depth: rings.depth_after(branch.died else rings.years()),
+  }
+
+  knot.start = space.crossing(reach => trunk.depth_at(knot.axis_at(reach)) > knot.birth_depth)
+  knot.full_grown = knot.reach_of(knot.death_depth, trunk)
+  knot.end = if branch.shed is some(year) {
+    knot.reach_of(rings.depth_after(year), trunk)
+  } else {
+    // The trunk's surface is curved, so the branch has to go on a little to come right through it.
+    knot.reach_of(units.to_float(rings.radius()), trunk) + knot.full_radius
+  }
+
+  knot
+}
+
+// Where the full-grown knot's axis passes through a depth in the swollen rings around it.
+pub fn Knot.reach_of(self, depth: F64, trunk: Trunk) -> F64 {
+  space.crossing(reach => {
+    trunk.depth_at(@axis_at(reach)) - @swelling_on_axis(reach, @full_radius) > depth
+  })
+}
+
+pub fn Knot.axis_at(self, reach: F64) -> Vec3 { @origin + Vec3.of(@outward, @slope) * reach }
+
+pub fn Knot.radius_at(self, reach: F64) -> F64 {
+  if reach <= @start { return 0 }
+  if reach >= @full_grown { return @full_radius }
+
+  grown = (reach - @start) / (@full_grown - @start)
+  @full_radius * grown * (1.6 - 0.6 * grown)
+}
+
+// The swelling builds up more slowly than the trunk grows, so that the years along the knot stay in
+// order.
+fn Knot.swelling_on_axis(self, reach: F64, radius: F64) -> F64 {
+  min(0.85 * radius, 0.3 * max(reach - @start, 0))
+}
+
+// The heights between which the knot can bend a ring.
+pub fn Knot.heights(self) -> (F64, F64) {
+  spread = (1 + bend_along) * @full_radius * @stretch
+  (@origin.z - spread, @axis_at(@end + bend_past_end * @full_radius).z + spread)
+}
+
+// What a knot does to a place that's in it or near it.
+pub data Influence {
+  swelling: F64,  // How far it pushes the rings outward.
+  from_axis: F64,
+  radius: F64,  // The knot's own radius here.
+  is_inside: Bool,
+}
+
+pub fn Knot.influence_at(self, place: Vec3) -> Influence? {
+  offset = place - @origin
+  reach = offset.xy().dot(@outward)
+  radius = @radius_at(reach)
+  beside = offset.xy().cross(@outward)
+  if beside.abs() >= (1 + bend_beside) * radius { return none }
+
+  above = (offset.z - reach * @slope) / @stretch
+  from_axis = (beside * beside + above * above).sqrt()
+  falloff = if from_axis <= radius {
+    1.0
+  } else {
+    bend = mix(bend_beside, bend_along, (above / from_axis).powi(4))
+    max(1 - (from_axis / radius - 1) / bend, 0).powi(3)
+  }
+
+  if falloff == 0 { return none }
+
+  healing = ease(@end + bend_past_end * @full_radius, @end, reach)
+  Influence {
+    swelling: @swelling_on_axis(reach, radius) * falloff * healing,
+    from_axis,
+    radius,
+    is_inside: from_axis < radius and reach < @end,
+  }
+}
+
+// A branch has rings of its own, from the same years as the trunk's. This returns the depth in the
+// ring record of the branch's wood at a distance from its axis.
+pub fn Knot.depth_in_branch(self, from_axis: F64) -> F64 {
+  mix(@birth_depth, @death_depth, from_axis / @full_radius)
+}

@@ -1,0 +1,66 @@
+// Generated trees for the tests of other modules.
+import ./branch { Rise }
+import ./grain { Grain }
+import ./rings { RingWidth }
+import ./script { Bearing }
+import ./species { Species }
+import ./tree { Seed }
+import ./units
+
+pub type LeanDegrees = Int where 0 <= it <= 45
+pub type SampleYear = Int where 1 <= it <= 12
+pub type SampleHeight = Int where 1 <= it <= 400
+pub type SampleDiameter = Int where 1 <= it <= 50
+pub type SampleWidth = RingWidth where it <= 9
+
+pub data SampleBranch {
+  height: SampleHeight,
+  facing: Bearing,
+  rise: Rise,
+  diameter: SampleDiameter,
+  years: [SampleYear; 3],
+  dies: Bool,
+  is_shed: Bool,
+}
+
+// A short log of 12 years. It's kept small so that a test can look at all of it.
+pub data SampleTree {
+  species: Species,
+  seed: Seed,
+  lean: LeanDegrees,
+  toward: Bearing,
+  widths: [SampleWidth; 10],
+  branches: [SampleBranch; 4],
+}
+
+// Leaves out any branch that the command would refuse.
+pub fn SampleTree.grain(self) -> Grain {
+  var text = """
+    species {@species.name}
+    seed {@seed}
+    length 400
+    lean {@lean} toward {@toward}
+    rings 9 {@widths.map(width => units.show(width)).join(" ")} 9
+    """
+
+  for branch in @branches {
+    longer = "{text}\n{branch.statement()}"
+    _ = tree.parse(longer) catch _ { continue }
+    text = longer
+  }
+
+  grown(text)
+}
+
+fn SampleBranch.statement(self) -> Text {
+  years = @years.sorted()
+  var text =
+    "branch at {@height} facing {@facing} diameter {@diameter} rise {@rise} born {years[0]}"
+  if @dies { text += " died {years[1]}" }
+  if @dies and @is_shed { text += " shed {years[2]}" }
+  text
+}
+
+pub fn grown(description: Str) -> Grain {
+  Grain(tree.parse(description) catch e { panic("{e.message}") })
+}
