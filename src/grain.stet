@@ -80,6 +80,20 @@ pub fn Grain.at(self, place: Vec3) -> Material {
   })
 }
 
+// A place's depth in the ring record, once the knots have bent the rings.
+pub fn Grain.depth_at(self, place: Vec3) -> F64 {
+  require 0 <= place.z <= @trunk.length
+
+  @bent_depth(place, @knots_at(place).0)
+}
+
+fn Grain.bent_depth(self, place: Vec3, bend: F64) -> F64 {
+  straight = @trunk.depth_at(place)
+
+  // However many knots crowd together, they can't push the first ring off the pith.
+  max(straight - bend, straight / 2)
+}
+
 // Returns how far all the knots bend the rings at a place, and the one that it's deepest inside.
 fn Grain.knots_at(self, place: Vec3) -> (F64, (Size, Influence)?) {
   var squares = 0.0, inside: (Size, Influence)? = none, deepest = 0.0
@@ -105,7 +119,7 @@ fn Grain.outside_the_wood(self, place: Vec3, depth: F64) -> Material {
 
 fn Grain.thickest_bark(self) -> F64 { 2 + units.to_float(@tree.rings.radius()) * 0.045 }
 
-// No part of the base is farther than this from the pith.
-pub fn Grain.base_reach(self) -> F64 {
-  @trunk.farthest_radius(units.to_float(@tree.rings.radius()) + @thickest_bark())
+// The depth of the bark's highest ridges.
+pub fn Grain.depth_of_surface(self) -> F64 {
+  units.to_float(@tree.rings.radius()) + @thickest_bark()
 }

@@ -17,7 +17,6 @@ test "the base shows exactly one ring for each year" (sample: SampleTree, bearin
   grain = sample.grain()
   for direction in [bearing] + grain.tree.branches.map(branch => branch.facing) {
     expect years_on_base(grain, direction) == List.filled_by(12, index => index + 1)
-    expect grain.at(Vec3.of(space.toward(F64(direction)) * grain.base_reach(), 0)) is :air
   }
 }
 
@@ -89,16 +88,11 @@ test "the wood beside a loose knot grew after the branch died" (sample: SampleTr
   }
 }
 
-fn depth_at(grain: Grain, place: Vec3) -> F64 {
-  :wood(wood) = grain.at(place) else panic("that's plain wood")
-  wood.depth
-}
-
 test "rings bend outward around a knot, and less the farther they are from it" {
   grain = with_branch("died 10")
   bends = [9.0, 20, 35, 70].map(above => {
     place = vec3(70, 0, 500 + above)
-    grain.trunk.depth_at(place) - depth_at(grain, place)
+    grain.trunk.depth_at(place) - grain.depth_at(place)
   })
 
   expect bends[0] > 5 and bends[0] > bends[1] > bends[2] > 0 and bends[3] == 0

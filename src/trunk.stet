@@ -76,8 +76,3 @@ pub fn Trunk.growth_direction(self, place: Vec3) -> Vec2 {
   offset = @offset_from_pith(place)
   (offset - @wide_side * @ring_radius(offset)).normalize_or_zero()
 }
-
-// No place at this depth, or a smaller one, is farther than this from the pith.
-pub fn Trunk.farthest_radius(self, depth: F64) -> F64 {
-  (depth + wave_height + ripple_height) / (1 - lobe_share) * (1 + @lean.length())
-}
