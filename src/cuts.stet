@@ -1,0 +1,128 @@
+// Carries out a cuts file on a log.
+import ./board { Board }
+import ./carriage { Carriage }
+import ./grain { Grain }
+import ./mill { Kerf, Mill, Side }
+import ./script { Statement }
+import ./units { Mm }
+
+const usual_kerf: Kerf = 3
+
+// This is more than the width of any log that a tree file can describe.
+const max_distance: Mm = 20_000
+
+pub data Sawing {
+  carriage: Carriage,
+  kerf: Kerf,
+  boards: List<Board>,  // In the order that they were sawn.
+  slabs: Size,  // How many pieces were sawn as boards, but missed the wood on one face or both.
+}
+
+// The mill, and the names that the file has given to its pieces.
+type Sawyer { mill: Mill, pieces_by_name: Map<Text, Size> }
+
+pub fn saw(text: Str, grain: Grain) -> Sawing {
+  var statements = script.statements(text), kerf: Kerf? = none, turn: Int? = none, setup_lines = 0
+  for edit statement in statements {
+    if kerf is none and statement.accept("kerf") {
+      kerf = Kerf(statement.length("a kerf", 0, 20))
+    } else if turn is none and statement.accept("turn") {
+      turn = Int(statement.bearing())
+    } else {
+      break
+    }
+
+    statement.finish()
+    setup_lines += 1
+  }
+
+  carriage = Carriage(grain, turn else 0)
+  var sawyer = Sawyer {
+    mill: Mill(carriage.bounds, kerf else usual_kerf),
+    pieces_by_name: Map.of_pairs([("log", 0)]),
+  }
+
+  for edit statement in statements[setup_lines..] { sawyer.obey(edit statement) }
+  collect_boards(sawyer.mill, carriage, grain)
+}
+
+fn collect_boards(mill: Mill, carriage: Carriage, grain: Grain) -> Sawing {
+  sawn = mill.pieces.filter_map(piece => Board(piece.block, try piece.board_from, carriage))
+  boards = sawn.filter(board => not board.is_slab(grain))
+  if boards.is_empty() {
+    fail script.Mistake { line: none, message: "these cuts make no boards" }
+  }
+
+  Sawing { carriage, kerf: mill.kerf, boards, slabs: sawn.size - boards.size }
+}
+
+type Keyword = cut | saw | load | kerf | turn
+
+fn Sawyer.obey(edit self, edit statement: Statement) {
+  match statement.read("one of kerf, turn, cut, saw, load", Keyword.from_name) {
+    :cut => @cut(edit statement)
+    :saw => @saw(edit statement)
+    :load => {
+      names = @pieces_by_name.keys().join(" or ")
+      piece = statement.read("a piece's name ({names})", name => @pieces_by_name.get(name))
+      @mill.load(piece)
+    }
+    :kerf | :turn => fail statement.mistake("kerf and turn are given once, before the first cut")
+  }
+
+  statement.finish()
+}
+
+fn read_side(edit statement: Statement) -> Side {
+  statement.read("top, bottom, left or right", Side.from_name)
+}
+
+// cut SIDE at DISTANCE [as NAME]
+fn Sawyer.cut(edit self, edit statement: Statement) {
+  side = read_side(edit statement)
+  statement.keyword("at")
+  distance = statement.length("a distance", -max_distance, max_distance)
+  offcut = @mill.cut(side, distance) else {
+    block = @mill.on_carriage()
+    if block.thickness(side) <= 0 { fail statement.mistake("nothing is left of this piece") }
+
+    near = units.show(-block.face(mill.opposite(side)))
+    far = units.show(block.face(side))
+    fail statement.mistake("the cut misses this piece, which runs from {near} to {far} mm")
+  }
+
+  if statement.accept("as") {
+    name = statement.read<Text>("a name", word => word)
+    if @pieces_by_name.has(name) { fail statement.mistake("a piece is already called '{name}'") }
+    @pieces_by_name[name] = offcut
+  }
+}
+
+// saw SIDE rest, or saw SIDE THICKNESS [x COUNT | x all]
+fn Sawyer.saw(edit self, edit statement: Statement) {
+  side = read_side(edit statement)
+  if statement.accept("rest") {
+    rest = @mill.on_carriage().thickness(side)
+    if rest <= 0 { fail statement.mistake("nothing is left of this piece") }
+    return @saw_one(side, rest, statement)
+  }
+
+  thickness = statement.length("a thickness", 1, max_distance)
+  if not statement.accept("x") { return @saw_one(side, thickness, statement) }
+
+  if statement.accept("all") {
+    while @mill.saw_board(side, thickness) {}
+  } else {
+    count = statement.whole_number("'all' or a number of boards", 1, 20_000)
+    for _ in 0..count { @saw_one(side, thickness, statement) }
+  }
+}
+
+fn Sawyer.saw_one(edit self, side: Side, thickness: Mm, statement: Statement) {
+  if @mill.saw_board(side, thickness) { return }
+
+  left = units.show(max(@mill.on_carriage().thickness(side), 0))
+  fail statement.mistake(
+    "a {units.show(thickness)} mm board won't fit in the {left} mm that's left"
+  )
+}
