@@ -1,0 +1,137 @@
+// Judges each board by its ring angle and its knots, and puts the boards in order.
+import parallel
+import ./board { Board }
+import ./branch { Condition }
+import ./grain { Grain }
+import ./knot { Knot }
+import ./space { Vec2, Vec3, mix, vec2 }
+import ./spans { Span }
+
+// Where a knot passes through a board. It's loose if it's loose anywhere in that board.
+pub data KnotMark { span: Span, condition: Condition }
+
+pub data Graded {
+  number: Int,  // Boards are numbered from 1, as they come off the saw.
+  board: Board,
+  ring_angle: Int,  // Degrees between the rings and the faces.
+  knots: List<KnotMark>,
+  clear: Span,  // The longest length with no knot anywhere in the board's width or thickness.
+}
+
+pub table figure(ring_angle: Int) -> Str {
+  0..=29  => "flat"
+  30..=59 => "rift"
+  else    => "quarter"
+}
+
+pub fn Graded.count(self, condition: Condition) -> Int {
+  @knots.count(mark => mark.condition == condition)
+}
+
+// Takes boards in the order that they were sawn, and returns them with the best first.
+pub fn grade_all(boards: [Board], grain: Grain) -> List<Graded> {
+  best_first(parallel.filled_by(boards.size, index => grade(index + 1, boards[index], grain)))
+}
+
+fn best_first(take boards: List<Graded>) -> List<Graded> {
+  claim is_permutation(result, old boards)
+  claim every i in 1..result.size {
+    result[i - 1].ring_angle > result[i].ring_angle
+      or (result[i - 1].ring_angle == result[i].ring_angle
+        and result[i - 1].clear.length() >= result[i].clear.length())
+  }
+
+  boards.sort_by(graded => (-graded.ring_angle, -graded.clear.length()))
+  boards
+}
+
+fn grade(number: Int, board: Board, grain: Grain) -> Graded {
+  knots = grain.knots.filter_map(knot => mark_of(knot, board, grain))
+  clear = spans.longest_clear(whole_mm(grain.trunk.length, grain), knots.map(mark => mark.span))
+  Graded { number, board, ring_angle: ring_angle(board, grain), knots, clear }
+}
+
+// Rounds a height down, and keeps it within the log.
+fn whole_mm(height: F64, grain: Grain) -> Size {
+  height.clamp(0, grain.trunk.length).floor().to_int(0) else panic("a height is a finite number")
+}
+
+// The average over the board's wood, to the nearest 5 degrees. It leaves out the swirls at knots.
+fn ring_angle(board: Board, grain: Grain) -> Int {
+  places = [0.0, 0.5, 1].flat_map(part => {
+    board.wood_on_level(mix(board.level_of(:lower), board.level_of(:upper), part), grain)
+  })
+
+  total = places.sum(place => {
+    growth = board.in_section(grain.trunk.growth_direction(place)).abs()
+    growth.x.atan2(growth.y).to_degrees()
+  })
+
+  5 * ((total / F64(places.size) / 5).round().to_int(0, 18) else panic("a board has some wood"))
+}
+
+// Knots are followed outward in slices this thick. Each slice is taken to be a little larger than
+// it is, so that none of a knot can slip between two.
+const slice_thickness = 0.25
+
+fn mark_of(knot: Knot, board: Board, grain: Grain) -> KnotMark? {
+  var low = F64.infinity(), high = 0.0, condition = Condition.sound, reach = knot.start
+  while reach < knot.end {
+    for upright in uprights_in_board(knot, reach, board) {
+      if upright.low > grain.trunk.length { continue }
+
+      for height in [upright.low, (upright.low + upright.high) / 2, upright.high] {
+        place = board.place_in_log(upright.point, height.clamp(0, grain.trunk.length))
+        season = grain.tree.rings.season_at(grain.depth_at(place)) else continue
+        low = min(low, upright.low)
+        high = max(high, upright.high)
+        if knot.branch.condition_in(season.year) == :loose { condition = :loose }
+      }
+    }
+
+    reach += slice_thickness
+  }
+
+  if low > high { return none }
+  KnotMark {
+    span: Span { from: whole_mm(low, grain), to: whole_mm(high.ceil(), grain) },
+    condition,
+  }
+}
+
+// A line through a knot along the log, at one point of a board's section.
+data Upright { point: Vec2, low: F64, high: F64 }
+
+// A slice of a knot is an upright ellipse. This returns lines through the part of it that's in the
+// board, including the tallest, or nothing if it misses the board.
+fn uprights_in_board(knot: Knot, reach: F64, board: Board) -> List<Upright> {
+  axis = knot.axis_at(reach)
+  center = board.in_section(axis.xy())
+  sideways = board.in_section(knot.outward.perpendicular())
+  radius = knot.radius_at(reach + slice_thickness)
+
+  var first = -radius, last = radius
+  for dimension in 0..2 {
+    near = board.low_corner().component(dimension) - center.component(dimension) - slice_thickness
+    far = board.high_corner().component(dimension) - center.component(dimension) + slice_thickness
+    pace = sideways.component(dimension)
+    if pace == 0 {
+      if near > 0 or far < 0 { return [] }
+    } else {
+      first = max(first, min(near / pace, far / pace))
+      last = min(last, max(near / pace, far / pace))
+    }
+  }
+
+  if first > last { return [] }
+
+  offsets = [0.0.clamp(first, last), first, mix(first, last, 0.3), mix(first, last, 0.7), last]
+  offsets.map(offset => {
+    half_height = max(radius * radius - offset * offset, 0).sqrt() * knot.stretch
+    Upright {
+      point: (center + sideways * offset).max(board.low_corner()).min(board.high_corner()),
+      low: axis.z - half_height,
+      high: axis.z + knot.slope * slice_thickness + half_height,
+    }
+  })
+}

@@ -1,0 +1,90 @@
+import ./cuts
+import ./samples { SampleTree, grown }
+import ./script { Bearing }
+
+// Twenty rings of 5 mm.
+fn graded(branches: Str, cuts_text: Str) -> List<Graded> {
+  grain = grown("length 1000\ntaper 0\nrings {"5 ".repeat(20)}\n{branches}")
+  grade_all(cuts.saw(cuts_text, grain).boards, grain)
+}
+
+test "the ring angle is the angle at which the rings meet the face" {
+  narrow_board = "cut right at 70\ncut left at -50\ncut top at {each(5, 40, 65)}\nsaw top 10"
+  board = graded("", narrow_board)[0]
+  middle = (board.board.low_corner() + board.board.high_corner()) / 2
+  expect F64(board.ring_angle).is_near(middle.x.atan2(middle.y).to_degrees(), 5)
+  expect graded("", "cut right at 5\ncut left at 5\ncut top at 80\nsaw top 10")[0].ring_angle == 0
+  expect graded("", "cut top at 90\ncut bottom at -60\ncut left at 4\nsaw left 8")[0].ring_angle
+    == 90
+}
+
+test "from the outside in, one knot is healed over, loose, sound and then missed" {
+  boards = graded(
+    "branch at 300 facing 0 diameter 20 rise 0 died 10 shed 13",
+    "cut top at 95\nsaw top 12\ncut top at 75\nsaw top 12\ncut top at 35\nsaw top 12\ncut top at -5\nsaw top 12",
+  ).sorted_by(board => board.number)
+
+  expect boards.map(board => (board.count(:sound), board.count(:loose)))
+    == [(0, 0), (0, 1), (1, 0), (0, 0)]
+  expect boards[1].clear == Span { from: 310, to: 1000 }
+  expect boards[3].clear == Span { from: 0, to: 1000 }
+}
+
+test "a knot that's buried between the faces still counts" {
+  board = graded("branch at 800 facing 90 diameter 10 rise 0", "cut top at 20\nsaw top 40")[0]
+  expect board.clear == Span { from: 0, to: 795 } and board.count(:sound) == 1
+}
+
+test "the steepest rings come first, and then the longest clear length" {
+  boards = graded(
+    "branch at 500 facing 0 diameter 20",
+    "kerf 0\ncut right at 5\ncut left at 5\ncut top at 80\nsaw top 20\ncut top at 3\nsaw top 6\ncut top at -60\nsaw top 20",
+  )
+
+  expect boards.map(board => board.number) == [2, 3, 1]
+}
+
+// Looks at a fine grid of places in a board, and lists the heights and conditions of its knot wood.
+fn knot_wood(board: Board, grain: Grain) -> List<(F64, Condition)> {
+  var found = List<(F64, Condition)>()
+  for level in 0..=2 {
+    for column in 0..=60 {
+      part = vec2(F64(column) / 60, F64(level) / 2)
+      point = board.low_corner() + (board.high_corner() - board.low_corner()).times(part)
+      for row in 0..200 {
+        height = F64(row) * 2 + F64(column % 4) / 2 + 0.25
+        if grain.at(board.place_in_log(point, height)) is :knot(knot) {
+          found.push((height, knot.condition))
+        }
+      }
+    }
+  }
+
+  found
+}
+
+test "a clear length has no knot in it, and no loose knot is missed" (
+  sample: SampleTree,
+  turn: Bearing,
+) {
+  grain = sample.grain()
+  sawing = cuts.saw("turn {turn}\ncut top at 2 as a\nsaw top 6\nload a\nsaw left 14 x all", grain)
+  for board in grade_all(sawing.boards, grain) {
+    for (height, condition) in knot_wood(board.board, grain) {
+      expect not (F64(board.clear.from) < height < F64(board.clear.to))
+      expect board.knots.any(mark => {
+        F64(mark.span.from) <= height <= F64(mark.span.to)
+          and (condition == :sound or mark.condition == :loose)
+      })
+    }
+  }
+}
+
+test "no board has a loose knot unless the trunk outlived a branch" (sample: SampleTree) {
+  var living = sample
+  for edit branch in living.branches { branch.years = [branch.years[0], 12, 12] }
+
+  grain = living.grain()
+  boards = grade_all(cuts.saw("cut top at 2\nsaw top 6 x all", grain).boards, grain)
+  expect boards.all(board => board.count(:loose) == 0)
+}
