@@ -2,16 +2,20 @@
 import cli
 import io
 import system
+import ./cuts
+import ./grade
 import ./grain { Grain }
 import ./paint { Painter }
+import ./report
 import ./script { Mistake }
 import ./sheet
 import ./tree
 
-// Grows the tree that TREE describes, and saves a PPM picture of the base of its log as PICTURE.
-data Options { tree: cli.File, picture: cli.File }
+// Grows the tree that TREE describes and saws its log as CUTS says. Saves a PPM picture as PICTURE,
+// and prints a tally of the boards.
+data Options { tree: cli.File, cuts: cli.File, picture: cli.File }
 
-Options is cli.Cli { tree as "TREE", picture as "PICTURE" }
+Options is cli.Cli { tree as "TREE", cuts as "CUTS", picture as "PICTURE" }
 
 table Trouble     | exit_code: u8 {
   bad_description | 1
@@ -44,9 +48,16 @@ fn refuse_to_overwrite(input: cli.File, picture: cli.File) {
 
 fn run(options: Options) {
   refuse_to_overwrite(options.tree, options.picture)
-  painter = Painter(Grain(load(options.tree, tree.parse)))
-  picture = sheet.draw(painter)
-  io.save_with(options.picture.path(), add => picture.write_ppm(add)) catch e {
+  refuse_to_overwrite(options.cuts, options.picture)
+
+  grain = Grain(load(options.tree, tree.parse))
+  sawing = load(options.cuts, text => cuts.saw(text, grain))
+  boards = grade.grade_all(sawing.boards, grain)
+  picture = sheet.draw(Painter(grain))
+  {
+    io.save_with(options.picture.path(), add => picture.write_ppm(add))
+    io.write_stdout("{report.headline(grain.tree, sawing)}\n{report.tally(boards)}")
+  } catch e {
     fail Failure { trouble: :lost_output, message: e.unquoted() }
   }
 }

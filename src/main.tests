@@ -1,15 +1,26 @@
 // These tests run the real main on a simulated machine.
 import server/scenarios { CommandResult, read_file, read_file_bytes, run_command, write_file }
 
-const small_tree = "length 300\nrings 10 10 10 10\n"
+const small_tree = "length 300\nrings 10 10 10 10\nbranch at 100 facing 0 diameter 10 died 2\n"
+const small_cuts = "kerf 2\ncut top at 32\nsaw top 18 x all\n"
 
 fn with_tool(scene: fn()) {
-  scenarios.run(main, autostart: false, files: [("tree", small_tree)], scene)
+  scenarios.run(main, autostart: false, files: [("tree", small_tree), ("cuts", small_cuts)], scene)
 }
 
-test "saves a picture" with scenarios {
+test "saves a picture and prints the tally" with scenarios {
   with_tool(() => {
-    expect run_command("tree out.ppm") == CommandResult {}
+    expect run_command("tree cuts out.ppm") == CommandResult {
+      stdout: """
+        pine, 4 years, 300 mm long: 3 boards and 1 slab with a 2 mm kerf
+        board  thick  angle  sawn     clear  between  sound  loose
+            2     18     65  quarter    192  108-300      1      0
+            3     18     45  rift       300    0-300      0      0
+            1     18     35  rift       182  118-300      0      1
+
+        """,
+    }
+
     expect read_file_bytes("out.ppm") is some(bytes) and bytes.starts_with("P6\n")
   })
 }
@@ -17,9 +28,15 @@ test "saves a picture" with scenarios {
 test "a mistake names its file and line, and nothing is saved" with scenarios {
   with_tool(() => {
     write_file("bad", "length 300\nyears 3 bad\n")
-    expect run_command("bad out.ppm") == CommandResult {
+    expect run_command("bad cuts out.ppm") == CommandResult {
       exit_code: 1,
       stderr: "grain: bad:2: expected good, fair or lean, but found 'bad'\n",
+    }
+
+    write_file("bad", "\nsaw up 20\n")
+    expect run_command("tree bad out.ppm") == CommandResult {
+      exit_code: 1,
+      stderr: "grain: bad:2: expected top, bottom, left or right, but found 'up'\n",
     }
 
     expect read_file_bytes("out.ppm") is none
@@ -28,17 +45,18 @@ test "a mistake names its file and line, and nothing is saved" with scenarios {
 
 test "files that can't be read or written" with scenarios {
   with_tool(() => {
-    expect run_command("x out.ppm")
+    expect run_command("x cuts out.ppm")
       == CommandResult { exit_code: 2, stderr: "grain: x: no such file or folder\n" }
-    expect run_command("tree x/out.ppm")
+    expect run_command("tree cuts x/out.ppm")
       == CommandResult { exit_code: 3, stderr: "grain: x/out.ppm: no such file or folder\n" }
   })
 }
 
 test "the picture never replaces a description" with scenarios {
   with_tool(() => {
-    expect run_command("tree tree")
+    expect run_command("tree cuts tree")
       == CommandResult { exit_code: 2, stderr: "grain: the picture would overwrite tree\n" }
-    expect read_file("tree") == small_tree
+    expect run_command("tree cuts ./cuts").exit_code == 2
+    expect read_file("tree") == small_tree and read_file("cuts") == small_cuts
   })
 }

@@ -3,5 +3,6 @@
 set -eu
 
 printf 'length 2000\nyears 40 fair\n' > tree
-"$PROGRAM" tree out.ppm
+printf 'saw top 25 x all\n' > cuts
+"$PROGRAM" tree cuts out.ppm
 [ "$(head -n 1 out.ppm)" = P6 ]
