@@ -53,7 +53,7 @@ fn run(options: Options) {
   grain = Grain(load(options.tree, tree.parse))
   sawing = load(options.cuts, text => cuts.saw(text, grain))
   boards = grade.grade_all(sawing.boards, grain)
-  picture = sheet.draw(Painter(grain))
+  picture = sheet.draw(Painter(grain), sawing, boards, 1)
   {
     io.save_with(options.picture.path(), add => picture.write_ppm(add))
     io.write_stdout("{report.headline(grain.tree, sawing)}\n{report.tally(boards)}")

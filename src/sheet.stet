@@ -1,20 +1,23 @@
 // Lays out the picture that the command saves.
-import ./carriage { Carriage }
-import ./paint { Painter, View }
+import ./card
+import ./cuts { Sawing }
+import ./grade { Graded }
+import ./paint { Painter, backdrop }
 import ./picture { Picture }
-import ./space { vec3 }
-import ./units
+import ./report
+import ./style { column, heading, row }
 
-const base_pixels = 900
+const margin = 40
 
-pub fn draw(painter: Painter) -> Picture {
-  bounds = Carriage(painter.grain, 0).bounds
-  step = units.to_float(max(bounds.thickness(:top), bounds.thickness(:left))) / F64(base_pixels)
-  painter.picture(View {
-    top_left: vec3(-units.to_float(bounds.left), units.to_float(bounds.top), 0),
-    right: vec3(step, 0, 0),
-    down: vec3(0, -step, 0),
-    width: base_pixels,
-    height: base_pixels,
-  })
+// `scale` is in pixels for each millimeter of a board.
+pub fn draw(painter: Painter, sawing: Sawing, boards: [Graded], scale: F64) -> Picture {
+  title = heading(report.headline(painter.grain.tree, sawing))
+  cards = row(boards.map(graded => card.draw(graded, painter, scale)), margin)
+  with_margin(column([title, cards], margin))
+}
+
+fn with_margin(content: Picture) -> Picture {
+  var page = Picture.blank(content.width + 2 * margin, content.height + 2 * margin, backdrop)
+  page.paste(content, margin, margin)
+  page
 }

@@ -1,0 +1,68 @@
+import ./cuts
+import ./mill { Side }
+import ./samples { SampleTree, grown }
+import ./script { Bearing }
+
+fn face_picture(painter: Painter, board: Board, face: Face) -> Picture {
+  painter.picture(face_view(board, face, painter.grain.trunk.length, 0.25))
+}
+
+// The face that a board turned to the side that it was sawn from, and its other face.
+fn outer_and_inner(side: Side) -> (Face, Face) {
+  if side is :top | :left { (:upper, :lower) } else { (:lower, :upper) }
+}
+
+type SmallKerf = Int where 0 <= it <= 4
+
+test "neighboring faces show the same wood, separated only by the kerf" (
+  sample: SampleTree,
+  turn: Bearing,
+  side: Side,
+  kerf: SmallKerf,
+) {
+  painter = Painter(sample.grain())
+  opening = "turn {turn}\ncut {side.name} at 5\nsaw {side.name} 4"
+  real = cuts.saw("kerf {kerf}\n{opening} x 2", painter.grain).boards
+  (outer, inner) = outer_and_inner(side)
+
+  // A saw with no thickness keeps the sawdust as a thin board, whose faces are the neighbors' own.
+  if kerf > 0 {
+    dust = cuts.saw("kerf 0\n{opening}\nsaw {side.name} {kerf}", painter.grain).boards[1]
+    expect face_picture(painter, real[0], inner) == face_picture(painter, dust, outer)
+    expect face_picture(painter, real[1], outer) == face_picture(painter, dust, inner)
+    expect face_picture(painter, real[0], inner) != face_picture(painter, real[1], outer)
+  } else {
+    expect face_picture(painter, real[0], inner) == face_picture(painter, real[1], outer)
+  }
+}
+
+fn brightness(color: Color) -> Int { color.be_bytes().sum(part => Int(part)) }
+
+test "a knot is drawn where its branch was, with a black rim only if it's loose" {
+  died = each(5, 20)
+  painter = Painter(grown("""
+    length 400
+    rings {"5 ".repeat(20)}
+    branch at 100 facing 0 diameter 20 rise 0 died {died}
+    """))
+
+  cuts_text = "cut left at 30\ncut right at 50\ncut top at 80\nsaw top 20"
+  board = cuts.saw(cuts_text, painter.grain).boards[0]
+  face = painter.picture(face_view(board, :upper, 400, 1))
+  expect face.width == 80 and face.height == 400
+  expect brightness(face.at(34, 300)) < 400 and brightness(face.at(34, 100)) > 400
+  expect (brightness(face.at(39, 300)) < 150) == (died == 5)
+
+  // Every pixel of an edged board is wood.
+  for y in 0..400 {
+    for x in 0..80 { expect face.at(x, y) != backdrop }
+  }
+}
+
+test "the gauge marks the knots and the clear length, with the base at the bottom" {
+  grain = grown("length 400\nrings 40 40\nbranch at 100 facing 0 diameter 20 rise 0 died 1")
+  graded = grade.grade_all(cuts.saw("cut top at 70\nsaw top 10", grain).boards, grain)[0]
+  strip = gauge(graded, 400, 0.5)
+  expect strip.at(0, 0) == style.clear_color and strip.at(0, 144) == style.clear_color
+  expect strip.at(0, 145) == style.knot_color(:loose) and strip.at(0, 199) != style.clear_color
+}
