@@ -41,6 +41,12 @@ pub fn Picture.crop(self, left: Int, top: Int, width: Size, height: Size) -> Pic
   Picture.of(width, height, (column, row) => @at(left + column, top + row))
 }
 
+pub fn Picture.with_border(self, border: Size, paper: Color) -> Picture {
+  var framed = Picture.blank(@width + 2 * border, @height + 2 * border, paper)
+  framed.paste(self, border, border)
+  framed
+}
+
 // Drops the columns at each side that hold nothing but `paper`.
 pub fn Picture.trim_sides(self, paper: Color) -> Picture {
   var left = 0, right = @width

@@ -1,4 +1,5 @@
 // Lays out the picture that the command saves.
+import ./base
 import ./card
 import ./cuts { Sawing }
 import ./grade { Graded }
@@ -13,11 +14,6 @@ const margin = 40
 pub fn draw(painter: Painter, sawing: Sawing, boards: [Graded], scale: F64) -> Picture {
   title = heading(report.headline(painter.grain.tree, sawing))
   cards = row(boards.map(graded => card.draw(graded, painter, scale)), margin)
-  with_margin(column([title, cards], margin))
-}
-
-fn with_margin(content: Picture) -> Picture {
-  var page = Picture.blank(content.width + 2 * margin, content.height + 2 * margin, backdrop)
-  page.paste(content, margin, margin)
-  page
+  log = base.draw(painter, sawing.carriage, boards)
+  column([title, log, cards], margin).with_border(margin, backdrop)
 }
