@@ -7,7 +7,7 @@ import ./grain { Grain }
 import ./paint { Painter, View, backdrop }
 import ./picture { Color, Picture }
 import ./space { Vec3 }
-import ./style { column, label, row }
+import ./style { column, label }
 import ./units
 
 const base_pixels = 760
@@ -15,7 +15,7 @@ const base_pixels = 760
 pub fn draw(painter: Painter, carriage: Carriage, boards: [Graded]) -> Picture {
   view = view_of(carriage, base_pixels)
   whole = painter.picture(view)
-  row(
+  column(
     [
       column([label("the base of the log"), whole], 12),
       column(

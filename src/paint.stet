@@ -68,6 +68,8 @@ pub fn Painter.picture(self, view: View) -> Picture {
   })
 }
 
+pub fn Painter.pixel_at(self, place: Vec3) -> Color { to_color(@color_at(place)) }
+
 fn to_color(light: Rgb) -> Color {
   [red, green, blue, _] = light.opaque().to_packed().le_bytes()
   (u32(red) << 16) | (u32(green) << 8) | u32(blue)
@@ -99,12 +101,11 @@ fn Painter.wood_color(self, place: Vec3, wood: Wood) -> Rgb {
   resin = 0.5 * ease(0, 16, wood.bend)
   earlywood = blend(blend(@sapwood, @heartwood, heart), @knot, resin)
   late = @latewood_share(offset.normalize_or_zero(), wood.season.progress + 0.07 * fiber)
-  ringed = blend(earlywood, earlywood * @latewood, late)
-  blend(
-    dim(ringed, 1 + 0.07 * fiber + 0.09 * streak),
-    dim(earlywood, 1.22),
-    @ray_share(place, offset),
-  )
+
+  // A ray only thins the dark band that it crosses, so that the ring can still be counted.
+  ray = @ray_share(place, offset)
+  ringed = blend(earlywood, earlywood * @latewood, late * (1 - 0.35 * ray))
+  dim(ringed, 0.96 + 0.07 * fiber + 0.08 * streak + 0.2 * ray)
 }
 
 // Wood darkens through the season. Under a leaning conifer it does so early: that's compression
@@ -125,7 +126,7 @@ fn Painter.ray_share(self, place: Vec3, offset: space.Vec2) -> F64 {
   if strength == 0 { return 0 }
 
   ray = @rays.at(offset.y.atan2(offset.x) * 150, offset.length() / 22, place.z / 7)
-  0.6 * strength * ease(0.35, 0.5, ray)
+  strength * ease(0.35, 0.5, ray)
 }
 
 // A sound knot blends into the wood around it. A loose one is grayer, and ringed by its own bark.

@@ -1,6 +1,7 @@
 // Lays out the picture that the command saves.
 import ./base
 import ./card
+import ./core
 import ./cuts { Sawing }
 import ./grade { Graded }
 import ./paint { Painter, backdrop }
@@ -15,5 +16,6 @@ pub fn draw(painter: Painter, sawing: Sawing, boards: [Graded], scale: F64) -> P
   title = heading(report.headline(painter.grain.tree, sawing))
   cards = row(boards.map(graded => card.draw(graded, painter, scale)), margin)
   log = base.draw(painter, sawing.carriage, boards)
-  column([title, log, cards], margin).with_border(margin, backdrop)
+  column([title, core.draw(painter), row([log, cards], 2 * margin)], margin)
+    .with_border(margin, backdrop)
 }
