@@ -38,7 +38,7 @@ fn caption(graded: Graded) -> Picture {
     [
       heading("{graded.number}"),
       label("{units.show(graded.board.thickness())} mm thick"),
-      label("{graded.ring_angle}° {grade.figure(graded.ring_angle)}", style.ink),
+      label("{graded.ring_angle}° {graded.figure.name}", style.ink),
       label("{graded.clear.length()} mm clear", style.clear_color),
       row(counts, 14),
     ],

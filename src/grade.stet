@@ -13,15 +13,21 @@ pub data KnotMark { span: Span, condition: Condition }
 pub data Graded {
   number: Int,  // Boards are numbered from 1, as they come off the saw.
   board: Board,
-  ring_angle: Int,  // Degrees between the rings and the faces.
+  ring_angle: Int,  // Between the rings and the faces, on average, to the nearest 5 degrees.
+  figure: Figure,
   knots: List<KnotMark>,
   clear: Span,  // The longest length with no knot anywhere in the board's width or thickness.
 }
 
-pub table figure(ring_angle: Int) -> Str {
-  0..=29  => "flat"
-  30..=59 => "rift"
-  else    => "quarter"
+// What a sawyer would call a board. A wide one may be flat in the middle and quartered at its
+// edges, which averages out like a rift-sawn board but looks nothing like one.
+pub type Figure = flat | mixed | rift | quarter
+
+table figure(ring_angle: Int, is_partly_flat: Bool) -> Figure {
+  0..=29  | _     => :flat
+  30..=59 | true  => :mixed
+  30..=59 | false => :rift
+  _       | _     => :quarter
 }
 
 pub fn Graded.count(self, condition: Condition) -> Int {
@@ -48,7 +54,11 @@ fn best_first(take boards: List<Graded>) -> List<Graded> {
 fn grade(number: Int, board: Board, grain: Grain) -> Graded {
   knots = grain.knots.filter_map(knot => mark_of(knot, board, grain))
   clear = spans.longest_clear(whole_mm(grain.trunk.length, grain), knots.map(mark => mark.span))
-  Graded { number, board, ring_angle: ring_angle(board, grain), knots, clear }
+  angles = ring_angles(board, grain)
+  average = angles.sum() / F64(angles.size)
+  ring_angle = 5 * ((average / 5).round().to_int(0, 18) else panic("a board has some wood"))
+  is_partly_flat = angles.count(angle => angle < 15) * 16 > angles.size
+  Graded { number, board, ring_angle, figure: figure(ring_angle, is_partly_flat), knots, clear }
 }
 
 // Rounds a height down, and keeps it within the log.
@@ -56,18 +66,14 @@ fn whole_mm(height: F64, grain: Grain) -> Size {
   height.clamp(0, grain.trunk.length).floor().to_int(0) else panic("a height is a finite number")
 }
 
-// The average over the board's wood, to the nearest 5 degrees. It leaves out the swirls at knots.
-fn ring_angle(board: Board, grain: Grain) -> Int {
-  places = [0.0, 0.5, 1].flat_map(part => {
-    board.wood_on_level(mix(board.level_of(:lower), board.level_of(:upper), part), grain)
-  })
-
-  total = places.sum(place => {
+// The angle between the rings and the faces all through a board, leaving out the swirls at knots.
+fn ring_angles(board: Board, grain: Grain) -> List<F64> {
+  (lower, upper) = (board.level_of(:lower), board.level_of(:upper))
+  levels = [lower, (lower + upper) / 2, upper]
+  levels.flat_map(level => board.wood_on_level(level, grain)).map(place => {
     growth = board.in_section(grain.trunk.growth_direction(place)).abs()
     growth.x.atan2(growth.y).to_degrees()
   })
-
-  5 * ((total / F64(places.size) / 5).round().to_int(0, 18) else panic("a board has some wood"))
 }
 
 // Knots are followed outward in slices this thick. Each slice is taken to be a little larger than

@@ -18,6 +18,13 @@ test "the ring angle is the angle at which the rings meet the face" {
     == 90
 }
 
+test "a board is only called rift if its rings slant all the way across" {
+  expect graded("", "cut top at 55\nsaw top 20")[0].figure == :mixed
+  expect graded("", "cut left at -30\ncut top at 55\nsaw top 20")[0].figure == :rift
+  expect graded("", "cut top at 10\nsaw top 20")[0].figure == :quarter
+  expect graded("", "cut top at 92\nsaw top 10")[0].figure == :flat
+}
+
 test "from the outside in, one knot is healed over, loose, sound and then missed" {
   boards = graded(
     "branch at 300 facing 0 diameter 20 rise 0 died 10 shed 13",

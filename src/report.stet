@@ -23,7 +23,7 @@ pub fn tally(boards: [Graded]) -> Text {
       "{graded.number}",
       units.show(graded.board.thickness()),
       "{graded.ring_angle}",
-      grade.figure(graded.ring_angle),
+      graded.figure.name,
       "{graded.clear.length()}",
       "{graded.clear.from}-{graded.clear.to}",
       "{graded.count(:sound)}",
