@@ -13,7 +13,14 @@ import ./tree
 
 // Grows the tree that TREE describes and saws its log as CUTS says. Saves a PPM picture as PICTURE,
 // and prints a tally of the boards.
-data Options { tree: cli.File, cuts: cli.File, picture: cli.File }
+data Options {
+  tree: cli.File,
+  cuts: cli.File,
+  picture: cli.File,
+  scale: Scale = 1,  // pixels for each millimeter of a board
+}
+
+type Scale = F64 where 0.01 <= it <= 20, "must be from 0.01 to 20"
 
 Options is cli.Cli { tree as "TREE", cuts as "CUTS", picture as "PICTURE" }
 
@@ -52,8 +59,13 @@ fn run(options: Options) {
 
   grain = Grain(load(options.tree, tree.parse))
   sawing = load(options.cuts, text => cuts.saw(text, grain))
+  if sheet.megapixels(grain.tree, sawing, options.scale) > F64(sheet.max_megapixels) {
+    problem = "the picture could be over {sheet.max_megapixels} megapixels"
+    fail Failure { trouble: :bad_command, message: "{problem}: lower --scale, or saw fewer boards" }
+  }
+
   boards = grade.grade_all(sawing.boards, grain)
-  picture = sheet.draw(Painter(grain), sawing, boards, 1)
+  picture = sheet.draw(Painter(grain), sawing, boards, options.scale)
   {
     io.save_with(options.picture.path(), add => picture.write_ppm(add))
     io.write_stdout("{report.headline(grain.tree, sawing)}\n{report.tally(boards)}")

@@ -60,3 +60,34 @@ test "the picture never replaces a description" with scenarios {
     expect read_file("tree") == small_tree and read_file("cuts") == small_cuts
   })
 }
+
+fn height_of_picture(name: Str) -> Int {
+  bytes = read_file_bytes(name) else panic("the picture was saved")
+  bytes.words().get(2)?.to_int() else panic("a PPM file's third word is its height")
+}
+
+test "the scale sets how many pixels a millimeter takes" with scenarios {
+  with_tool(() => {
+    write_file("long", "length 2000\nrings 10 10 10 10\n")
+    expect run_command("long cuts small.ppm").exit_code == 0
+    expect run_command("long cuts large.ppm --scale 1.5").exit_code == 0
+
+    // The length of a board and the thickness of its end both grow by half.
+    expect height_of_picture("large.ppm") - height_of_picture("small.ppm") == 1000 + 9
+  })
+}
+
+test "a scale that's out of range, or makes too large a picture, is refused" with scenarios {
+  with_tool(() => {
+    refused = run_command("tree cuts out.ppm --scale {each("0", "21", "nan")}")
+    expect refused.exit_code == 2 and refused.stderr.contains("--scale")
+
+    write_file("long", "length 6000\nrings 20 20 20 20\n")
+    expect run_command("long cuts out.ppm --scale 20") == CommandResult {
+      exit_code: 2,
+      stderr: "grain: the picture could be over 250 megapixels: lower --scale, or saw fewer boards\n",
+    }
+
+    expect read_file_bytes("out.ppm") is none
+  })
+}

@@ -8,8 +8,26 @@ import ./paint { Painter, backdrop }
 import ./picture { Picture }
 import ./report
 import ./style { column, heading, row }
+import ./tree { Tree }
+import ./units { Mm }
 
 const margin = 40
+
+// Putting a picture of this size together takes a few gigabytes.
+pub const max_megapixels = 250
+
+// A generous estimate of the picture's size, made before any of the work of drawing it.
+pub fn megapixels(tree: Tree, sawing: Sawing, scale: F64) -> F64 {
+  var width = 2500.0, thickest = Mm(0)
+  for board in sawing.boards {
+    width += 2 * units.to_float(board.block.thickness(:left)) * scale + 250
+    thickest = max(thickest, board.thickness())
+  }
+
+  core_height = F64(tree.rings.years()) / 3
+  boards_height = max(units.to_float(tree.length + thickest) * scale, 1500)
+  width * (core_height + boards_height + 600) / 1_000_000
+}
 
 // `scale` is in pixels for each millimeter of a board.
 pub fn draw(painter: Painter, sawing: Sawing, boards: [Graded], scale: F64) -> Picture {
