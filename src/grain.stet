@@ -65,10 +65,7 @@ pub fn Grain.at(self, place: Vec3) -> Material {
   if not (0 <= place.z <= @trunk.length) { return :air }
 
   (bend, inside) = @knots_at(place)
-  straight_depth = @trunk.depth_at(place)
-
-  // However many knots crowd together, they can't push the first ring off the pith.
-  depth = max(straight_depth - bend, straight_depth / 2)
+  depth = @bent_depth(place, bend)
   season = @tree.rings.season_at(depth) else return @outside_the_wood(place, depth)
   (index, influence) = inside else return :wood(Wood { depth, season, bend })
   :knot(KnotWood {
