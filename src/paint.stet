@@ -144,13 +144,15 @@ fn Painter.knot_color(self, place: Vec3, found: KnotWood) -> Rgb {
     1.0
   }
 
+  // A branch's rings are mostly finer than a pixel, but resin darkens them in bands that do show.
+  band = @streaks.at(found.from_axis / 1.7 + 0.35 * mottle, F64(found.knot) + 0.5, 0.5)
   body = match found.condition {
-    :sound => dim(@knot, 1.3 - 0.5 * ease(0.55, 1, found.from_axis / found.radius))
+    :sound => dim(@knot, 1.3 - 0.65 * ease(0.45, 1, found.from_axis / found.radius))
     :loose => blend(@knot, dead_wood_color, 0.65)
   }
 
   blend(
-    dim(body, 1.1 - 0.35 * late + 0.15 * mottle),
+    dim(body, 1.05 - 0.35 * late + 0.2 * mottle + 0.5 * band),
     dim(pith_color, 0.6),
     ease(1.6, 0.4, found.from_axis),
   )
