@@ -1,8 +1,37 @@
 #!/bin/sh
-# Runs the built program, $PROGRAM, in an empty folder.
+# Runs the built program, $PROGRAM, in an empty folder, on the examples that the README names.
 set -eu
 
-printf 'length 2000\nyears 40 fair\n' > tree
-printf 'saw top 25 x all\n' > cuts
-"$PROGRAM" tree cuts out.ppm
-[ "$(head -n 1 out.ppm)" = P6 ]
+examples="$(dirname "$0")/../examples"
+
+# Saws an example, and checks the tally's length and that the picture has all of its pixels.
+saws_into() {
+  boards=$1
+  "$PROGRAM" "$examples/$2.tree" "$examples/$3.cuts" "$3.ppm" > "$3.tally"
+  [ "$(wc -l < "$3.tally")" -eq $((2 + boards)) ]
+
+  { read -r magic; read -r width height; } < "$3.ppm"
+  [ "$magic" = P6 ]
+  [ "$(tail -n +4 "$3.ppm" | wc -c)" -eq $((3 * width * height)) ]
+}
+
+saws_into 8 pine through
+saws_into 12 oak quarter
+saws_into 8 pine cant
+
+diff - cant.tally <<END
+pine, 46 years, 1600 mm long: 8 boards and 0 slabs with a 3 mm kerf
+board  thick  angle  sawn     clear   between  sound  loose
+    6     34     65  quarter    428   291-719     10      1
+    5     34     60  quarter    484  747-1231      4      1
+    7     34     40  mixed      440   288-728      1      3
+    2     25     35  mixed      524  779-1303      1      2
+    4     34     35  mixed      476  767-1243      1      2
+    3     34     25  flat       476  782-1258      1      2
+    8     34     25  flat       455   291-746      1      3
+    1     25     20  flat       804  796-1600      0      1
+END
+
+# The work is spread over the cores, but the same log always shows the same wood.
+"$PROGRAM" "$examples/pine.tree" "$examples/cant.cuts" again.ppm > /dev/null
+cmp cant.ppm again.ppm
