@@ -71,14 +71,23 @@ pub fn Board.in_section(self, in_log: Vec2) -> Vec2 { vec2(in_log.dot(@across), 
 pub fn Board.wood_on_level(self, level: F64, grain: Grain) -> List<Vec3> {
   var found = List<Vec3>()
   for row in 0..=probe_rows {
-    for column in 0..probe_columns {
-      x = mix(@low_corner().x, @high_corner().x, (F64(column) + 0.5) / F64(probe_columns))
-      place = @place_in_log(vec2(x, level), grain.trunk.length * (F64(row) / F64(probe_rows)))
-      if grain.at(place) is :wood(_) | :knot(_) { found.push(place) }
-    }
+    found.append(@wood_across(level, grain.trunk.length * (F64(row) / F64(probe_rows)), grain))
   }
 
   found
+}
+
+pub fn Board.has_both_faces_at(self, height: F64, grain: Grain) -> Bool {
+  Face.all.all(face => not @wood_across(@level_of(face), height, grain).is_empty())
+}
+
+fn Board.wood_across(self, level: F64, height: F64, grain: Grain) -> List<Vec3> {
+  places = List.filled_by(probe_columns, column => {
+    x = mix(@low_corner().x, @high_corner().x, (F64(column) + 0.5) / F64(probe_columns))
+    @place_in_log(vec2(x, level), height)
+  })
+
+  places.filter(place => grain.at(place) is :wood(_) | :knot(_))
 }
 
 const probe_rows = 12

@@ -16,7 +16,8 @@ pub data Graded {
   ring_angle: Int,  // Between the rings and the faces, on average, to the nearest 5 degrees.
   figure: Figure,
   knots: List<KnotMark>,
-  clear: Span,  // The longest length with no knot anywhere in the board's width or thickness.
+  // The longest length that has wood on both faces, and no knot anywhere in its width or thickness.
+  clear: Span,
 }
 
 // What a sawyer would call a board. A wide one may be flat in the middle and quartered at its
@@ -53,7 +54,8 @@ fn best_first(take boards: List<Graded>) -> List<Graded> {
 
 fn grade(number: Int, board: Board, grain: Grain) -> Graded {
   knots = grain.knots.filter_map(knot => mark_of(knot, board, grain))
-  clear = spans.longest_clear(whole_mm(grain.trunk.length, grain), knots.map(mark => mark.span))
+  length = whole_mm(grain.trunk.length, grain)
+  clear = spans.longest_clear(length, knots.map(mark => mark.span) + run_outs(board, length, grain))
   angles = ring_angles(board, grain)
   average = angles.sum() / F64(angles.size)
   ring_angle = 5 * ((average / 5).round().to_int(0, 18) else panic("a board has some wood"))
@@ -64,6 +66,21 @@ fn grade(number: Int, board: Board, grain: Grain) -> Graded {
 // Rounds a height down, and keeps it within the log.
 fn whole_mm(height: F64, grain: Grain) -> Size {
   height.clamp(0, grain.trunk.length).floor().to_int(0) else panic("a height is a finite number")
+}
+
+const run_out_step = 10
+
+// The stretches where a board runs out of a tapered or bowed log, so that a face has no wood.
+fn run_outs(board: Board, length: Size, grain: Grain) -> List<Span> {
+  var found = List<Span>()
+  for from in 0..length by run_out_step {
+    to = min(from + run_out_step, length)
+    if not [from, to].all(height => board.has_both_faces_at(F64(height), grain)) {
+      found.push(Span { from, to })
+    }
+  }
+
+  found
 }
 
 // The angle between the rings and the faces all through a board, leaving out the swirls at knots.

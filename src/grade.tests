@@ -42,6 +42,15 @@ test "a knot that's buried between the faces still counts" {
   expect board.clear == Span { from: 0, to: 795 } and board.count(:sound) == 1
 }
 
+test "a board that tapers away is only clear as far as it has wood on both faces" {
+  // The trunk loses a tenth of a millimeter of radius for each millimeter of height, so the board's
+  // outer face runs out after about 300 mm, and its inner face after about 500.
+  grain = grown("length 900\ntaper 200\nrings {"5 ".repeat(20)}")
+  side = each("top", "bottom", "left", "right")
+  board = grade_all(cuts.saw("cut {side} at 70\nsaw {side} 20", grain).boards, grain)[0]
+  expect board.clear.from == 0 and 250 < board.clear.to < 350
+}
+
 test "the steepest rings come first, and then the longest clear length" {
   boards = graded(
     "branch at 500 facing 0 diameter 20",
