@@ -15,7 +15,7 @@ pub fn longest_clear(length: Size, flaws: [Span]) -> Span {
   claim result.to <= length and is_clear(result.from, result.to, flaws)
   claim every from in 0..=length {
     every to in from..=length {
-      if is_clear(from, to, flaws) { to - from <= result.length() }
+      if is_clear(from, to, flaws) { to - from <= result.to - result.from }
     }
   }
 
