@@ -22,6 +22,8 @@ pub fn longest_clear(length: Size, flaws: [Span]) -> Span {
   var best = Span { from: 0, to: 0 }, start: Size = 0
   in_order = flaws.sorted_by(each => each.from)
   for index, flaw in in_order {
+    // The best so far is clear, the flaws so far end by `start`, and no clear stretch that begins
+    // before `start` is longer.
     invariant start <= length and best.to <= length and is_clear(best.from, best.to, flaws)
     invariant every passed in in_order[..index] { passed.to <= start }
     invariant every from in 0..start {

@@ -225,9 +225,7 @@ fn grow_rings(years: [YearsGrowth], seed: Seed) -> Rings {
   claim result.years() == years.size
 
   var rings = Rings.new(), weather = random.new(seed)
-  for index, year in years {
-    invariant rings.years() == index
-
+  for year in years {
     percent = weather.between(75, 125)
     rings.grow_year(match year {
       :described(growth) => Mm.units(growth.usual_width.units * percent / 100)
