@@ -66,3 +66,21 @@ test "the gauge marks the knots and the clear length, with the base at the botto
   expect strip.at(0, 0) == style.clear_color and strip.at(0, 144) == style.clear_color
   expect strip.at(0, 145) == style.knot_color(:loose) and strip.at(0, 199) != style.clear_color
 }
+
+test "the tip of a branch that was pruned alive has no black rim" {
+  died = each(14, 15)
+  painter = Painter(grown("""
+    length 130
+    rings {"5 ".repeat(30)}
+    branch at 100 facing 0 diameter 40 rise 0 died {died} shed 15
+    """))
+
+  // These faces are a millimeter apart, from inside the knot to beyond its tip.
+  cuts_text = "kerf 0\ncut left at 30\ncut right at 30\ncut top at 98\nsaw top 1 x 14"
+  has_rim = cuts.saw(cuts_text, painter.grain).boards.any(board => {
+    face = painter.picture(face_view(board, :upper, 130, 1))
+    face.pixels.any(color => brightness(color) < 70)
+  })
+
+  expect has_rim == (died == 14)
+}

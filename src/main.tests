@@ -91,3 +91,88 @@ test "a scale that's out of range, or makes too large a picture, is refused" wit
     expect read_file_bytes("out.ppm") is none
   })
 }
+
+fn tally_of(tree_text: Str, cuts_text: Str) -> Text {
+  write_file("tree", tree_text)
+  write_file("cuts", cuts_text)
+  ran = run_command("tree cuts out.ppm --scale 0.2")
+  expect ran.exit_code == 0
+  ran.stdout
+}
+
+const even_rings = "rings {"5 ".repeat(30)}"
+const even_tree = "length 1000\ntaper 0\n{even_rings}\nbranch at 300 facing 0 diameter 40 rise 0"
+const through_the_pith = "cut left at 10\nsaw left 20"
+const from_the_top = "cut top at 145\nsaw top 25\nsaw top 50\nsaw top 30"
+
+test "a branch that was pruned alive leaves a sound knot" with scenarios {
+  with_tool(() => {
+    pruned = "length 1000\nyears 40 fair\nbranch at 800 facing 0 diameter 20 died 15 shed 15"
+    expect tally_of(pruned, through_the_pith) == """
+      pine, 40 years, 1000 mm long: 1 board and 0 slabs with a 3 mm kerf
+      board  thick  angle  sawn     clear  between  sound  loose
+          1     20     80  quarter    799    0-799      1      0
+
+      """
+
+    expect tally_of("{even_tree} died 15 shed 15", from_the_top) == """
+      pine, 30 years, 1000 mm long: 3 boards and 0 slabs with a 3 mm kerf
+      board  thick  angle  sawn   clear   between  sound  loose
+          3     30     50  mixed    683  317-1000      1      0
+          2     50     30  mixed    680  320-1000      1      0
+          1     25     15  flat    1000    0-1000      0      0
+
+      """
+
+    expect tally_of("{even_tree} died 30 shed 30", through_the_pith) == """
+      pine, 30 years, 1000 mm long: 1 board and 0 slabs with a 3 mm kerf
+      board  thick  angle  sawn     clear   between  sound  loose
+          1     20     80  quarter    680  320-1000      1      0
+
+      """
+  })
+}
+
+test "so does a rising whorl on a leaning tree" with scenarios {
+  with_tool(() => {
+    oak = """
+      species oak
+      seed 4
+      length 1200
+      taper 12
+      lean 4 toward 45
+      {even_rings}
+      whorl 4 at 900 facing 0 diameter 30 rise 35 died 14 shed 14
+      """
+
+    expect tally_of(oak, "turn 0\ncut top at 110\nsaw top 70\nsaw top 70\nsaw top 70") == """
+      oak, 30 years, 1200 mm long: 3 boards and 0 slabs with a 3 mm kerf
+      board  thick  angle  sawn     clear  between  sound  loose
+          2     70     65  quarter    899    0-899      4      0
+          3     70     45  mixed      915    0-915      1      0
+          1     70     35  mixed      913    0-913      1      0
+
+      """
+  })
+}
+
+test "a stub that stood dead for a year or more leaves a loose knot" with scenarios {
+  with_tool(() => {
+    expect tally_of("{even_tree} died 14 shed 15", from_the_top) == """
+      pine, 30 years, 1000 mm long: 3 boards and 0 slabs with a 3 mm kerf
+      board  thick  angle  sawn   clear   between  sound  loose
+          3     30     50  mixed    683  317-1000      1      0
+          2     50     30  mixed    680  320-1000      0      1
+          1     25     15  flat    1000    0-1000      0      0
+
+      """
+
+    never_shed = "branch at 500 facing 180 diameter 20 rise 0 died 15"
+    expect tally_of("{even_tree} died 15 shed 15\n{never_shed}", through_the_pith) == """
+      pine, 30 years, 1000 mm long: 1 board and 0 slabs with a 3 mm kerf
+      board  thick  angle  sawn     clear   between  sound  loose
+          1     20     80  quarter    490  510-1000      1      1
+
+      """
+  })
+}
