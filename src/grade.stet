@@ -98,6 +98,11 @@ fn ring_angles(board: Board, grain: Grain) -> List<F64> {
 const slice_thickness = 0.25
 
 fn mark_of(knot: Knot, board: Board, grain: Grain) -> KnotMark? {
+  // A board's knot is never loose unless the dead branch stayed on the tree into a later year.
+  claim if result is some(mark) and mark.condition == :loose {
+    knot.branch.died is some(died) and not (knot.branch.shed is some(shed) and shed <= died)
+  }
+
   var low = F64.infinity(), high = 0.0, condition = Condition.sound, reach = knot.start
   while reach < knot.end {
     for upright in uprights_in_board(knot, reach, board) {

@@ -1,6 +1,8 @@
 import ./cuts
-import ./samples { SampleTree, grown }
+import ./mill { Block }
+import ./samples { SampleTree, grown, place_in }
 import ./script { Bearing }
+import ./units { Mm }
 
 // Twenty rings of 5 mm.
 fn graded(branches: Str, cuts_text: Str) -> List<Graded> {
@@ -103,4 +105,105 @@ test "no board has a loose knot unless the trunk outlived a branch" (sample: Sam
   grain = living.grain()
   boards = grade_all(cuts.saw("cut top at 2\nsaw top 6 x all", grain).boards, grain)
   expect boards.all(board => board.count(:loose) == 0)
+}
+
+test "no board has a loose knot if every branch was pruned alive" (
+  sample: SampleTree,
+  turn: Bearing,
+) {
+  var pruned = sample.with_all_shed()
+  for edit branch in pruned.branches {
+    [born, died, _] = branch.years.sorted() else panic("a sample has three years")
+    branch.years = [born, died, died]
+  }
+
+  grain = pruned.grain()
+  boards = grade_all(cuts.saw("turn {turn}\ncut top at 8\nsaw top 6 x all", grain).boards, grain)
+  expect boards.all(board => board.count(:loose) == 0)
+}
+
+test "a stub is loose even if it only stood dead for one very thin ring" {
+  grain = grown("""
+    length 400
+    rings 20 20 0.05 20 20
+    branch at 200 facing 0 diameter {each(1, 2, 30)} rise {each(0, 45)} died 2 shed 3
+    """)
+
+  board = grade_all(cuts.saw("cut left at 10\nsaw left 20", grain).boards, grain)[0]
+  expect board.count(:sound) == 0 and board.count(:loose) == 1
+}
+
+// A board that has a place just inside its lower face. It reaches `left` and `right` from there.
+fn board_on(place: Vec3, up: Bearing, left: Mm, right: Mm, thickness: Mm) -> Board {
+  across = space.toward(F64(up + 90))
+  [x, y] = [across, space.toward(F64(up))].map(direction => {
+    Mm.units((place.xy().dot(direction) * 100).floor().to_int() else panic("a place is finite"))
+  }) else panic("a section has two directions")
+
+  Board {
+    block: Block { top: y + thickness, right: x + right, bottom: -y, left: left - x },
+    upper_side: :top,
+    across,
+    up: space.toward(F64(up)),
+  }
+}
+
+// Follows a line out through a knot, and returns the last place on it that's in that knot.
+fn tip_of(index: Size, around: Int, share: F64, grain: Grain) -> (Vec3, Condition)? {
+  knot = grain.knots[index]
+  var reach = knot.end
+  while reach > knot.start {
+    place = place_in(knot, reach, around, share)
+    if grain.at(place) is :knot(found) and found.knot == index { return (place, found.condition) }
+    reach -= 0.03
+  }
+
+  none
+}
+
+type Percent = Int where 0 <= it <= 99
+
+test "a board that only grazes the tip of a stub still has its knot" (
+  sample: SampleTree,
+  around: Bearing,
+  percent: Percent,
+  turn: Bearing,
+) {
+  grain = sample.with_all_shed().grain()
+  for index, knot in grain.knots {
+    (place, condition) = tip_of(index, around, F64(percent) / 100, grain) else continue
+    for up in [knot.branch.facing, turn] {
+      for left in [Mm.units(0), 40] {
+        mark =
+          mark_of(knot, board_on(place, up, left, 40, 20), grain) else panic("the knot was missed")
+
+        expect F64(mark.span.from) <= place.z <= F64(mark.span.to)
+        expect condition == :sound or mark.condition == :loose
+      }
+    }
+  }
+}
+
+test "a stub is only marked at heights where the board has a ring that's old enough to hold it" (
+  sample: SampleTree,
+  around: Bearing,
+  percent: Percent,
+) {
+  grain = sample.with_all_shed().grain()
+  for knot in grain.knots {
+    healed = grain.tree.rings.depth_after(knot.branch.shed else panic("every branch was shed"))
+    for short_of_end in [0.1, 1, 3] {
+      place = place_in(knot, knot.end - short_of_end, around, F64(percent) / 100)
+      needle = board_on(place, 0, 0, 0.01, 0.01)
+      mark = mark_of(knot, needle, grain) else continue
+
+      // A mark is rounded outward, so its ends may be a little past the knot.
+      for end in [mark.span.from, mark.span.to] {
+        expect [-1.5, -1, -0.5, 0, 0.5, 1, 1.5].any(nudge => {
+          height = (F64(end) + nudge).clamp(0, grain.trunk.length)
+          grain.depth_at(Vec3.of(place.xy(), height)) < healed + 0.25
+        })
+      }
+    }
+  }
 }

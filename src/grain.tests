@@ -1,4 +1,4 @@
-import ./samples { SampleTree, grown }
+import ./samples { SampleTree, grown, place_in }
 import ./script { Bearing }
 import ./space { vec3 }
 
@@ -86,6 +86,42 @@ test "the wood beside a loose knot grew after the branch died" (sample: SampleTr
       expect grain.trunk.depth_at(place) >= grain.tree.rings.depth_after(died)
     }
   }
+}
+
+test "all across its width, a knot fills the rings up to the year it was shed, and no later one" (
+  sample: SampleTree,
+  around: Bearing,
+) {
+  grain = sample.with_all_shed().grain()
+  for knot in grain.knots {
+    for step in 1..100 {
+      for share in [0.0, 0.5, 0.99] {
+        reach = space.mix(knot.start, knot.end, F64(step) / 100)
+        match grain.at(place_in(knot, reach, around + 37 * step, share)) {
+          :knot(found) =>
+            expect grain.knots[found.knot].branch.shed is some(shed) and found.year <= shed
+          :wood(wood) => expect knot.branch.shed is some(shed) and wood.season.year > shed
+          :bark(_) | :air => {}
+        }
+      }
+    }
+  }
+}
+
+test "a stub that has healed over doesn't hide a knot that passes through its tip" {
+  grain = with_branch("\nbranch at 500 facing 70 diameter 60 rise 0 died 8 shed 8")
+  (living, stub) = (grain.knots[0], grain.knots[1])
+  var crossed = 0
+  for step in 1..400 {
+    place = living.axis_at(F64(step) / 5)
+    :knot(found) = grain.at(place) else panic("the living branch's knot has a hole in it")
+    if found.year > 8 and stub.influence_at(place)?.is_inside == true {
+      expect found.knot == 0
+      crossed += 1
+    }
+  }
+
+  expect crossed > 0
 }
 
 test "rings bend outward around a knot, and less the farther they are from it" {

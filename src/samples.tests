@@ -1,8 +1,10 @@
 // Generated trees for the tests of other modules.
 import ./branch { Rise }
 import ./grain { Grain }
+import ./knot { Knot }
 import ./rings { RingWidth }
 import ./script { Bearing }
+import ./space { Vec3 }
 import ./species { Species }
 import ./tree { Seed }
 import ./units
@@ -52,6 +54,15 @@ pub fn SampleTree.grain(self) -> Grain {
   grown(text)
 }
 
+pub fn SampleTree.with_all_shed(self) -> SampleTree {
+  var tree = self
+  for edit branch in tree.branches {
+    branch = SampleBranch { ..branch, dies: true, is_shed: true }
+  }
+
+  tree
+}
+
 fn SampleBranch.statement(self) -> Text {
   years = @years.sorted()
   var text =
@@ -63,4 +74,10 @@ fn SampleBranch.statement(self) -> Text {
 
 pub fn grown(description: Str) -> Grain {
   Grain(tree.parse(description) catch e { panic("{e.message}") })
+}
+
+// A place in a branch's shape, a share of the way from its axis to its edge.
+pub fn place_in(knot: Knot, reach: F64, degrees: Int, share: F64) -> Vec3 {
+  offset = space.toward(F64(degrees)) * (share * knot.radius_at(reach))
+  knot.axis_at(reach) + Vec3.of(knot.outward.perpendicular() * offset.x, offset.y * knot.stretch)
 }
