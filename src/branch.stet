@@ -29,6 +29,9 @@ pub fn Branch.condition_in(self, year: Year) -> Condition {
   if year <= last_alive { :sound } else { :loose }
 }
 
+// Whether this year's ring grew over the branch's stub, and so has none of its knot.
+pub fn Branch.is_healed_over_in(self, year: Year) -> Bool { @shed is some(last) and last < year }
+
 // How far the knot spreads above and below its axis.
 pub fn Branch.half_height(self) -> F64 {
   units.to_float(@diameter) / 2 / F64(@rise).to_radians().cos()

@@ -69,9 +69,10 @@ pub fn Grain.at(self, place: Vec3) -> Material {
 
   if not (0 <= place.z <= @trunk.length) { return :air }
 
-  (bend, inside) = @knots_at(place)
+  (bend, is_in_outline) = @bend_at(place)
   depth = @bent_depth(place, bend)
   season = @tree.rings.season_at(depth) else return @outside_the_wood(place, depth)
+  inside = if is_in_outline { @knot_at(place, season.year) } else { none }
   (index, influence) = inside else return :wood(Wood { depth, season, bend })
   :knot(KnotWood {
     knot: index,
@@ -86,7 +87,7 @@ pub fn Grain.at(self, place: Vec3) -> Material {
 pub fn Grain.depth_at(self, place: Vec3) -> F64 {
   require 0 <= place.z <= @trunk.length
 
-  @bent_depth(place, @knots_at(place).0)
+  @bent_depth(place, @bend_at(place).0)
 }
 
 fn Grain.bent_depth(self, place: Vec3, bend: F64) -> F64 {
@@ -96,19 +97,32 @@ fn Grain.bent_depth(self, place: Vec3, bend: F64) -> F64 {
   max(straight - bend, straight / 2)
 }
 
-// Returns how far all the knots bend the rings at a place, and the one that it's deepest inside.
-fn Grain.knots_at(self, place: Vec3) -> (F64, (Size, Influence)?) {
-  var squares = 0.0, inside: (Size, Influence)? = none, deepest = 0.0
+// Returns how far all the knots bend the rings at a place, and whether it's in any one's outline.
+fn Grain.bend_at(self, place: Vec3) -> (F64, Bool) {
+  var squares = 0.0, is_in_outline = false
   for index in @knots_by_band[band_of(place.z)] {
     influence = @knots[index].influence_at(place) else continue
     squares += influence.swelling * influence.swelling  // Swellings that meet merge smoothly.
+    if influence.is_inside { is_in_outline = true }
+  }
+
+  (squares.sqrt() * space.ease(0, calm_height, place.z), is_in_outline)
+}
+
+// Returns the knot that a place is deepest inside, of those that reach the ring that it's in.
+fn Grain.knot_at(self, place: Vec3, year: Year) -> (Size, Influence)? {
+  var inside: (Size, Influence)? = none, deepest = 0.0
+  for index in @knots_by_band[band_of(place.z)] {
+    if @knots[index].branch.is_healed_over_in(year) { continue }
+
+    influence = @knots[index].influence_at(place) else continue
     if influence.is_inside and influence.radius - influence.from_axis > deepest {
       inside = (index, influence)
       deepest = influence.radius - influence.from_axis
     }
   }
 
-  (squares.sqrt() * space.ease(0, calm_height, place.z), inside)
+  inside
 }
 
 fn Grain.outside_the_wood(self, place: Vec3, depth: F64) -> Material {

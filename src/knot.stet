@@ -2,6 +2,9 @@
 //
 // A knot is a cone that widens while its branch lives, and then a cylinder. Places along it are
 // given by their "reach": how far out from the pith they are, not counting the rise.
+//
+// That outline has a flat end, but rings curve. So a shed branch's knot is only the part of it
+// that's in the rings up to the year of shedding.
 import ./branch { Branch }
 import ./rings { Rings }
 import ./space { Vec2, Vec3, ease, mix }
@@ -90,8 +93,8 @@ pub fn Knot.heights(self) -> (F64, F64) {
 pub data Influence {
   swelling: F64,  // How far it pushes the rings outward.
   from_axis: F64,
-  radius: F64,  // The knot's own radius here.
-  is_inside: Bool,
+  radius: F64,      // The knot's own radius here.
+  is_inside: Bool,  // Inside the outline, whichever ring that's in.
 }
 
 pub fn Knot.influence_at(self, place: Vec3) -> Influence? {
