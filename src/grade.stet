@@ -4,7 +4,7 @@ import ./board { Board }
 import ./branch { Condition }
 import ./grain { Grain }
 import ./knot { Knot }
-import ./space { Vec2, Vec3, mix, vec2 }
+import ./patch
 import ./spans { Span }
 
 // Where a knot passes through a board. It's loose if it's loose anywhere in that board.
@@ -93,31 +93,24 @@ fn ring_angles(board: Board, grain: Grain) -> List<F64> {
   })
 }
 
-// Knots are followed outward in slices this thick. Each slice is taken to be a little larger than
-// it is, so that none of a knot can slip between two.
-const slice_thickness = 0.25
-
 fn mark_of(knot: Knot, board: Board, grain: Grain) -> KnotMark? {
   // A board's knot is never loose unless the dead branch stayed on the tree into a later year.
   claim if result is some(mark) and mark.condition == :loose {
     knot.branch.died is some(died) and not (knot.branch.shed is some(shed) and shed <= died)
   }
 
-  var low = F64.infinity(), high = 0.0, condition = Condition.sound, reach = knot.start
-  while reach < knot.end {
-    for upright in uprights_in_board(knot, reach, board) {
+  var low = F64.infinity(), high = 0.0, condition = Condition.sound
+  for slice in patch.along(knot, board) {
+    for upright in slice.uprights() {
       if upright.low > grain.trunk.length { continue }
 
-      for height in [upright.low, (upright.low + upright.high) / 2, upright.high] {
-        place = board.place_in_log(upright.point, height.clamp(0, grain.trunk.length))
-        season = grain.tree.rings.season_at(grain.depth_at(place)) else continue
+      for depth in upright.depths(board, grain) {
+        season = grain.tree.rings.season_at(depth) else continue
         low = min(low, upright.low)
         high = max(high, upright.high)
         if knot.branch.condition_in(season.year) == :loose { condition = :loose }
       }
     }
-
-    reach += slice_thickness
   }
 
   if low > high { return none }
@@ -125,41 +118,4 @@ fn mark_of(knot: Knot, board: Board, grain: Grain) -> KnotMark? {
     span: Span { from: whole_mm(low, grain), to: whole_mm(high.ceil(), grain) },
     condition,
   }
-}
-
-// A line through a knot along the log, at one point of a board's section.
-data Upright { point: Vec2, low: F64, high: F64 }
-
-// A slice of a knot is an upright ellipse. This returns lines through the part of it that's in the
-// board, including the tallest, or nothing if it misses the board.
-fn uprights_in_board(knot: Knot, reach: F64, board: Board) -> List<Upright> {
-  axis = knot.axis_at(reach)
-  center = board.in_section(axis.xy())
-  sideways = board.in_section(knot.outward.perpendicular())
-  radius = knot.radius_at(reach + slice_thickness)
-
-  var first = -radius, last = radius
-  for dimension in 0..2 {
-    near = board.low_corner().component(dimension) - center.component(dimension) - slice_thickness
-    far = board.high_corner().component(dimension) - center.component(dimension) + slice_thickness
-    pace = sideways.component(dimension)
-    if pace == 0 {
-      if near > 0 or far < 0 { return [] }
-    } else {
-      first = max(first, min(near / pace, far / pace))
-      last = min(last, max(near / pace, far / pace))
-    }
-  }
-
-  if first > last { return [] }
-
-  offsets = [0.0.clamp(first, last), first, mix(first, last, 0.3), mix(first, last, 0.7), last]
-  offsets.map(offset => {
-    half_height = max(radius * radius - offset * offset, 0).sqrt() * knot.stretch
-    Upright {
-      point: (center + sideways * offset).max(board.low_corner()).min(board.high_corner()),
-      low: axis.z - half_height,
-      high: axis.z + knot.slope * slice_thickness + half_height,
-    }
-  })
 }

@@ -2,6 +2,7 @@ import ./cuts
 import ./mill { Block }
 import ./samples { SampleTree, grown, place_in }
 import ./script { Bearing }
+import ./space { Vec3, vec2 }
 import ./units { Mm }
 
 // Twenty rings of 5 mm.
