@@ -4,7 +4,8 @@ import ./board { Board }
 import ./branch { Condition }
 import ./grain { Grain }
 import ./knot { Knot }
-import ./patch
+import ./patch { Extent }
+import ./rings { Year }
 import ./spans { Span }
 
 // Where a knot passes through a board. It's loose if it's loose anywhere in that board.
@@ -99,23 +100,54 @@ fn mark_of(knot: Knot, board: Board, grain: Grain) -> KnotMark? {
     knot.branch.died is some(died) and not (knot.branch.shed is some(shed) and shed <= died)
   }
 
-  var low = F64.infinity(), high = 0.0, condition = Condition.sound
+  (extent, condition) = if knot.branch.shed is some(shed) {
+    trace_stub(knot, shed, board, grain)
+  } else {
+    trace_to_bark(knot, board, grain)
+  }
+
+  if extent.low > extent.high { return none }
+  KnotMark {
+    span: Span { from: whole_mm(extent.low, grain), to: whole_mm(extent.high.ceil(), grain) },
+    condition,
+  }
+}
+
+// The knot of a branch that was never shed fills its outline as far as there's wood.
+fn trace_to_bark(knot: Knot, board: Board, grain: Grain) -> (Extent, Condition) {
+  var extent = Extent {}, condition = Condition.sound
   for slice in patch.along(knot, board) {
     for upright in slice.uprights() {
       if upright.low > grain.trunk.length { continue }
 
       for depth in upright.depths(board, grain) {
         season = grain.tree.rings.season_at(depth) else continue
-        low = min(low, upright.low)
-        high = max(high, upright.high)
+        extent.add(upright.low, upright.high)
         if knot.branch.condition_in(season.year) == :loose { condition = :loose }
       }
     }
   }
 
-  if low > high { return none }
-  KnotMark {
-    span: Span { from: whole_mm(low, grain), to: whole_mm(high.ceil(), grain) },
-    condition,
+  (extent, condition)
+}
+
+// A stub only fills its outline up to the year that it was shed.
+fn trace_stub(knot: Knot, shed: Year, board: Board, grain: Grain) -> (Extent, Condition) {
+  healed = grain.tree.rings.depth_after(shed)
+  var slices = patch.along(knot, board), extent = Extent {}
+
+  // A few slices find most of the extent, and then most of the others have nothing to add.
+  for stride in [256, 16, 1] {
+    for index in 0..slices.size by stride {
+      slices[index].add_heights_within(healed, grain, edit extent)
+    }
   }
+
+  if knot.branch.condition_in(shed) == :sound { return (extent, :sound) }
+
+  // The dead stub's rings may be too thin to land on. But the outline is all in one piece, so if it
+  // goes from the knot into any ring after the branch's death, then it passes through one of them.
+  if patch.at(knot.end, knot, board) is some(end) { slices.push(end) }
+  outlived = slices.last_where(slice => slice.reaches(knot.death_depth, grain))
+  (extent, if outlived is none { :sound } else { :loose })
 }

@@ -134,6 +134,12 @@ test "a stub is loose even if it only stood dead for one very thin ring" {
   expect board.count(:sound) == 0 and board.count(:loose) == 1
 }
 
+test "a stub that leaves the top of the log while it's alive is sound" {
+  branch = "branch at 980 facing 0 diameter 10 rise 45 died 12 shed 16"
+  board = graded(branch, "cut left at 10\nsaw left 20")[0]
+  expect board.count(:sound) == 1 and board.count(:loose) == 0
+}
+
 // A board that has a place just inside its lower face. It reaches `left` and `right` from there.
 fn board_on(place: Vec3, up: Bearing, left: Mm, right: Mm, thickness: Mm) -> Board {
   across = space.toward(F64(up + 90))

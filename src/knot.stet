@@ -30,7 +30,7 @@ pub type Knot {
   pub readonly end: F64 = 0,
   // The part of the ring record that the branch lived through.
   birth_depth: F64,
-  death_depth: F64,
+  pub readonly death_depth: F64,
 }
 
 pub fn Knot.new(branch: Branch, rings: Rings, trunk: Trunk) -> Knot {

@@ -9,7 +9,7 @@ import ./space { Vec2, mix }
 // it is, so that none of a knot can slip between two.
 const slice_thickness = 0.25
 
-// A slice of a knot is an upright ellipse, and this is the part of one that's in a board.
+// A slice of a knot is an upright ellipse, and this is some or all of the part that's in a board.
 pub type Patch {
   board: Board,
   center: Vec2,  // Where the knot's axis is in the board's section.
@@ -20,6 +20,8 @@ pub type Patch {
   stretch: F64,
   first: F64,  // How far it runs to each side of the axis.
   last: F64,
+  below: F64 = 0,  // The shares of the ellipse's height that are left out, below it and above it.
+  above: F64 = 0,
 }
 
 // The patches of all of a knot's slices that meet a board, from the pith outward.
@@ -34,7 +36,7 @@ pub fn along(knot: Knot, board: Board) -> List<Patch> {
 }
 
 // Returns none if the slice at this reach misses the board.
-fn at(reach: F64, knot: Knot, board: Board) -> Patch? {
+pub fn at(reach: F64, knot: Knot, board: Board) -> Patch? {
   axis = knot.axis_at(reach)
   center = board.in_section(axis.xy())
   sideways = board.in_section(knot.outward.perpendicular())
@@ -81,10 +83,11 @@ pub fn Patch.uprights(self) -> [Upright; 5] {
   ]
   arrays.map(offsets, offset => {
     half_height = max(@radius * @radius - offset * offset, 0).sqrt() * @stretch
+    (low, high) = (@height - half_height, @height + @climb + half_height)
     Upright {
       point: (@center + @sideways * offset).max(@board.low_corner()).min(@board.high_corner()),
-      low: @height - half_height,
-      high: @height + @climb + half_height,
+      low: mix(low, high, @below),
+      high: mix(high, low, @above),
     }
   })
 }
@@ -94,4 +97,69 @@ pub fn Upright.depths(self, board: Board, grain: Grain) -> [F64; 3] {
   arrays.map([@low, (@low + @high) / 2, @high], height => {
     grain.depth_at(board.place_in_log(@point, height.clamp(0, grain.trunk.length)))
   })
+}
+
+// Whether any of it that's below the top of the log is seen to be at this depth or beyond.
+pub fn Patch.reaches(self, depth: F64, grain: Grain) -> Bool {
+  @uprights().any(upright => {
+    upright.low <= grain.trunk.length and upright.depths(@board, grain).any(seen => seen >= depth)
+  })
+}
+
+// The least and the greatest of the depths on all of its uprights.
+fn Patch.depths(self, grain: Grain) -> (F64, F64) {
+  var least = F64.infinity(), greatest = 0.0
+  for upright in @uprights() {
+    for depth in upright.depths(@board, grain) {
+      least = min(least, depth)
+      greatest = max(greatest, depth)
+    }
+  }
+
+  (least, greatest)
+}
+
+// A stretch of heights, which is empty until something is added to it.
+pub data Extent { low: F64 = F64.infinity(), high: F64 = 0 }
+
+pub fn Extent.add(edit self, low: F64, high: F64) {
+  @low = min(@low, low)
+  @high = max(@high, high)
+}
+
+// Wood that's this close outside a ring is taken to be in it, for the same reason that slices are
+// taken to be larger than they are.
+const ring_margin = 0.1
+
+// Adds the heights at which the patch is in rings up to a depth. A ring's edge may cross it, or dip
+// into it between the places that are looked at, and then each quarter gets a closer look.
+pub fn Patch.add_heights_within(self, depth: F64, grain: Grain, edit found: Extent) {
+  var own = Extent {}
+  for upright in @uprights() {
+    if upright.low <= grain.trunk.length { own.add(upright.low, upright.high) }
+  }
+
+  if found.low <= own.low and own.high <= found.high { return }
+
+  // Rings are smooth, so they're taken to dip by no more than they're seen to vary.
+  (least, greatest) = @depths(grain)
+  if least - (greatest - least) >= depth { return }
+
+  is_small = own.high - own.low <= slice_thickness
+  if greatest < depth + ring_margin or (is_small and least < depth + ring_margin) {
+    return found.add(own.low, own.high)
+  }
+
+  for quarter in @quarters() { quarter.add_heights_within(depth, grain, edit found) }
+}
+
+fn Patch.quarters(self) -> [Patch; 4] {
+  middle = (@first + @last) / 2
+  half = (1 - @below - @above) / 2
+  [
+    Patch { ..self, last: middle, above: @above + half },
+    Patch { ..self, last: middle, below: @below + half },
+    Patch { ..self, first: middle, above: @above + half },
+    Patch { ..self, first: middle, below: @below + half },
+  ]
 }
