@@ -147,7 +147,7 @@ fn trace_stub(knot: Knot, shed: Year, board: Board, grain: Grain) -> (Extent, Co
 
   // The dead stub's rings may be too thin to land on. But the outline is all in one piece, so if it
   // goes from the knot into any ring after the branch's death, then it passes through one of them.
-  if patch.at(knot.end, knot, board) is some(end) { slices.push(end) }
+  slices.append(patch.at_end(knot, board))
   outlived = slices.last_where(slice => slice.reaches(knot.death_depth, grain))
   (extent, if outlived is none { :sound } else { :loose })
 }

@@ -191,6 +191,26 @@ test "a board that only grazes the tip of a stub still has its knot" (
   }
 }
 
+test "a stub is loose if the dead ring only bulges into the rim of its end" {
+  (tree, around, up) = each(
+    (
+      "seed 626\nlean 22 toward 321\nbranch at 229 facing 98 diameter 75 rise 45 died 37 shed 38",
+      156,
+      297,
+    ),
+    (
+      "seed 804\nlean 12 toward 231\nbranch at 482 facing 129 diameter 88 rise 32 died 24 shed 25",
+      207,
+      283,
+    ),
+  )
+
+  grain = grown("length 600\ntaper 0\nyears 30 good\nyears 10 fair\n{tree}")
+  (place, condition) = tip_of(0, around, 0.995, grain) else panic("the line is in the knot")
+  expect condition == :loose
+  expect mark_of(grain.knots[0], board_on(place, up, 80, 80, 20), grain)?.condition == :loose
+}
+
 test "a stub is only marked at heights where the board has a ring that's old enough to hold it" (
   sample: SampleTree,
   around: Bearing,

@@ -35,8 +35,16 @@ pub fn along(knot: Knot, board: Board) -> List<Patch> {
   patches
 }
 
+// The very end of a knot, where it's deepest in the rings, in 64 patches for a close look.
+pub fn at_end(knot: Knot, board: Board) -> List<Patch> {
+  var patches = List<Patch>()
+  if at(knot.end, knot, board) is some(whole) { patches.push(whole) }
+  for _ in 0..3 { patches = patches.flat_map(patch => patch.quarters()) }
+  patches
+}
+
 // Returns none if the slice at this reach misses the board.
-pub fn at(reach: F64, knot: Knot, board: Board) -> Patch? {
+fn at(reach: F64, knot: Knot, board: Board) -> Patch? {
   axis = knot.axis_at(reach)
   center = board.in_section(axis.xy())
   sideways = board.in_section(knot.outward.perpendicular())
@@ -153,7 +161,7 @@ pub fn Patch.add_heights_within(self, depth: F64, grain: Grain, edit found: Exte
   for quarter in @quarters() { quarter.add_heights_within(depth, grain, edit found) }
 }
 
-fn Patch.quarters(self) -> [Patch; 4] {
+fn Patch.quarters(self) -> List<Patch> {
   middle = (@first + @last) / 2
   half = (1 - @below - @above) / 2
   [
