@@ -18,6 +18,7 @@
 4. A knot is called loose only where the trunk grew around a branch that was already dead.
 5. A length that's called knot-free has no knot in it.
 6. Every board is shown once, sorted by ring angle and then by longest knot-free length.
+7. A knot lies in no ring later than the year that its branch was shed, anywhere across its width.
 
 ## Other rules
 - A good, fair or lean year is 5, 3 or 1.2 mm wide, give or take a quarter by the seed. Widths are
@@ -33,7 +34,8 @@
   numbered. Wood narrower than a 64th of the piece may be missed. Cuts that make no board are
   refused.
 - Both faces of a board are seen from the same side, the top or the left, so that neighbors line up.
-- A board's knot counts as loose if it's loose anywhere in that board.
+- A board's knot counts as loose if it's loose anywhere in that board. A board that misses a knot
+  by a few tenths of a millimeter may be counted as having it.
 - A clear length has wood on both faces, judged every 10 mm, though its edges may have bark. A knot
   that's buried between the faces ends it too. It's in whole millimeters, and errs on the short
   side.

@@ -46,7 +46,8 @@ with its base toward you. Only `length` and some years are needed.
 A whorl is several like branches, evenly spaced. Any of a branch's last four parts can be left out.
 `rise` is how many degrees it points upward (20 by default). It's `born` when the tree reaches that
 height, unless you give a later year. `died` is its last living year, and `shed` is the last year
-before the trunk healed over its stub.
+before the trunk healed over its stub. A branch that was pruned alive, as in `died 15 shed 15`,
+leaves a knot that's sound all the way to its tip.
 
 ## A cuts file
 A side is top, bottom, left or right, and a distance is from the pith at the base, toward that side.
@@ -70,8 +71,10 @@ A side is top, bottom, left or right, and a distance is from the pith at the bas
   kerf apart, that a board has the thickness asked for, and that the next face is exactly one kerf
   behind it. That the pictures of those faces show the same wood is only tested, pixel for pixel.
 - **Loose knots.** It's proved that a place in a knot is loose just when the ring that was found
-  there grew after the branch died. Finding that ring, and counting a board's knots, are only
-  tested.
+  there grew after the branch died, and that no place is in a knot if that ring grew after the
+  branch was shed. It's also proved that a board's knot is never graded loose if its branch never
+  died, or was shed in the year that it died. Finding that ring, and finding and counting a board's
+  knots, are only tested.
 - **Clear length.** It's proved to be the longest stretch that misses all the knots and missing wood
   that were found in the board. Finding them is only tested.
 - **Order.** It's proved that sorting keeps every board once, by ring angle and then clear length.

@@ -15,7 +15,7 @@ pub data Branch {
   diameter: Diameter,  // At its thickest.
   born: Year,
   died: Year?,  // The last year that it was alive.
-  shed: Year?,  // The last year that its dead stub stuck out, before the trunk healed over.
+  shed: Year?,  // The last year that it or its stub stuck out, before the trunk healed over.
 }
 
 // A living branch's wood is joined to the trunk's. A dead one is only surrounded by it.
