@@ -1,5 +1,4 @@
 // Where a knot's outline passes through a board, one thin slice at a time.
-import arrays
 import ./board { Board }
 import ./grain { Grain }
 import ./knot { Knot }
@@ -81,7 +80,7 @@ fn at(reach: F64, knot: Knot, board: Board) -> Patch? {
 pub data Upright { point: Vec2, low: F64, high: F64 }
 
 // Lines through the patch, including the tallest.
-pub fn Patch.uprights(self) -> [Upright; 5] {
+pub fn Patch.uprights(self) -> List<Upright> {
   offsets = [
     0.0.clamp(@first, @last),
     @first,
@@ -89,7 +88,7 @@ pub fn Patch.uprights(self) -> [Upright; 5] {
     mix(@first, @last, 0.7),
     @last,
   ]
-  arrays.map(offsets, offset => {
+  offsets.map(offset => {
     half_height = max(@radius * @radius - offset * offset, 0).sqrt() * @stretch
     (low, high) = (@height - half_height, @height + @climb + half_height)
     Upright {
@@ -101,8 +100,8 @@ pub fn Patch.uprights(self) -> [Upright; 5] {
 }
 
 // The depths in the ring record at its ends and its middle.
-pub fn Upright.depths(self, board: Board, grain: Grain) -> [F64; 3] {
-  arrays.map([@low, (@low + @high) / 2, @high], height => {
+pub fn Upright.depths(self, board: Board, grain: Grain) -> List<F64> {
+  [@low, (@low + @high) / 2, @high].map(height => {
     grain.depth_at(board.place_in_log(@point, height.clamp(0, grain.trunk.length)))
   })
 }
