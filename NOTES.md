@@ -36,6 +36,8 @@
 - A sawn piece with no wood on one of its faces is a slab, which is counted but not listed or
   numbered. Wood narrower than a 64th of the piece may be missed. Cuts that make no board are
   refused.
+- A piece that the saw has used up gives no more boards, from any side. Asking for one is refused,
+  and `x all` takes none.
 - Both faces of a board are seen from the same side, the top or the left, so that neighbors line up.
 - A board's knot counts as loose if it's loose anywhere in that board. A board that misses a knot
   by a few tenths of a millimeter may be counted as having it.

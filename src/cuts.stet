@@ -102,9 +102,7 @@ fn Sawyer.cut(edit self, edit statement: Statement) {
 fn Sawyer.saw(edit self, edit statement: Statement) {
   side = read_side(edit statement)
   if statement.accept("rest") {
-    rest = @mill.on_carriage().thickness(side)
-    if rest <= 0 { fail statement.mistake("nothing is left of this piece") }
-    return @saw_one(side, rest, statement)
+    return @saw_one(side, @mill.on_carriage().thickness(side), statement)
   }
 
   thickness = statement.length("a thickness", 1, max_distance)
@@ -119,9 +117,10 @@ fn Sawyer.saw(edit self, edit statement: Statement) {
 }
 
 fn Sawyer.saw_one(edit self, side: Side, thickness: Mm, statement: Statement) {
+  if @mill.on_carriage().is_empty() { fail statement.mistake("nothing is left of this piece") }
   if @mill.saw_board(side, thickness) { return }
 
-  left = units.show(max(@mill.on_carriage().thickness(side), 0))
+  left = units.show(@mill.on_carriage().thickness(side))
   fail statement.mistake(
     "a {units.show(thickness)} mm board won't fit in the {left} mm that's left"
   )

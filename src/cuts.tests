@@ -59,6 +59,18 @@ test "cuts that can't be made are refused" {
   expect complaint(each("", "saw top 30")) == "these cuts make no boards"
 }
 
+test "a piece that the saw has used up gives no boards from its other sides" {
+  used_up = each(
+    "cut top at 20\ncut bottom at 20\nsaw top rest",
+    "cut top at 20\ncut bottom at 20\nsaw top 37",
+    "cut top at 20\nsaw top 10\ncut top at 6 as dust\nload dust",
+  )
+
+  expect complaint("{used_up}\nsaw left {each("20", "20 x 5", "rest")}")
+    == "{used_up.lines().size + 1}: nothing is left of this piece"
+  expect sawn("{used_up}\nsaw left 20 x all") == sawn(used_up)
+}
+
 type Distance = Int where -120 <= it <= 120
 type Thickness = Int where 10 <= it <= 60
 type Name = a | b | log

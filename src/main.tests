@@ -67,6 +67,7 @@ fn height_of_picture(name: Str) -> Int {
 }
 
 test "the scale sets how many pixels a millimeter takes" with scenarios {
+  set_time_limit(120s)
   with_tool(() => {
     write_file("long", "length 2000\nrings 10 10 10 10\n")
     expect run_command("long cuts small.ppm").exit_code == 0

@@ -32,6 +32,9 @@ pub fn Block.face(self, side: Side) -> Mm {
 // The distance from this face to the opposite one. It's 0 or less if the saw has left nothing.
 pub fn Block.thickness(self, side: Side) -> Mm { @face(side) + @face(opposite(side)) }
 
+// Whether the saw has left nothing of it. It may still have a thickness in the other direction.
+pub fn Block.is_empty(self) -> Bool { @thickness(:top) <= 0 or @thickness(:left) <= 0 }
+
 fn Block.with_face(self, side: Side, distance: Mm) -> Block {
   match side {
     :top => Block { ..self, top: distance }
@@ -40,6 +43,8 @@ fn Block.with_face(self, side: Side, distance: Mm) -> Block {
     :left => Block { ..self, left: distance }
   }
 }
+
+spec fn is_solid(block: Block) -> Bool { -block.bottom < block.top and -block.left < block.right }
 
 spec fn are_apart(a: Block, b: Block, gap: Mm) -> Bool {
   a.top + gap <= -b.bottom
@@ -65,6 +70,8 @@ pub type Mill {
   claim every i in 0..@pieces.size {
     every j in 0..i { are_apart(@pieces[i].block, @pieces[j].block, @kerf) }
   }
+  // No board is made of sawdust.
+  claim every piece in @pieces { piece.board_from is none or is_solid(piece.block) }
 
 pub fn Mill.new(log: Block, kerf: Kerf) -> Mill {
   Mill { kerf, pieces: [Piece { block: log }], loaded: 0 }
@@ -99,7 +106,8 @@ pub fn Mill.cut(edit self, side: Side, distance: Mm) -> Size? {
 // Takes a board off one side of the loaded piece. Returns false if there isn't that much left.
 pub fn Mill.saw_board(edit self, side: Side, thickness: Mm) -> Bool {
   require thickness > 0
-  claim result == (thickness <= (old @on_carriage()).thickness(side))
+  claim result
+    == (not (old @on_carriage()).is_empty() and thickness <= (old @on_carriage()).thickness(side))
   claim @pieces.size == old @pieces.size + if result { 1 } else { 0 }
 
   // The board has the face that was showing and the thickness that was asked for. The face that's
@@ -112,7 +120,7 @@ pub fn Mill.saw_board(edit self, side: Side, thickness: Mm) -> Bool {
   }
 
   block = @on_carriage()
-  if thickness > block.thickness(side) { return false }
+  if block.is_empty() or thickness > block.thickness(side) { return false }
   @split(side, block.face(side) - thickness - @kerf, side)
   true
 }
@@ -120,6 +128,8 @@ pub fn Mill.saw_board(edit self, side: Side, thickness: Mm) -> Bool {
 fn Mill.split(edit self, side: Side, distance: Mm, board_from: Side?) {
   proved require distance <= @on_carriage().face(side)
   proved require -(distance + @kerf) <= @on_carriage().face(opposite(side))
+  proved require board_from is none
+    or (is_solid(@on_carriage()) and distance + @kerf < @on_carriage().face(side))
 
   block = @on_carriage()
   @pieces[@loaded].block = block.with_face(side, distance)
