@@ -18,6 +18,7 @@ pub data Board {
 
 pub fn Board.new(block: Block, sawn_from: Side, carriage: Carriage) -> Board {
   claim result.thickness() == block.thickness(sawn_from)
+  claim result.is_square_to(carriage) and result.on_carriage() == block
 
   match sawn_from {
     :top | :bottom => Board {
@@ -33,6 +34,19 @@ pub fn Board.new(block: Block, sawn_from: Side, carriage: Carriage) -> Board {
       up: carriage.toward(:left),
     }
   }
+}
+
+// Whether its directions in the log are those of the carriage's sides.
+pub spec fn Board.is_square_to(self, carriage: Carriage) -> Bool {
+  @upper_side is :top | :left
+    and identical(@up, carriage.toward(@upper_side))
+    and identical(@across, carriage.toward(if @upper_side == :top { :right } else { :top }))
+}
+
+// The room that it took on the carriage, before it was laid flat.
+pub spec fn Board.on_carriage(self) -> Block {
+  if @upper_side == :top { return @block }
+  Block { top: @block.right, right: @block.bottom, bottom: @block.left, left: @block.top }
 }
 
 pub fn Board.thickness(self) -> Mm { @block.thickness(:top) }

@@ -1,13 +1,14 @@
 // How the log lies on the carriage, and how much room it takes there.
 import ./grain { Grain }
 import ./mill { Block, Side }
+import ./script { Bearing }
 import ./space { Vec2, Vec3 }
 import ./units { Mm }
 
 // The log has been rolled `turn` degrees clockwise, and `bounds` holds all of its wood.
-pub data Carriage { turn: Int, bounds: Block }
+pub data Carriage { turn: Bearing, bounds: Block }
 
-pub fn Carriage.new(grain: Grain, turn: Int) -> Carriage {
+pub fn Carriage.new(grain: Grain, turn: Bearing) -> Carriage {
   outline = outline_of(grain)
   Carriage {
     turn,
@@ -23,7 +24,7 @@ pub fn Carriage.new(grain: Grain, turn: Int) -> Carriage {
 // The direction in the log that faces one side of the carriage.
 pub fn Carriage.toward(self, side: Side) -> Vec2 { direction(side, @turn) }
 
-fn direction(side: Side, turn: Int) -> Vec2 { space.toward(F64(side.bearing - turn)) }
+fn direction(side: Side, turn: Bearing) -> Vec2 { space.toward(F64(side.bearing - turn)) }
 
 fn farthest(outline: [Vec2], toward: Vec2) -> Mm {
   var most = 0.0

@@ -1,5 +1,4 @@
 import ./samples { SampleTree, grown }
-import ./script { Bearing }
 
 test "no wood sticks out of the bounds" (sample: SampleTree, turn: Bearing) {
   grain = sample.grain()

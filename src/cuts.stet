@@ -2,8 +2,8 @@
 import ./board { Board }
 import ./carriage { Carriage }
 import ./grain { Grain }
-import ./mill { Kerf, Mill, Side }
-import ./script { Statement }
+import ./mill { Kerf, Mill, Side, are_apart, is_behind, is_solid }
+import ./script { Bearing, Statement }
 import ./units { Mm }
 
 const usual_kerf: Kerf = 3
@@ -11,23 +11,34 @@ const usual_kerf: Kerf = 3
 // This is more than the width of any log that a tree file can describe.
 const max_distance: Mm = 20_000
 
-pub data Sawing {
-  carriage: Carriage,
-  kerf: Kerf,
-  boards: List<Board>,  // In the order that they were sawn.
-  slabs: Size,  // How many pieces were sawn as boards, but missed the wood on one face or both.
+pub type Sawing {
+  pub readonly carriage: Carriage,
+  pub readonly kerf: Kerf,
+  pub readonly boards: List<Board>,  // In the order that they were sawn.
+  // How many pieces were sawn as boards, but missed the wood on one face or both.
+  pub readonly slabs: Size,
 }
+  claim every board in @boards { board.is_square_to(@carriage) and is_solid(board.block) }
+  // No wood is in two boards: there's always room for the saw between them.
+  claim every i in 0..@boards.size {
+    every j in 0..i {
+      are_apart(@boards[i].on_carriage(), @boards[j].on_carriage(), @kerf)
+    }
+  }
 
 // The mill, and the names that the file has given to its pieces.
 type Sawyer { mill: Mill, pieces_by_name: Map<Text, Size> }
 
 pub fn saw(text: Str, grain: Grain) -> Sawing {
-  var statements = script.statements(text), kerf: Kerf? = none, turn: Int? = none, setup_lines = 0
+  var statements = script.statements(text)
+  var kerf: Kerf? = none
+  var turn: Bearing? = none
+  var setup_lines = 0
   for edit statement in statements {
     if kerf is none and statement.accept("kerf") {
       kerf = Kerf(statement.length("a kerf", 0, 20))
     } else if turn is none and statement.accept("turn") {
-      turn = Int(statement.bearing())
+      turn = statement.bearing()
     } else {
       break
     }
@@ -47,6 +58,29 @@ pub fn saw(text: Str, grain: Grain) -> Sawing {
 }
 
 fn collect_boards(mill: Mill, carriage: Carriage, grain: Grain) -> Sawing {
+  // Each board is just where the mill sawed one, and only slabs are left out.
+  claim if succeeds {
+    result.kerf == mill.kerf
+      and result.boards.size + result.slabs
+        == mill.pieces.count(piece => piece.board_from is not none)
+  }
+
+  claim if succeeds {
+    every board in result.boards {
+      any piece in mill.pieces {
+        piece.board_from is not none and board.on_carriage() == piece.block
+      }
+    }
+  }
+
+  claim if succeeds {
+    every piece in mill.pieces {
+      if piece.board_from is some(side) and not Board(piece.block, side, carriage).is_slab(grain) {
+        any board in result.boards { board.on_carriage() == piece.block }
+      }
+    }
+  }
+
   sawn = mill.pieces.filter_map(piece => Board(piece.block, try piece.board_from, carriage))
   boards = sawn.filter(board => not board.is_slab(grain))
   if boards.is_empty() {
@@ -61,7 +95,7 @@ type Keyword = cut | saw | load | kerf | turn
 fn Sawyer.obey(edit self, edit statement: Statement) {
   match statement.read("one of kerf, turn, cut, saw, load", Keyword.from_name) {
     :cut => @cut(edit statement)
-    :saw => @saw(edit statement)
+    :saw => @saw(read_side(edit statement), edit statement)
     :load => {
       names = @pieces_by_name.keys().join(" or ")
       piece = statement.read("a piece's name ({names})", name => @pieces_by_name.get(name))
@@ -99,8 +133,10 @@ fn Sawyer.cut(edit self, edit statement: Statement) {
 }
 
 // saw SIDE rest, or saw SIDE THICKNESS [x COUNT | x all]
-fn Sawyer.saw(edit self, edit statement: Statement) {
-  side = read_side(edit statement)
+fn Sawyer.saw(edit self, side: Side, edit statement: Statement) {
+  // Only the kerf is lost behind each board.
+  claim are_a_run(@mill, old @mill.pieces.size, side)
+
   if statement.accept("rest") {
     return @saw_one(side, @mill.on_carriage().thickness(side), statement)
   }
@@ -109,10 +145,25 @@ fn Sawyer.saw(edit self, edit statement: Statement) {
   if not statement.accept("x") { return @saw_one(side, thickness, statement) }
 
   if statement.accept("all") {
-    while @mill.saw_board(side, thickness) {}
+    while @mill.saw_board(side, thickness) {
+      invariant are_a_run(@mill, old @mill.pieces.size, side)
+    }
   } else {
     count = statement.whole_number("'all' or a number of boards", 1, 20_000)
-    for _ in 0..count { @saw_one(side, thickness, statement) }
+    for _ in 0..count {
+      invariant are_a_run(@mill, old @mill.pieces.size, side)
+
+      @saw_one(side, thickness, statement)
+    }
+  }
+}
+
+// Whether each piece from `first` on has the next exactly a kerf behind it. Behind the last is the
+// piece on the carriage.
+spec fn are_a_run(mill: Mill, first: Size, side: Side) -> Bool {
+  every i in first..mill.pieces.size {
+    next = if i + 1 < mill.pieces.size { i + 1 } else { mill.loaded }
+    is_behind(mill.pieces[next].block, mill.pieces[i].block, side, mill.kerf)
   }
 }
 

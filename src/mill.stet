@@ -44,13 +44,29 @@ fn Block.with_face(self, side: Side, distance: Mm) -> Block {
   }
 }
 
-spec fn is_solid(block: Block) -> Bool { -block.bottom < block.top and -block.left < block.right }
+pub spec fn is_solid(block: Block) -> Bool {
+  -block.bottom < block.top and -block.left < block.right
+}
 
-spec fn are_apart(a: Block, b: Block, gap: Mm) -> Bool {
+pub spec fn are_apart(a: Block, b: Block, gap: Mm) -> Bool {
   a.top + gap <= -b.bottom
     or b.top + gap <= -a.bottom
     or a.right + gap <= -b.left
     or b.right + gap <= -a.left
+}
+
+// Whether `next` is exactly `gap` behind `first`, as seen from a side, with their edges in line.
+pub spec fn is_behind(next: Block, first: Block, side: Side, gap: Mm) -> Bool {
+  match side {
+    :top =>
+      next.top + gap == -first.bottom and next.left == first.left and next.right == first.right
+    :bottom =>
+      next.bottom + gap == -first.top and next.left == first.left and next.right == first.right
+    :left =>
+      next.left + gap == -first.right and next.top == first.top and next.bottom == first.bottom
+    :right =>
+      next.right + gap == -first.left and next.top == first.top and next.bottom == first.bottom
+  }
 }
 
 // The thickness of the wood that the saw turns to dust.
@@ -72,6 +88,11 @@ pub type Mill {
   }
   // No board is made of sawdust.
   claim every piece in @pieces { piece.board_from is none or is_solid(piece.block) }
+  // The saw stays the same, and a board is never cut again.
+  claim every method {
+    @kerf == old @kerf
+      and every i, piece in old @pieces { piece.board_from is none or @pieces.get(i) == piece }
+  }
 
 pub fn Mill.new(log: Block, kerf: Kerf) -> Mill {
   Mill { kerf, pieces: [Piece { block: log }], loaded: 0 }
