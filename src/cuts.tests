@@ -74,18 +74,28 @@ test "a piece that the saw has used up gives no boards from its other sides" {
 type Distance = Int where -120 <= it <= 120
 type Thickness = Int where 10 <= it <= 60
 type Name = a | b | log
-type Order = cut(Side, Distance, Name) | saw(Side, Thickness) | saw_rest(Side) | load(Name)
+
+type Order =
+  | cut(Side, Distance, Name)
+  | saw(Side, Thickness)
+  | saw_all(Side, Thickness)
+  | saw_rest(Side)
+  | load(Name)
+
+fn Order.statement(self) -> Text {
+  match self {
+    :cut(side, distance, name) => "cut {side.name} at {distance} as {name.name}"
+    :saw(side, thickness) => "saw {side.name} {thickness}"
+    :saw_all(side, thickness) => "saw {side.name} {thickness} x all"
+    :saw_rest(side) => "saw {side.name} rest"
+    :load(name) => "load {name.name}"
+  }
+}
 
 test "whatever the cuts, no place in the log is in two boards" (orders: [Order; 10]) {
   var text = "turn 30\ncut top at 80\nsaw top 10"
   for order in orders {
-    longer = text + match order {
-      :cut(side, distance, name) => "\ncut {side.name} at {distance} as {name.name}"
-      :saw(side, thickness) => "\nsaw {side.name} {thickness}"
-      :saw_rest(side) => "\nsaw {side.name} rest"
-      :load(name) => "\nload {name.name}"
-    }
-
+    longer = "{text}\n{order.statement()}"
     if complaint(longer) == "nothing" { text = longer }
   }
 
@@ -98,4 +108,103 @@ test "whatever the cuts, no place in the log is in two boards" (orders: [Order; 
       }) <= 1
     }
   }
+}
+
+// A plain model of a piece: the millimeter-wide columns and rows of the base that it still has.
+data Cells { columns: List<Int>, rows: List<Int> }
+
+// Keeps the cells whose middles are from `near` to `far` from the pith, toward a side.
+fn Cells.between(self, side: Side, near: Int, far: Int) -> Cells {
+  match side {
+    :top => Cells { ..self, rows: @rows.filter(y => near <= y < far) }
+    :bottom => Cells { ..self, rows: @rows.filter(y => -far <= y < -near) }
+    :right => Cells { ..self, columns: @columns.filter(x => near <= x < far) }
+    :left => Cells { ..self, columns: @columns.filter(x => -far <= x < -near) }
+  }
+}
+
+fn Cells.has_wood(self) -> Bool { @columns.size * @rows.size > 0 }
+
+// The model starts with a square of this half width, which is all wood, so it makes no slabs.
+const cant = 60
+
+data Model { kerf: Int, pieces: Map<Name, Cells>, loaded: Name = :log, boards: List<Cells> = [] }
+
+// Returns false, and changes nothing, if the order can't be carried out.
+fn Model.obey(edit self, order: Order) -> Bool {
+  if order is :saw(_, _) | :saw_rest(_) and not @piece().has_wood() { return false }
+
+  match order {
+    :cut(side, distance, name) => {
+      layers = @layers(side)
+      if @pieces.has(name) or not (layers.has(distance - 1) and layers.has(distance)) {
+        return false
+      }
+
+      @pieces[name] = @piece().between(side, distance + @kerf, cant)
+      @pieces[@loaded] = @piece().between(side, -cant, distance)
+    }
+    :saw(side, thickness) => {
+      inner = @layers(side).reversed().get(thickness - 1) else return false
+      @take_board(side, inner)
+    }
+    :saw_all(side, thickness) => while @obey(:saw(side, thickness)) {}
+    :saw_rest(side) => {
+      inner = @layers(side).first() else return false
+      @take_board(side, inner)
+    }
+    :load(name) => if @pieces.has(name) { @loaded = name } else { return false }
+  }
+
+  true
+}
+
+fn Model.piece(self) -> Cells {
+  @pieces.get(@loaded) else panic("the loaded piece has a name")
+}
+
+// How far toward a side each of the loaded piece's rows or columns begins, from the least.
+fn Model.layers(self, side: Side) -> List<Int> {
+  cells = if side is :top | :bottom { @piece().rows } else { @piece().columns }
+  cells.map(cell => if side is :top | :right { cell } else { -cell - 1 }).sorted()
+}
+
+fn Model.take_board(edit self, side: Side, inner: Int) {
+  @boards.push(@piece().between(side, inner, cant))
+  @pieces[@loaded] = @piece().between(side, -cant, inner - @kerf)
+}
+
+fn cells_from(a: Int, b: Int) -> List<Int> {
+  List.filled_by((a - b).abs(), index => min(a, b) + index)
+}
+
+fn nearest(place: F64) -> Int { place.round().to_int() else panic("a place is finite") }
+
+// Reads where a board is in the same way as the code that draws it.
+fn cells_of(board: Board) -> Cells {
+  low = board.place_in_log(board.low_corner(), 0)
+  high = board.place_in_log(board.high_corner(), 0)
+  Cells {
+    columns: cells_from(nearest(low.x), nearest(high.x)),
+    rows: cells_from(nearest(low.y), nearest(high.y)),
+  }
+}
+
+type WholeKerf = Int where 0 <= it <= 20
+
+test "a cuts file makes the same boards and refusals as a plain model" (
+  kerf: WholeKerf,
+  orders: [Order; 10],
+) {
+  square = Cells { columns: cells_from(-cant, cant), rows: cells_from(-cant, cant) }
+  var model = Model { kerf, pieces: Map.of_pairs([(Name.log, square)]) }
+  var text = "kerf {kerf}\n" + Side.all.map(side => "cut {side.name} at {cant}").join("\n")
+  for order in [Order.saw(:top, 10)] + orders[..] {
+    longer = "{text}\n{order.statement()}"
+    is_possible = model.obey(order)
+    expect (complaint(longer) == "nothing") == is_possible
+    if is_possible { text = longer }
+  }
+
+  expect sawn(text).boards.map(cells_of) == model.boards
 }
