@@ -38,22 +38,47 @@ pub fn Graded.count(self, condition: Condition) -> Int {
 
 // Takes boards in the order that they were sawn, and returns them with the best first.
 pub fn grade_all(boards: [Board], grain: Grain) -> List<Graded> {
+  claim has_each_once(result, boards) and is_in_order(result)
+  claim every graded in result { graded.has_no_mark_in_clear() }
+
   best_first(parallel.filled_by(boards.size, index => grade(index + 1, boards[index], grain)))
+}
+
+// Each board is there under its own number, and there's room for nothing else.
+pub spec fn has_each_once(listed: [Graded], boards: [Board]) -> Bool {
+  listed.size == boards.size and every index, board in boards {
+    any graded in listed {
+      graded.number == index + 1 and identical(graded.board, board)
+    }
+  }
+}
+
+// The steepest rings come first, and then the longest clear length.
+pub spec fn is_in_order(boards: [Graded]) -> Bool {
+  every i in 1..boards.size {
+    (first, next) = (boards[i - 1], boards[i])
+    first.ring_angle > next.ring_angle
+      or (first.ring_angle == next.ring_angle
+        and first.clear.to - first.clear.from >= next.clear.to - next.clear.from)
+  }
+}
+
+spec fn Graded.has_no_mark_in_clear(self) -> Bool {
+  every mark in @knots { mark.span.to <= @clear.from or @clear.to <= mark.span.from }
 }
 
 fn best_first(take boards: List<Graded>) -> List<Graded> {
   claim is_permutation(result, old boards)
-  claim every i in 1..result.size {
-    result[i - 1].ring_angle > result[i].ring_angle
-      or (result[i - 1].ring_angle == result[i].ring_angle
-        and result[i - 1].clear.length() >= result[i].clear.length())
-  }
+  claim is_in_order(result)
 
   boards.sort_by(graded => (-graded.ring_angle, -graded.clear.length()))
   boards
 }
 
 fn grade(number: Int, board: Board, grain: Grain) -> Graded {
+  claim result.number == number and identical(result.board, board)
+  claim result.has_no_mark_in_clear()
+
   knots = grain.knots.filter_map(knot => mark_of(knot, board, grain))
   length = whole_mm(grain.trunk.length, grain)
   clear = spans.longest_clear(length, knots.map(mark => mark.span) + run_outs(board, length, grain))

@@ -11,6 +11,13 @@ import ./script { Mistake }
 import ./sheet
 import ./tree
 
+// The picture and the tally are each given every board once, in order.
+claim before sheet.draw(_, sawing, boards, _) {
+  grade.has_each_once(boards, sawing.boards) and grade.is_in_order(boards)
+}
+
+claim before report.tally(listed) { sheet.draw(boards: listed) returned _ }
+
 // Grows the tree that TREE describes and saws its log as CUTS says. Saves a PPM picture as PICTURE,
 // and prints a tally of the boards.
 data Options {
