@@ -1,6 +1,8 @@
+import ./forest
 import ./samples { SampleTree, grown, place_in }
 import ./script { Bearing }
 import ./space { vec3 }
+import ./tree { Seed }
 
 // Walks out from the pith across the base, and lists each ring that it enters.
 fn years_on_base(grain: Grain, bearing: Bearing) -> List<Int> {
@@ -17,6 +19,18 @@ test "the base shows exactly one ring for each year" (sample: SampleTree, bearin
   grain = sample.grain()
   for direction in [bearing] + grain.tree.branches.map(branch => branch.facing) {
     expect years_on_base(grain, direction) == List.filled_by(12, index => index + 1)
+  }
+}
+
+test "so does the base of a tree of any age and shape" (seed: Seed, bearing: Bearing) {
+  grain = forest.grown(seed)
+  lowest = grain.tree.branches.min_by(
+    branch => units.to_float(branch.height) - branch.half_height()
+  ) else panic("a tree of the forest has a branch")
+
+  for direction in [bearing, lowest.facing] {
+    expect years_on_base(grain, direction)
+      == List.filled_by(grain.tree.rings.years(), index => index + 1)
   }
 }
 
@@ -103,6 +117,27 @@ test "all across its width, a knot fills the rings up to the year it was shed, a
           :wood(wood) => expect knot.branch.shed is some(shed) and wood.season.year > shed
           :bark(_) | :air => {}
         }
+      }
+    }
+  }
+}
+
+test "in a tree of any shape, a knot fills its outline until it's shed, and is loose once it's dead" (
+  seed: Seed,
+) {
+  grain = forest.grown(seed)
+  for knot in grain.knots.filter(each => each.start < each.end) {
+    for step in 1..100 {
+      reach = space.mix(knot.start, knot.end, F64(step) / 100)
+      place = place_in(knot, reach, 37 * step, [0.0, 0.5, 0.99][step % 3])
+      match grain.at(place) {
+        :knot(found) => if found.condition == :loose {
+          died = grain.tree.branches[found.knot].died
+            else panic("a living branch's knot was called loose")
+          expect grain.trunk.depth_at(place) >= grain.tree.rings.depth_after(died)
+        }
+        :wood(wood) => expect knot.branch.shed is some(shed) and wood.season.year > shed
+        :bark(_) | :air => {}
       }
     }
   }

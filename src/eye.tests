@@ -1,0 +1,27 @@
+// Finds rings in a picture from its colors alone.
+import ./picture { Color }
+
+// Returns where each ring begins, in a line of pixels that runs outward. That's where the wood
+// turns suddenly as pale as any before it. A ray thins a dark band too, but never makes it that
+// pale.
+//
+// `blur` is how many pixels at an edge may be a mix of both rings.
+pub fn ring_starts(line: [Color], blur: Size) -> List<Int> {
+  shades = line.map(paleness)
+  var starts = List<Int>(), palest = 0.0
+  for x, shade in shades {
+    palest = max(palest, shade)
+    is_sudden = shades[..x].last_items(1 + blur).any(before => shade > 1.08 * before)
+    is_new = starts.last_items(1).all(last => x > last + 2 * blur)
+    stays_pale = shades[x..].first_items(2).all(after => after > 0.95 * palest)
+    if is_sudden and is_new and stays_pale { starts.push(x) }
+  }
+
+  starts
+}
+
+// Late wood is browner. Fibers and streaks only change the brightness, which this leaves out.
+fn paleness(color: Color) -> F64 {
+  [_, red, _, blue] = color.be_bytes()
+  F64(blue) / F64(red)
+}
