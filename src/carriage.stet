@@ -9,7 +9,7 @@ import ./units { Mm }
 pub data Carriage { turn: Bearing, bounds: Block }
 
 pub fn Carriage.new(grain: Grain, turn: Bearing) -> Carriage {
-  outline = outline_of(grain)
+  outline = outline_of(grain) + around_thick_knots(grain)
   Carriage {
     turn,
     bounds: Block {
@@ -37,7 +37,10 @@ fn farthest(outline: [Vec2], toward: Vec2) -> Mm {
 // Points on the bark, seen from the base: all around the trunk, and on each branch's swelling.
 fn outline_of(grain: Grain) -> List<Vec2> {
   var points = List<Vec2>()
-  levels = (grain.trunk.length / 150).ceil().to_int() else panic("the log has a finite length")
+
+  // Even the shortest log is measured in the middle, where it bows the most.
+  levels =
+    max(grain.trunk.length / 150, 2).ceil().to_int() else panic("the log has a finite length")
   for level in 0..=levels {
     height = grain.trunk.length * (F64(level) / F64(levels))
     for bearing in 0..360 by 10 {
@@ -59,11 +62,39 @@ fn outline_of(grain: Grain) -> List<Vec2> {
   points
 }
 
-fn bark_toward(grain: Grain, height: F64, outward: Vec2) -> Vec2 {
-  pith = grain.trunk.pith_at(height)
-  distance = space.crossing(out => {
-    grain.depth_at(Vec3.of(pith + outward * out, height)) > grain.depth_of_surface()
-  })
+const girth_step = 20.0
 
+// Thick branches swell the trunk far from where they come out of it, most of all if they're
+// crowded. These are points on the wood all around the trunk, at the heights that such knots pass
+// through.
+fn around_thick_knots(grain: Grain) -> List<Vec2> {
+  radius = units.to_float(grain.tree.rings.radius())
+  thick = grain.knots.filter(knot => knot.full_radius > radius / 4)
+  var points = List<Vec2>(), height = 0.0
+  while height <= grain.trunk.length {
+    is_swollen = thick.any(knot => {
+      spread = 2 * knot.branch.half_height()
+      knot.origin.z - spread < height < knot.axis_at(knot.end).z + spread
+    })
+
+    if is_swollen {
+      for bearing in 0..360 by 10 {
+        points.push(point_at_depth(radius, grain, height, space.toward(F64(bearing))))
+      }
+    }
+
+    height += girth_step
+  }
+
+  points
+}
+
+fn bark_toward(grain: Grain, height: F64, outward: Vec2) -> Vec2 {
+  point_at_depth(grain.depth_of_surface(), grain, height, outward)
+}
+
+fn point_at_depth(depth: F64, grain: Grain, height: F64, outward: Vec2) -> Vec2 {
+  pith = grain.trunk.pith_at(height)
+  distance = space.crossing(out => grain.depth_at(Vec3.of(pith + outward * out, height)) > depth)
   pith + outward * distance
 }
