@@ -7,9 +7,6 @@
   alike.
 - SPEC.md doesn't say when in its last year a branch dies. One that `died 20` lived through all of
   year 20, so its knot is loose from ring 21 outward.
-- Should a branch that was never shed be graded as closely as one that was? If the rings after its
-  death add up to less than about a quarter of a millimeter, its knot may be tallied as sound. A
-  closer look would change the tallies of trees with no shed branch.
 - SPEC.md colors "each sawn face". That's taken to mean a board's two faces. Its edges aren't drawn,
   and nor are slabs and offcuts.
 - SPEC.md sets no limits. The ones below keep a slip of the finger from using all of the memory.

@@ -125,12 +125,7 @@ fn mark_of(knot: Knot, board: Board, grain: Grain) -> KnotMark? {
     knot.branch.died is some(died) and not (knot.branch.shed is some(shed) and shed <= died)
   }
 
-  (extent, condition) = if knot.branch.shed is some(shed) {
-    trace_stub(knot, shed, board, grain)
-  } else {
-    trace_to_bark(knot, board, grain)
-  }
-
+  (extent, condition) = follow(knot, board, grain)
   if extent.low > extent.high { return none }
   KnotMark {
     span: Span { from: whole_mm(extent.low, grain), to: whole_mm(extent.high.ceil(), grain) },
@@ -138,39 +133,22 @@ fn mark_of(knot: Knot, board: Board, grain: Grain) -> KnotMark? {
   }
 }
 
-// The knot of a branch that was never shed fills its outline as far as there's wood.
-fn trace_to_bark(knot: Knot, board: Board, grain: Grain) -> (Extent, Condition) {
-  var extent = Extent {}, condition = Condition.sound
-  for slice in patch.along(knot, board) {
-    for upright in slice.uprights() {
-      if upright.low > grain.trunk.length { continue }
-
-      for depth in upright.depths(board, grain) {
-        season = grain.tree.rings.season_at(depth) else continue
-        extent.add(upright.low, upright.high)
-        if knot.branch.condition_in(season.year) == :loose { condition = :loose }
-      }
-    }
-  }
-
-  (extent, condition)
-}
-
-// A stub only fills its outline up to the year that it was shed.
-fn trace_stub(knot: Knot, shed: Year, board: Board, grain: Grain) -> (Extent, Condition) {
-  healed = grain.tree.rings.depth_after(shed)
+// A knot only fills its outline up to the year that its branch was shed, or the tree was felled.
+fn follow(knot: Knot, board: Board, grain: Grain) -> (Extent, Condition) {
+  last_year = knot.branch.shed else grain.tree.rings.years()
+  last_depth = grain.tree.rings.depth_after(last_year)
   var slices = patch.along(knot, board), extent = Extent {}
 
   // A few slices find most of the extent, and then most of the others have nothing to add.
   for stride in [256, 16, 1] {
     for index in 0..slices.size by stride {
-      slices[index].add_heights_within(healed, grain, edit extent)
+      slices[index].add_heights_within(last_depth, grain, edit extent)
     }
   }
 
-  if knot.branch.condition_in(shed) == :sound { return (extent, :sound) }
+  if knot.branch.condition_in(last_year) == :sound { return (extent, :sound) }
 
-  // The dead stub's rings may be too thin to land on. But the outline is all in one piece, so if it
+  // The dead rings may be too thin to land on. But the outline is all in one piece, so if it
   // goes from the knot into any ring after the branch's death, then it passes through one of them.
   slices.append(patch.at_end(knot, board))
   outlived = slices.last_where(slice => slice.reaches(knot.death_depth, grain))

@@ -1,8 +1,11 @@
+import random
 import ./cuts
+import ./forest
 import ./mill { Block }
 import ./samples { SampleTree, grown, place_in }
 import ./script { Bearing }
 import ./space { Vec3, vec2 }
+import ./tree { Seed }
 import ./units { Mm }
 
 // Twenty rings of 5 mm.
@@ -134,6 +137,17 @@ test "a stub is loose even if it only stood dead for one very thin ring" {
   expect board.count(:sound) == 0 and board.count(:loose) == 1
 }
 
+test "so is a branch that was never shed" {
+  grain = grown("""
+    length 400
+    rings 20 20 0.05
+    branch at 200 facing 0 diameter {each(1, 2, 30)} rise {each(0, 45)} died 2
+    """)
+
+  board = grade_all(cuts.saw("cut left at 10\nsaw left 20", grain).boards, grain)[0]
+  expect board.count(:sound) == 0 and board.count(:loose) == 1
+}
+
 test "a stub that leaves the top of the log while it's alive is sound" {
   branch = "branch at 980 facing 0 diameter 10 rise 45 died 12 shed 16"
   board = graded(branch, "cut left at 10\nsaw left 20")[0]
@@ -232,5 +246,49 @@ test "a stub is only marked at heights where the board has a ring that's old eno
         })
       }
     }
+  }
+}
+
+// Whether a board's mark covers a place in a knot, and is loose if the knot is loose there.
+fn is_marked(place: Vec3, index: Size, board: Board, grain: Grain) -> Bool {
+  mark = mark_of(grain.knots[index], board, grain) else return false
+  is_loose = grain.at(place) is :knot(found) and found.condition == :loose
+  mark.span.from <= whole_mm(place.z, grain)
+    and whole_mm(place.z.ceil(), grain) <= mark.span.to
+    and (mark.condition == :loose or not is_loose)
+}
+
+test "a board that only grazes any knot, at its end or its side, still has it" (seed: Seed) {
+  grain = forest.grown(seed)
+  var rng = random.new(seed)
+  for _ in 0..4 {
+    index = rng.below(grain.knots.size)
+    knot = grain.knots[index]
+    around = rng.below(360)
+    (tip, _) = tip_of(index, around, min(1.3 * rng.float(), 0.995), grain) else continue
+    side = place_in(knot, space.mix(knot.start, knot.end, rng.float()), around, 0.999)
+    sideways = if (side - knot.origin).xy().dot(space.toward(F64(knot.branch.facing + 90))) > 0 {
+      90
+    } else {
+      270
+    }
+
+    for (place, away) in [(tip, 0), (side, sideways)] {
+      if not (grain.at(place) is :knot(found) and found.knot == index) { continue }
+
+      for up in [(knot.branch.facing + away) % 360, rng.below(360)] {
+        for left in [Mm.units(0), 40] {
+          expect is_marked(place, index, board_on(place, up, left, 40, 20), grain)
+        }
+      }
+    }
+  }
+}
+
+test "a living branch's knot isn't missed where the bark cuts across it" {
+  grain = grown("length 400\nrings 25 25 25 25\nbranch at 200 facing 0 diameter 60")
+  for around in 0..360 by 30 {
+    (place, _) = tip_of(0, around, 0.5, grain) else panic("the line is in the knot")
+    expect is_marked(place, 0, board_on(place, 0, 0, 40, 20), grain)
   }
 }
