@@ -9,7 +9,8 @@ import ./units { Mm }
 
 pub fn grown(seed: Seed) -> Grain { samples.grown(description(seed)) }
 
-// The tree file for a seed. Print it to see the tree that a test failed on.
+// The tree file for a seed. Print it to see the tree that a test failed on. Some tests keep
+// the seeds that once found a bug, so a change to the draws here would lose their trees.
 pub fn description(seed: Seed) -> Text {
   var rng = random.new(seed)
   var text = "seed {seed}\n{trunk_statements(edit rng)}"

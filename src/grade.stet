@@ -151,6 +151,6 @@ fn follow(knot: Knot, board: Board, grain: Grain) -> (Extent, Condition) {
   // The dead rings may be too thin to land on. But the outline is all in one piece, so if it
   // goes from the knot into any ring after the branch's death, then it passes through one of them.
   slices.append(patch.at_end(knot, board))
-  outlived = slices.last_where(slice => slice.reaches(knot.death_depth, grain))
+  outlived = slices.last_where(slice => slice.spot_beyond(knot.death_depth, grain) is not none)
   (extent, if outlived is none { :sound } else { :loose })
 }

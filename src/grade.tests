@@ -258,7 +258,7 @@ fn is_marked(place: Vec3, index: Size, board: Board, grain: Grain) -> Bool {
     and (mark.condition == :loose or not is_loose)
 }
 
-test "a board that only grazes any knot, at its end or its side, still has it" (seed: Seed) {
+fn expect_grazed_knots_marked(seed: Seed) {
   grain = forest.grown(seed)
   var rng = random.new(seed)
   for _ in 0..4 {
@@ -285,10 +285,54 @@ test "a board that only grazes any knot, at its end or its side, still has it" (
   }
 }
 
+test "a board that only grazes any knot, at its end or its side, still has it" (seed: Seed) {
+  expect_grazed_knots_marked(seed)
+}
+
+test "a knot that turns loose just as it leaves the top of the log is loose" {
+  expect_grazed_knots_marked(5900)
+}
+
 test "a living branch's knot isn't missed where the bark cuts across it" {
   grain = grown("length 400\nrings 25 25 25 25\nbranch at 200 facing 0 diameter 60")
+  (share, left) = (each(0.5, 0.995), each(Mm(0), 40))
   for around in 0..360 by 30 {
-    (place, _) = tip_of(0, around, 0.5, grain) else panic("the line is in the knot")
-    expect is_marked(place, 0, board_on(place, 0, 0, 40, 20), grain)
+    (place, _) = tip_of(0, around, share, grain) else panic("the line is in the knot")
+    expect is_marked(place, 0, board_on(place, 0, left, 40, 20), grain)
   }
+}
+
+// The reach at which a line out through a knot comes to a depth in the ring record.
+fn reach_at_depth(depth: F64, knot: Knot, around: Int, share: F64, grain: Grain) -> F64 {
+  knot.start + space.crossing(out => {
+    place = place_in(knot, knot.start + out, around, share)
+    grain.depth_at(Vec3.of(place.xy(), min(place.z, grain.trunk.length))) > depth
+  })
+}
+
+fn expect_first_loose_wood_marked(seed: Seed) {
+  grain = forest.grown(seed)
+  var rng = random.new(seed)
+  for _ in 0..4 {
+    index = rng.below(grain.knots.size)
+    knot = grain.knots[index]
+    (around, share) = (rng.below(360), min(2 * rng.float(), 0.995))
+    reach = reach_at_depth(knot.death_depth + 0.1, knot, around, share, grain)
+    place = place_in(knot, reach, around, share)
+    if not (grain.at(place) is :knot(found) and found.knot == index) { continue }
+
+    for up in [(knot.branch.facing + 180) % 360, rng.below(360)] {
+      for left in [Mm.units(0), 40] {
+        expect is_marked(place, index, board_on(place, up, left, 40, 20), grain)
+      }
+    }
+  }
+}
+
+test "a board that only just reaches the loose part of a knot has a loose knot" (seed: Seed) {
+  expect_first_loose_wood_marked(seed)
+}
+
+test "it does so where the dead ring only bulges into its face" {
+  expect_first_loose_wood_marked(each(118, 464, 758, 814, 898, 2523))
 }

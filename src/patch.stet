@@ -2,7 +2,7 @@
 import ./board { Board }
 import ./grain { Grain }
 import ./knot { Knot }
-import ./space { Vec2, mix }
+import ./space { Vec2, Vec3, mix }
 
 // Knots are followed outward in slices this thick. Each slice is taken to be a little larger than
 // it is, so that none of a knot can slip between two.
@@ -99,31 +99,65 @@ pub fn Patch.uprights(self) -> List<Upright> {
   })
 }
 
-// The depths in the ring record at its ends and its middle.
-pub fn Upright.depths(self, board: Board, grain: Grain) -> List<F64> {
-  [@low, (@low + @high) / 2, @high].map(height => {
-    grain.depth_at(board.place_in_log(@point, height.clamp(0, grain.trunk.length)))
-  })
-}
+// A place in a board.
+pub data Spot { point: Vec2, height: F64 }
 
-// Whether any of it that's below the top of the log is seen to be at this depth or beyond.
-pub fn Patch.reaches(self, depth: F64, grain: Grain) -> Bool {
-  @uprights().any(upright => {
-    upright.low <= grain.trunk.length and upright.depths(@board, grain).any(seen => seen >= depth)
-  })
-}
+pub fn Spot.place(self, board: Board) -> Vec3 { board.place_in_log(@point, @height) }
 
-// The least and the greatest of the depths on all of its uprights.
-fn Patch.depths(self, grain: Grain) -> (F64, F64) {
-  var least = F64.infinity(), greatest = 0.0
+// The least and the greatest depths in the ring record that were seen, and where the greatest was.
+data Survey { least: F64, greatest: F64, deepest: Spot }
+
+// Rings are smooth, so between the places that were seen they're taken to stray no more than this.
+fn Survey.spread(self) -> F64 { @greatest - @least }
+
+// Looks at the ends and the middle of each upright.
+fn Patch.survey(self, grain: Grain) -> Survey {
+  var seen = Survey {
+    least: F64.infinity(),
+    greatest: 0,
+    deepest: Spot { point: @center, height: 0 },
+  }
+
   for upright in @uprights() {
-    for depth in upright.depths(@board, grain) {
-      least = min(least, depth)
-      greatest = max(greatest, depth)
+    for height in [upright.low, (upright.low + upright.high) / 2, upright.high] {
+      spot = Spot { point: upright.point, height: height.clamp(0, grain.trunk.length) }
+      depth = grain.depth_at(spot.place(@board))
+      seen.least = min(seen.least, depth)
+      if depth >= seen.greatest { seen = Survey { ..seen, greatest: depth, deepest: spot } }
     }
   }
 
-  (least, greatest)
+  seen
+}
+
+// Looks for a spot that's beyond a depth. If a ring's edge may bulge into the patch between the
+// places that are looked at, each quarter gets a closer look.
+pub fn Patch.spot_beyond(self, depth: F64, grain: Grain) -> Spot? {
+  // The slice before may have left the top of the log anywhere in its thickness.
+  own = @extent_below(grain.trunk.length + @climb)
+  if own.low > own.high { return none }
+
+  seen = @survey(grain)
+  if seen.greatest > depth { return seen.deepest }
+  if seen.greatest + seen.spread() <= depth or @is_speck() { return none }
+
+  for quarter in @quarters() {
+    if quarter.spot_beyond(depth, grain) is some(spot) { return spot }
+  }
+
+  none
+}
+
+fn Patch.is_speck(self) -> Bool { 2 * @radius * (1 - @below - @above) <= slice_thickness }
+
+// The heights of the uprights that begin at or below `top`.
+fn Patch.extent_below(self, top: F64) -> Extent {
+  var extent = Extent {}
+  for upright in @uprights() {
+    if upright.low <= top { extent.add(upright.low, upright.high) }
+  }
+
+  extent
 }
 
 // A stretch of heights, which is empty until something is added to it.
@@ -141,19 +175,14 @@ const ring_margin = 0.1
 // Adds the heights at which the patch is in rings up to a depth. A ring's edge may cross it, or dip
 // into it between the places that are looked at, and then each quarter gets a closer look.
 pub fn Patch.add_heights_within(self, depth: F64, grain: Grain, edit found: Extent) {
-  var own = Extent {}
-  for upright in @uprights() {
-    if upright.low <= grain.trunk.length { own.add(upright.low, upright.high) }
-  }
-
+  own = @extent_below(grain.trunk.length)
   if found.low <= own.low and own.high <= found.high { return }
 
-  // Rings are smooth, so they're taken to dip by no more than they're seen to vary.
-  (least, greatest) = @depths(grain)
-  if least - (greatest - least) >= depth { return }
+  seen = @survey(grain)
+  if seen.least - seen.spread() >= depth { return }
 
   is_small = own.high - own.low <= slice_thickness
-  if greatest < depth + ring_margin or (is_small and least < depth + ring_margin) {
+  if seen.greatest < depth + ring_margin or (is_small and seen.least < depth + ring_margin) {
     return found.add(own.low, own.high)
   }
 
