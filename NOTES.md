@@ -37,7 +37,8 @@
   and `x all` takes none.
 - Both faces of a board are seen from the same side, the top or the left, so that neighbors line up.
 - A board's knot counts as loose if it's loose anywhere in that board. A board that misses a knot
-  by a few tenths of a millimeter may be counted as having it.
+  by a few tenths of a millimeter may be counted as having it, and likewise its loose part. A loose
+  part that's less than a tenth of a millimeter deep in a board may be missed.
 - A clear length has wood on both faces, judged every 10 mm, though its edges may have bark. A knot
   that's buried between the faces ends it too. It's in whole millimeters, and errs on the short
   side.

@@ -67,6 +67,11 @@ pub fn Board.high_corner(self) -> Vec2 {
   vec2(units.to_float(@block.right), units.to_float(@block.top))
 }
 
+pub fn Board.holds(self, point: Vec2) -> Bool {
+  (low, high) = (@low_corner(), @high_corner())
+  low.x <= point.x <= high.x and low.y <= point.y <= high.y
+}
+
 pub fn Board.level_of(self, face: Face) -> F64 {
   match face {
     :upper => @high_corner().y

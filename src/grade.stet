@@ -4,7 +4,7 @@ import ./board { Board }
 import ./branch { Condition }
 import ./grain { Grain }
 import ./knot { Knot }
-import ./patch { Extent }
+import ./patch { Extent, Spot }
 import ./rings { Year }
 import ./spans { Span }
 
@@ -40,6 +40,15 @@ pub fn Graded.count(self, condition: Condition) -> Int {
 pub fn grade_all(boards: [Board], grain: Grain) -> List<Graded> {
   claim has_each_once(result, boards) and is_in_order(result)
   claim every graded in result { graded.has_no_mark_in_clear() }
+
+  // No board is given a loose knot unless it holds a dead part of one.
+  claim every graded in result {
+    if graded.count(:loose) > 0 {
+      any knot in grain.knots {
+        any spot: Spot { shows_dead_knot(spot, knot, graded.board, grain) }
+      }
+    }
+  }
 
   best_first(parallel.filled_by(boards.size, index => grade(index + 1, boards[index], grain)))
 }
@@ -78,6 +87,11 @@ fn best_first(take boards: List<Graded>) -> List<Graded> {
 fn grade(number: Int, board: Board, grain: Grain) -> Graded {
   claim result.number == number and identical(result.board, board)
   claim result.has_no_mark_in_clear()
+  claim if result.count(:loose) > 0 {
+    any knot in grain.knots {
+      any spot: Spot { shows_dead_knot(spot, knot, board, grain) }
+    }
+  }
 
   knots = grain.knots.filter_map(knot => mark_of(knot, board, grain))
   length = whole_mm(grain.trunk.length, grain)
@@ -125,6 +139,11 @@ fn mark_of(knot: Knot, board: Board, grain: Grain) -> KnotMark? {
     knot.branch.died is some(died) and not (knot.branch.shed is some(shed) and shed <= died)
   }
 
+  // Nor is it loose unless this board holds a part of the knot that the branch didn't live to see.
+  claim if result is some(mark) and mark.condition == :loose {
+    any spot: Spot { shows_dead_knot(spot, knot, board, grain) }
+  }
+
   (extent, condition) = follow(knot, board, grain)
   if extent.low > extent.high { return none }
   KnotMark {
@@ -151,6 +170,32 @@ fn follow(knot: Knot, board: Board, grain: Grain) -> (Extent, Condition) {
   // The dead rings may be too thin to land on. But the outline is all in one piece, so if it
   // goes from the knot into any ring after the branch's death, then it passes through one of them.
   slices.append(patch.at_end(knot, board))
-  outlived = slices.last_where(slice => slice.spot_beyond(knot.death_depth, grain) is not none)
+  outlived = slices.last_where(slice => {
+    slice.spot_beyond(knot.death_depth, grain) is some(spot)
+      and shows_dead_knot(spot, knot, board, grain)
+  })
+
   (extent, if outlived is none { :sound } else { :loose })
+}
+
+// Whether a spot is in the board, at the knot, and outside the rings that its branch lived through.
+// The search only proposes a spot, and this decides. It allows for the search's oversize slices.
+fn shows_dead_knot(spot: Spot, knot: Knot, board: Board, grain: Grain) -> Bool {
+  claim if result {
+    board.low_corner().x <= spot.point.x <= board.high_corner().x
+      and board.low_corner().y <= spot.point.y <= board.high_corner().y
+      and 0 <= spot.height <= grain.trunk.length
+      and knot.is_near(spot.place(board), 0.5)
+  }
+
+  claim if result and grain.at(spot.place(board)).year() is some(year) {
+    knot.branch.died is some(died) and died < year
+  }
+
+  place = spot.place(board)
+  is_in_board = board.holds(spot.point) and 0 <= spot.height <= grain.trunk.length
+  if not (is_in_board and knot.is_near(place, 0.5)) { return false }
+
+  year = grain.at(place).year() else return true
+  knot.branch.condition_in(year) == :loose
 }

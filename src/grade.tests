@@ -336,3 +336,24 @@ test "a board that only just reaches the loose part of a knot has a loose knot" 
 test "it does so where the dead ring only bulges into its face" {
   expect_first_loose_wood_marked(each(118, 464, 758, 814, 898, 2523))
 }
+
+test "a board that holds just the sound part of a dead branch's knot has a sound knot" (
+  seed: Seed,
+) {
+  grain = forest.grown(seed)
+  for knot in grain.knots.filter(each => each.branch.died is not none).last_items(4) {
+    var first_dead = knot.end
+    for around in 0..360 by 15 {
+      for share in [0.0, 0.4, 0.7, 1] {
+        first_dead = min(first_dead, reach_at_depth(knot.death_depth, knot, around, share, grain))
+      }
+    }
+
+    // The board has the knot's whole width, and stops a millimeter short of the first dead ring.
+    short = knot.axis_at(first_dead - 1)
+    if first_dead - 1 <= knot.start or short.z > grain.trunk.length { continue }
+
+    board = board_on(short, (knot.branch.facing + 180) % 360, 600, 600, 20)
+    expect mark_of(knot, board, grain)?.condition == :sound
+  }
+}

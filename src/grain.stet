@@ -22,6 +22,15 @@ pub data KnotWood {
 
 pub type Material = air | bark(furrow: F64) | wood(Wood) | knot(KnotWood)
 
+// The year of the ring that it's in. Bark and air are outside all of the rings.
+pub fn Material.year(self) -> Year? {
+  match self {
+    :wood(wood) => wood.season.year
+    :knot(knot) => knot.year
+    :bark(_) | :air => none
+  }
+}
+
 // The swellings die away over this height above the base, so that they can't fold a ring there.
 const calm_height = 40.0
 
@@ -55,6 +64,11 @@ fn band_of(height: F64) -> Int {
 }
 
 pub fn Grain.at(self, place: Vec3) -> Material {
+  // Wood and knots alike are in the ring that the record has at their depth.
+  claim if 0 <= place.z <= @trunk.length {
+    result.year() == @tree.rings.season_at(@depth_at(place))?.year
+  }
+
   // A knot is loose only in a ring that grew after its branch had died, and always is there.
   claim if result is :knot(found) {
     found.knot < @knots.size

@@ -174,3 +174,17 @@ test "a knot is as thick as its branch was" {
   expect grain.at(vec3(80, 7.9, 500)) is :knot(_) and grain.at(vec3(80, 8.1, 500)) is :wood(_)
   expect grain.at(vec3(20, 7, 500)) is :wood(_)
 }
+
+test "a place is near a knot only within the margin of its side or its ends" {
+  knot = grown(
+    "length 1000\nrings 20 20 20 20\nbranch at 500 facing 70 diameter 16 rise {each(0, 60)} born 2 died 2 shed 3"
+  ).knots[0]
+  for around in 0..360 by 45 {
+    expect knot.is_near(place_in(knot, knot.end + 0.4, around, 8.4 / 8), 0.5)
+    expect not knot.is_near(place_in(knot, knot.end - 1, around, 8.6 / 8), 0.5)
+  }
+
+  expect not knot.is_near(knot.axis_at(knot.start - 0.6), 0.5)
+  expect not knot.is_near(knot.axis_at(knot.end + 0.6), 0.5)
+  expect not knot.is_near(knot.axis_at(knot.start) + vec3(0, 0, 2), 0.5)
+}

@@ -7,7 +7,7 @@
 // that's in the rings up to the year of shedding.
 import ./branch { Branch }
 import ./rings { Rings }
-import ./space { Vec2, Vec3, ease, mix }
+import ./space { Vec2, Vec3, ease, mix, vec2 }
 import ./trunk { Trunk }
 import ./units
 
@@ -122,6 +122,14 @@ pub fn Knot.influence_at(self, place: Vec3) -> Influence? {
     radius,
     is_inside: from_axis < radius and reach < @end,
   }
+}
+
+// Whether a place is in the outline, once that's made longer and thicker by a margin all around.
+pub fn Knot.is_near(self, place: Vec3, margin: F64) -> Bool {
+  offset = place - @origin
+  reach = offset.xy().dot(@outward)
+  from_axis = vec2(offset.xy().cross(@outward), (offset.z - reach * @slope) / @stretch).length()
+  @start - margin <= reach <= @end + margin and from_axis <= @radius_at(reach + margin) + margin
 }
 
 // A branch has rings of its own, from the same years as the trunk's. This returns the depth in the

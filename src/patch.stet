@@ -104,41 +104,41 @@ pub data Spot { point: Vec2, height: F64 }
 
 pub fn Spot.place(self, board: Board) -> Vec3 { board.place_in_log(@point, @height) }
 
-// The least and the greatest depths in the ring record that were seen, and where the greatest was.
-data Survey { least: F64, greatest: F64, deepest: Spot }
+// The least and the greatest depths in the ring record that were seen, and a spot that's beyond the
+// depth that was asked about.
+data Survey { least: F64 = F64.infinity(), greatest: F64 = 0, beyond: Spot? = none }
 
 // Rings are smooth, so between the places that were seen they're taken to stray no more than this.
 fn Survey.spread(self) -> F64 { @greatest - @least }
 
 // Looks at the ends and the middle of each upright.
-fn Patch.survey(self, grain: Grain) -> Survey {
-  var seen = Survey {
-    least: F64.infinity(),
-    greatest: 0,
-    deepest: Spot { point: @center, height: 0 },
-  }
-
+fn Patch.survey(self, limit: F64, grain: Grain) -> Survey {
+  var seen = Survey {}
   for upright in @uprights() {
     for height in [upright.low, (upright.low + upright.high) / 2, upright.high] {
       spot = Spot { point: upright.point, height: height.clamp(0, grain.trunk.length) }
       depth = grain.depth_at(spot.place(@board))
       seen.least = min(seen.least, depth)
-      if depth >= seen.greatest { seen = Survey { ..seen, greatest: depth, deepest: spot } }
+      seen.greatest = max(seen.greatest, depth)
+      if depth > limit and upright.low <= @ceiling(grain) { seen.beyond = spot }
     }
   }
 
   seen
 }
 
+// An upright that begins above this height isn't at the knot in the log. One that begins just over
+// the top of the log may have left it since the slice before.
+fn Patch.ceiling(self, grain: Grain) -> F64 { grain.trunk.length + @climb }
+
 // Looks for a spot that's beyond a depth. If a ring's edge may bulge into the patch between the
 // places that are looked at, each quarter gets a closer look.
 pub fn Patch.spot_beyond(self, depth: F64, grain: Grain) -> Spot? {
-  // The slice before may have left the top of the log anywhere in its thickness.
-  own = @extent_below(grain.trunk.length + @climb)
+  own = @extent_below(@ceiling(grain))
   if own.low > own.high { return none }
 
-  seen = @survey(grain)
-  if seen.greatest > depth { return seen.deepest }
+  seen = @survey(depth, grain)
+  if seen.beyond is some(spot) { return spot }
   if seen.greatest + seen.spread() <= depth or @is_speck() { return none }
 
   for quarter in @quarters() {
@@ -178,7 +178,7 @@ pub fn Patch.add_heights_within(self, depth: F64, grain: Grain, edit found: Exte
   own = @extent_below(grain.trunk.length)
   if found.low <= own.low and own.high <= found.high { return }
 
-  seen = @survey(grain)
+  seen = @survey(depth, grain)
   if seen.least - seen.spread() >= depth { return }
 
   is_small = own.high - own.low <= slice_thickness
