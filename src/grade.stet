@@ -87,6 +87,10 @@ fn best_first(take boards: List<Graded>) -> List<Graded> {
 fn grade(number: Int, board: Board, grain: Grain) -> Graded {
   claim result.number == number and identical(result.board, board)
   claim result.has_no_mark_in_clear()
+  claim every knot in grain.knots {
+    if mark_of(knot, board, grain) is some(mark) { result.knots.has(mark) }
+  }
+
   claim if result.count(:loose) > 0 {
     any knot in grain.knots {
       any spot: Spot { shows_dead_knot(spot, knot, board, grain) }

@@ -357,3 +357,63 @@ test "a board that holds just the sound part of a dead branch's knot has a sound
     expect mark_of(knot, board, grain)?.condition == :sound
   }
 }
+
+// Whether a place is within a few tenths of a millimeter of a knot's outline, and of the rings that
+// the knot fills.
+fn is_at_knot(place: Vec3, knot: Knot, grain: Grain) -> Bool {
+  rings = grain.tree.rings
+  knot.is_near(place, 0.6)
+    and grain.depth_at(place) < rings.depth_after(knot.branch.shed else rings.years()) + 0.25
+}
+
+test "a mark only begins and ends where the board is at its knot" (seed: Seed) {
+  grain = forest.grown(seed)
+  var rng = random.new(seed)
+  for _ in 0..8 {
+    knot = grain.knots[rng.below(grain.knots.size)]
+    reach = knot.end + 2 - rng.float().powi(2) * (knot.end - knot.start + 4)
+    place = place_in(knot, reach, rng.below(360), 1.3)
+    mark = mark_of(knot, board_on(place, rng.below(360), 0, 0.01, 0.01), grain) else continue
+
+    // A mark is rounded to whole millimeters.
+    for end in [mark.span.from, mark.span.to] {
+      heights =
+        List.filled_by(21, step => (F64(end - 1) + F64(step) / 10).clamp(0, grain.trunk.length))
+      expect heights.any(height => is_at_knot(Vec3.of(place.xy(), height), knot, grain))
+    }
+  }
+}
+
+test "no clear length has a knot in it, in the boards of a tree of any shape" (
+  seed: Seed,
+  turn: Bearing,
+) {
+  set_time_limit(120s)
+  grain = forest.grown(seed)
+  thickness = max(Mm.units(grain.tree.rings.radius().units / 4), 1)
+  cuts_text = """
+    kerf 0
+    turn {turn}
+    cut top at 0 as upper
+    saw top {thickness}
+    load upper
+    cut left at 0
+    saw left {thickness}
+    """
+
+  sawing = cuts.saw(cuts_text, grain) catch _ {
+    expect grain.tree.rings.radius() < 3  // It's too thin to give a board.
+    return
+  }
+
+  for listed in grade_all(sawing.boards, grain) {
+    for knot in grain.knots {
+      for step in 1..50 {
+        place = place_in(knot, space.mix(knot.start, knot.end, F64(step) / 50), 45 * step, 0.99)
+        if listed.board.holds(listed.board.in_section(place.xy())) and grain.at(place) is :knot(_) {
+          expect not (F64(listed.clear.from) < place.z < F64(listed.clear.to))
+        }
+      }
+    }
+  }
+}
