@@ -1,5 +1,11 @@
 import ./cuts
-import ./samples { grown }
+import ./eye
+import ./mill { Side }
+import ./rings { RingWidth }
+import ./samples { LeanDegrees, grown }
+import ./script { Bearing }
+import ./species { Species }
+import ./tree { Seed }
 
 test "the pattern lights up the wood that's in a board, on the side that it was sawn from" {
   painter = Painter(grown("length 300\nrings 20 20 20 20"))
@@ -13,4 +19,62 @@ test "the pattern lights up the wood that's in a board, on the side that it was 
   expect pattern.at(28, 50) == dimmed(whole.at(28, 50)) and whole.at(28, 50) != backdrop
   expect pattern.at(72, 30) == dimmed(whole.at(72, 30)) and whole.at(72, 30) != backdrop
   expect pattern.at(0, 0) == backdrop
+}
+
+// Each pixel of a view from the pith to one side. These take far less time to paint than all of it.
+fn pith_to(side: Side, view: View) -> List<View> {
+  (x, y) = pixel_of(Vec3.zero(), view)
+  pixels = match side {
+    :top => List.filled_by(y + 1, step => (x, y - step))
+    :bottom => List.filled_by(view.height - y, step => (x, y + step))
+    :left => List.filled_by(x + 1, step => (x - step, y))
+    :right => List.filled_by(view.width - x, step => (x + step, y))
+  }
+
+  pixels.map(((left, top)) => {
+    View { ..view, top_left: view.place(F64(left), F64(top)), width: 1, height: 1 }
+  })
+}
+
+// These keep each ring several pixels wide. Finer ones can only be counted in the core.
+type BroadRing = RingWidth where 4 <= it <= 8
+type BroadRings = List<BroadRing> where 1 <= it.size <= 14
+
+test "the picture of the base shows one ring for each year, on every side" (
+  species: Species,
+  seed: Seed,
+  widths: BroadRings,
+  lean: LeanDegrees,
+  turn: Bearing,
+) {
+  painter = Painter(grown("""
+    species {species.name}
+    seed {seed}
+    length 100
+    lean {lean} toward 0
+    rings {widths.map(width => units.show(width)).join(" ")}
+    whorl 4 at 2.01 facing {-turn} diameter 4 rise 0
+    """))
+
+  view = view_of(Carriage(painter.grain, turn), base_pixels)
+  rings = painter.grain.tree.rings
+  heart_years = rings.years() - species.sapwood_years
+  for side in Side.all {
+    pixels = pith_to(side, view)
+    line = pixels.map(pixel => painter.picture(pixel).at(0, 0))
+    expect line.last() == backdrop
+
+    var seen = 1
+    for start in eye.starts_on_base(line) {
+      depth = painter.grain.depth_at(pixels[start + 3].place(0.5, 0.5))
+      if rings.season_at(depth)?.year == seen + 1 {
+        seen += 1
+      } else {
+        // The wood also turns paler where the heartwood fades.
+        expect heart_years > 0 and depth.is_near(rings.depth_after(heart_years), 8)
+      }
+    }
+
+    expect seen == widths.size
+  }
 }

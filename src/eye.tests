@@ -20,6 +20,16 @@ pub fn ring_starts(line: [Color], blur: Size) -> List<Int> {
   starts
 }
 
+// Returns where each ring after the first begins, in a line of pixels across a picture of the base.
+// The line runs from the pith, out through the bark.
+pub fn starts_on_base(line: [Color]) -> List<Int> {
+  first = 1 + (line.find_where(color => color != line[0]) else panic("the pith is all one color"))
+  last = line.find_last_where(color => color.be_bytes()[2] > 0x50)
+    else panic("sapwood is lighter than bark")
+
+  ring_starts(line[first..last], 1).map(start => first + start)
+}
+
 // Late wood is browner. Fibers and streaks only change the brightness, which this leaves out.
 fn paleness(color: Color) -> F64 {
   [_, red, _, blue] = color.be_bytes()

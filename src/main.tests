@@ -1,5 +1,7 @@
 // These tests run the real main on a simulated machine.
 import server/scenarios { CommandResult, read_file, read_file_bytes, run_command, write_file }
+import ./eye
+import ./picture { Picture }
 
 const small_tree = "length 300\nrings 10 10 10 10\nbranch at 100 facing 0 diameter 10 died 2\n"
 const small_cuts = "kerf 2\ncut top at 32\nsaw top 18 x all\n"
@@ -90,6 +92,39 @@ test "a scale that's out of range, or makes too large a picture, is refused" wit
     }
 
     expect read_file_bytes("out.ppm") is none
+  })
+}
+
+fn saved_picture(name: Str) -> Picture {
+  bytes = read_file_bytes(name) else panic("the picture was saved")
+  width = bytes.words().get(1)?.to_int() else panic("a PPM file's second word is its width")
+  height = height_of_picture(name)
+  first = bytes.size - 3 * width * height
+  Picture.of(width, height, (x, y) => {
+    at = first + 3 * (y * width + x)
+    (u32(bytes[at]) << 16) | (u32(bytes[at + 1]) << 8) | u32(bytes[at + 2])
+  })
+}
+
+test "the base in the saved picture has a ring for each year that the file describes"
+    with scenarios {
+  with_tool(() => {
+    write_file("tree", "length 300\nyears 5 good\nyears 3 lean\nrings 2 6\nyears 3 fair\n")
+    expect run_command("tree cuts out.ppm --scale 0.2").exit_code == 0
+
+    // The base is under the title and the core. An upright tree has its pith near the middle.
+    view = saved_picture("out.ppm").crop(40, 274, 760, 760)
+    middle = List.filled_by(60 * 60, index => (350 + index % 60, 350 + index / 60))
+    pith = middle.filter(((left, top)) => view.at(left, top) == 0x5e3a20)
+    (x, y) = pith[pith.size / 2]
+    for (right, down) in [(1, 0), (-1, 0), (0, 1), (0, -1), (1, 1), (-1, -1)] {
+      line = List
+        .filled_by(760, step => (x + step * right, y + step * down))
+        .filter(((left, top)) => 0 <= left < 760 and 0 <= top < 760)
+        .map(((left, top)) => view.at(left, top))
+
+      expect 1 + eye.starts_on_base(line).size == 13
+    }
   })
 }
 
