@@ -1,7 +1,10 @@
 import ./cuts
-import ./mill { Side }
+import ./eye { places_of }
+import ./forest
+import ./mill { Kerf, Side }
 import ./samples { SampleTree, grown }
 import ./script { Bearing }
+import ./tree { Seed }
 
 fn face_picture(painter: Painter, board: Board, face: Face) -> Picture {
   painter.picture(face_view(board, face, painter.grain.trunk.length, 0.25))
@@ -34,6 +37,61 @@ test "neighboring faces show the same wood, separated only by the kerf" (
   } else {
     expect face_picture(painter, real[0], inner) == face_picture(painter, real[1], outer)
   }
+}
+
+test "in a tree of any shape, each face shows the log just where the cuts file puts it" (
+  seed: Seed,
+  turn: Bearing,
+  side: Side,
+  kerf: Kerf,
+) {
+  grain = forest.grown(seed)
+  cuts_text = "kerf {kerf}\nturn {turn}\ncut {side.name} at 0.5\nsaw {side.name} 1 x 2"
+  boards = cuts.saw(cuts_text, grain).boards catch _ { [] }
+  if boards.size < 2 {
+    // The wood is too thin for two boards, or too narrow beside its bow to be found on a face.
+    expect units.to_float(grain.tree.rings.radius() - kerf * 2) < 4 + grain.trunk.length / 1000
+    return
+  }
+
+  outward = space.toward(F64(side.bearing - turn))
+  (outer, inner) = outer_and_inner(side)
+  first = face_view(boards[0], outer, grain.trunk.length, 1)
+  for index, board in boards {
+    showing = 0.5 - F64(index) * (1 + units.to_float(kerf))
+    for (face, distance) in [(outer, showing), (inner, showing - 1)] {
+      view = face_view(board, face, grain.trunk.length, 1)
+      expect view.width == first.width and view.height == first.height
+
+      // Each pixel is straight behind the same pixel of the first face.
+      for (x, y) in [(0.0, 0.0), (F64(view.width), F64(view.height))] {
+        expect view.place(x, y).xy().dot(outward).is_near(distance, 0.000001)
+        expect (view.place(x, y) - first.place(x, y)).length().is_near(0.5 - distance, 0.000001)
+      }
+    }
+  }
+}
+
+test "a card has both faces over their sides' names, and the board's own grade" {
+  painter = Painter(grown("""
+    length 300
+    rings 20 20 20
+    branch at 60 facing 0 diameter 10 rise 0 died 1
+    branch at 90 facing 0 diameter 10 rise 0
+    branch at 120 facing 0 diameter 10 rise 0
+    """))
+
+  boards = cuts.saw("cut top at 50\nsaw top 12", painter.grain).boards
+  card = draw(grade.grade_all(boards, painter.grain)[0], painter, 0.25)
+  for (face, side) in [(Face.upper, "top"), (Face.lower, "bottom")] {
+    surface = face_picture(painter, boards[0], face).trim_sides(backdrop)
+    expect places_of(column([surface, label(side)], 8), card).size == 1
+  }
+
+  expect places_of(label("12 mm thick"), card).size == 1
+  expect places_of(label("175 mm clear", style.clear_color), card).size == 1
+  expect places_of(label("2 sound", style.knot_color(:sound)), card).size == 1
+  expect places_of(label("1 loose", style.knot_color(:loose)), card).size == 1
 }
 
 fn brightness(color: Color) -> Int { color.be_bytes().sum(part => Int(part)) }

@@ -1,5 +1,5 @@
-// Finds rings in a picture from its colors alone.
-import ./picture { Color }
+// Finds things in a picture from its colors alone.
+import ./picture { Color, Picture }
 
 // Returns where each ring begins, in a line of pixels that runs outward. That's where the wood
 // turns suddenly as pale as any before it. A ray thins a dark band too, but never makes it that
@@ -34,4 +34,28 @@ pub fn starts_on_base(line: [Color]) -> List<Int> {
 fn paleness(color: Color) -> F64 {
   [_, red, _, blue] = color.be_bytes()
   F64(blue) / F64(red)
+}
+
+// Finds where a smaller picture's top left corner is, searching from the left.
+pub fn places_of(part: Picture, page: Picture) -> List<(Int, Int)> {
+  var places = List<(Int, Int)>()
+  for left in 0..=page.width - part.width {
+    for top in 0..=page.height - part.height {
+      if matches_at(part, page, left, top) { places.push((left, top)) }
+    }
+  }
+
+  places
+}
+
+fn matches_at(part: Picture, page: Picture, left: Int, top: Int) -> Bool {
+  // Starting halfway down the gauge rules out most places at once.
+  for x in 0..part.width {
+    for y in 0..part.height {
+      row_from_middle = (y + part.height / 2) % part.height
+      if part.at(x, row_from_middle) != page.at(left + x, top + row_from_middle) { return false }
+    }
+  }
+
+  true
 }

@@ -1,28 +1,5 @@
+import ./eye { places_of }
 import ./samples { grown }
-
-// Finds where a smaller picture's top left corner is, searching from the left.
-fn places_of(part: Picture, page: Picture) -> List<(Int, Int)> {
-  var places = List<(Int, Int)>()
-  for left in 0..=page.width - part.width {
-    for top in 0..=page.height - part.height {
-      if matches_at(part, page, left, top) { places.push((left, top)) }
-    }
-  }
-
-  places
-}
-
-fn matches_at(part: Picture, page: Picture, left: Int, top: Int) -> Bool {
-  // Starting halfway down the gauge rules out most places at once.
-  for x in 0..part.width {
-    for y in 0..part.height {
-      row_from_middle = (y + part.height / 2) % part.height
-      if part.at(x, row_from_middle) != page.at(left + x, top + row_from_middle) { return false }
-    }
-  }
-
-  true
-}
 
 test "every board is on the sheet once, side by side and in order" {
   painter = Painter(grown("length 400\nyears 20 fair\nwhorl 3 at 150 facing 0 diameter 14 died 9"))
