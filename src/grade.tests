@@ -302,12 +302,16 @@ test "a living branch's knot isn't missed where the bark cuts across it" {
   }
 }
 
-// The reach at which a line out through a knot comes to a depth in the ring record.
+// The depth in the ring record at a reach, on a line out through a knot.
+fn depth_on_line(reach: F64, knot: Knot, around: Int, share: F64, grain: Grain) -> F64 {
+  place = place_in(knot, reach, around, share)
+  grain.depth_at(Vec3.of(place.xy(), min(place.z, grain.trunk.length)))
+}
+
+// The reach at which such a line comes to a depth.
 fn reach_at_depth(depth: F64, knot: Knot, around: Int, share: F64, grain: Grain) -> F64 {
-  knot.start + space.crossing(out => {
-    place = place_in(knot, knot.start + out, around, share)
-    grain.depth_at(Vec3.of(place.xy(), min(place.z, grain.trunk.length))) > depth
-  })
+  knot.start
+    + space.crossing(out => depth_on_line(knot.start + out, knot, around, share, grain) > depth)
 }
 
 fn expect_first_loose_wood_marked(seed: Seed) {
@@ -337,17 +341,30 @@ test "it does so where the dead ring only bulges into its face" {
   expect_first_loose_wood_marked(each(118, 464, 758, 814, 898, 2523))
 }
 
+// The least reach at which a knot meets a dead ring. The lines that are tried are closer together
+// than the ripples in a ring, however thick the knot is.
+fn first_dead_reach(knot: Knot, grain: Grain) -> F64 {
+  circles = (knot.full_radius / 5).to_int_clamped(3, 100)
+  var first = knot.end
+  for circle in 0..=circles {
+    share = F64(circle) / F64(circles)
+    for spoke in 0..min(8 * circles, 360) {
+      around = spoke * 360 / min(8 * circles, 360)
+      if depth_on_line(first, knot, around, share, grain) > knot.death_depth {
+        first = min(first, reach_at_depth(knot.death_depth, knot, around, share, grain))
+      }
+    }
+  }
+
+  first
+}
+
 test "a board that holds just the sound part of a dead branch's knot has a sound knot" (
   seed: Seed,
 ) {
   grain = forest.grown(seed)
   for knot in grain.knots.filter(each => each.branch.died is not none).last_items(4) {
-    var first_dead = knot.end
-    for around in 0..360 by 15 {
-      for share in [0.0, 0.4, 0.7, 1] {
-        first_dead = min(first_dead, reach_at_depth(knot.death_depth, knot, around, share, grain))
-      }
-    }
+    first_dead = first_dead_reach(knot, grain)
 
     // The board has the knot's whole width, and stops a millimeter short of the first dead ring.
     short = knot.axis_at(first_dead - 1)
