@@ -41,3 +41,15 @@ test "a leaning trunk bows downhill between its ends" {
   expect trunk.pith_at(1000).x > 20
   expect trunk.pith_at(0) == vec2(0, 0) and trunk.pith_at(2000) == vec2(0, 0)
 }
+
+test "the direction of growth, which gives the ring angle, is square to an off-center ring" (
+  degrees: LeanDegrees,
+  bearing: Bearing,
+) {
+  trunk = trunk_of("species {each("pine", "oak")}\nlean {degrees} toward 70")
+  place = Vec3.of(trunk.pith_at(900) + space.toward(F64(bearing)) * 50, 900)
+  step = trunk.growth_direction(place).perpendicular() / 100
+  offset = trunk.offset_from_pith(place)
+  expect step.length().is_near(0.01, 0.000001)
+  expect trunk.ring_radius(offset + step).is_near(trunk.ring_radius(offset - step), 0.000001)
+}
