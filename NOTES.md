@@ -7,6 +7,9 @@
   alike.
 - SPEC.md doesn't say when in its last year a branch dies. One that `died 20` lived through all of
   year 20, so its knot is loose from ring 21 outward.
+- SPEC.md calls a knot loose "only where" the trunk grew around a dead branch. The faces keep to
+  that exactly, but a board that stops a few tenths of a millimeter short of the loose part may be
+  tallied as loose. That's taken to be close enough, since it lets a very thin dead ring be found.
 - SPEC.md colors "each sawn face". That's taken to mean a board's two faces. Its edges aren't drawn,
   and nor are slabs and offcuts.
 - SPEC.md sets no limits. The ones below keep a slip of the finger from using all of the memory.

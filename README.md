@@ -65,19 +65,31 @@ A side is top, bottom, left or right, and a distance is from the pith at the bas
 
 ## What's proved, and what's only tested
 - **One ring for each year.** It's proved that the tree's record has one ring for each of its years,
-  in order, with none empty and none overlapping. That the wavy, off-center base and the core show
-  each of them once is only tested, on generated trees.
-- **Only the kerf between neighbors.** It's proved that the saw leaves any two pieces at least a
-  kerf apart, that a board has the thickness asked for, and that the next face is exactly one kerf
-  behind it. That the pictures of those faces show the same wood is only tested, pixel for pixel.
-- **Loose knots.** It's proved that a place in a knot is loose just when the ring that was found
-  there grew after the branch died, and that no place is in a knot if that ring grew after the
-  branch was shed. It's also proved that a board's knot is never graded loose if its branch never
-  died, or was shed in the year that it died. Finding that ring, and finding and counting a board's
-  knots, are only tested.
-- **Clear length.** It's proved to be the longest stretch that misses all the knots and missing wood
-  that were found in the board. Finding them is only tested.
-- **Order.** It's proved that sorting keeps every board once, by ring angle and then clear length.
-  Measuring the angle, and laying out the picture, are only tested.
+  in order, with none empty and none overlapping, and that each place in the wood is in the ring
+  that the record has at its depth. That the wavy, off-center base has each ring once is only
+  tested. So is counting them by color: in the core, and in the picture of the base where they're
+  several pixels wide.
+- **Only the kerf between neighbors.** It's proved that the boards from any cuts file have some
+  width and thickness and are at least a kerf apart, so no wood is in two of them. The saw gives a
+  board the thickness asked for, leaves the next face exactly one kerf behind it, and never cuts it
+  again. Every board that it makes is kept, unless it's judged a slab. Judging slabs, making as many
+  boards as the file asks for, and that neighbors' pictures show the same wood, are only tested.
+- **Loose knots.** It's proved that a place in a knot is loose just when the ring there grew after
+  the branch died, and that no place is in a knot if that ring grew after the branch was shed. It's
+  also proved that a board's knot is never graded loose if its branch never died, or was shed in the
+  year that it died.
 
-Reading the files is only tested. Indexes and arithmetic are checked as the program runs.
+  Each loose grade is checked as the program runs, and it's proved that none skips that check. It
+  takes a place in that very board that's outside all the rings up to the branch's last living year,
+  and that's in the knot's outline once that's made half a millimeter larger all around. The
+  outline, a place's depth, and that a loose knot isn't missed, are only tested.
+- **Clear length.** It's proved that each board's clear length misses every knot that was found in
+  it, and that the search for it gives the longest stretch between the flaws that it's given.
+  Finding the knots, and finding and passing on the missing wood, are only tested.
+- **Order.** It's proved that the picture and the tally are each given every board once, under its
+  own number, by ring angle and then clear length. Measuring the angle, and laying out the picture
+  and the tally, are only tested.
+
+Reading the files is only tested, and cuts files are compared with a plain model of the saw. The
+generated trees reach the limits of age, length, taper, lean and branch size, and some generated
+boards only graze a knot or its loose part. Indexes and arithmetic are checked as the program runs.
