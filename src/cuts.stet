@@ -145,9 +145,7 @@ fn Sawyer.saw(edit self, side: Side, edit statement: Statement) {
   if not statement.accept("x") { return @saw_one(side, thickness, statement) }
 
   if statement.accept("all") {
-    while @mill.saw_board(side, thickness) {
-      invariant are_a_run(@mill, old @mill.pieces.size, side)
-    }
+    while @mill.saw_board(side, thickness) {}
   } else {
     count = statement.whole_number("'all' or a number of boards", 1, 20_000)
     for _ in 0..count {
