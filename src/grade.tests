@@ -293,6 +293,21 @@ test "a knot that turns loose just as it leaves the top of the log is loose" {
   expect_grazed_knots_marked(5900)
 }
 
+test "one that leaves it a hair sooner is sound" {
+  grain = grown("""
+    seed 39
+    length 1659
+    taper 8
+    lean 6 toward 13
+    years 15 good
+    years 25 fair
+    whorl 4 at 1592 facing 288 diameter 8 rise 41 died 19 shed 27
+    """)
+
+  board = grade_all(cuts.saw("cut left at -30\ncut top at 0\nsaw top 30", grain).boards, grain)[0]
+  expect board.count(:sound) == 1 and board.count(:loose) == 0
+}
+
 test "a living branch's knot isn't missed where the bark cuts across it" {
   grain = grown("length 400\nrings 25 25 25 25\nbranch at 200 facing 0 diameter 60")
   (share, left) = (each(0.5, 0.995), each(Mm(0), 40))

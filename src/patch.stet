@@ -13,7 +13,8 @@ pub type Patch {
   board: Board,
   center: Vec2,  // Where the knot's axis is in the board's section.
   sideways: Vec2,
-  height: F64,  // The axis's height, and how much it gains in the slice's thickness.
+  onward: Vec2,  // From the slice before to this one.
+  height: F64,   // The axis's height, and how much it gains in the slice's thickness.
   climb: F64,
   radius: F64,
   stretch: F64,
@@ -67,6 +68,7 @@ fn at(reach: F64, knot: Knot, board: Board) -> Patch? {
     board,
     center,
     sideways,
+    onward: board.in_section(knot.outward) * slice_thickness,
     height: axis.z,
     climb: knot.slope * slice_thickness,
     radius,
@@ -115,26 +117,32 @@ fn Survey.spread(self) -> F64 { @greatest - @least }
 fn Patch.survey(self, limit: F64, grain: Grain) -> Survey {
   var seen = Survey {}
   for upright in @uprights() {
+    point = @point_in_log(upright, grain)
     for height in [upright.low, (upright.low + upright.high) / 2, upright.high] {
-      spot = Spot { point: upright.point, height: height.clamp(0, grain.trunk.length) }
+      spot = Spot { point: point else upright.point, height: height.clamp(0, grain.trunk.length) }
       depth = grain.depth_at(spot.place(@board))
       seen.least = min(seen.least, depth)
       seen.greatest = max(seen.greatest, depth)
-      if depth > limit and upright.low <= @ceiling(grain) { seen.beyond = spot }
+      if depth > limit and point is not none { seen.beyond = spot }
     }
   }
 
   seen
 }
 
-// An upright that begins above this height isn't at the knot in the log. One that begins just over
-// the top of the log may have left it since the slice before.
-fn Patch.ceiling(self, grain: Grain) -> F64 { grain.trunk.length + @climb }
+// Where an upright is in the log, if it is. One that's just over the top left the log since the
+// slice before, and is traced back to where it did.
+fn Patch.point_in_log(self, upright: Upright, grain: Grain) -> Vec2? {
+  over = upright.low - grain.trunk.length
+  if over <= 0 { return upright.point }
+  if over > @climb { return none }
+  (upright.point - @onward * (over / @climb)).max(@board.low_corner()).min(@board.high_corner())
+}
 
 // Looks for a spot that's beyond a depth. If a ring's edge may bulge into the patch between the
 // places that are looked at, each quarter gets a closer look.
 pub fn Patch.spot_beyond(self, depth: F64, grain: Grain) -> Spot? {
-  own = @extent_below(@ceiling(grain))
+  own = @extent_below(grain.trunk.length + @climb)
   if own.low > own.high { return none }
 
   seen = @survey(depth, grain)
