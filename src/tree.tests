@@ -83,3 +83,8 @@ test "a branch that the tree couldn't have had is refused" {
     == "4: expected rise, born, died or shed, in that order, but found 'born'"
   expect complaint_about_branch(2000, "born 10 died 10 shed 10") == "nothing"
 }
+
+test "a tree that comes to a point just at the top of the log is refused" {
+  expect complaint("length 3000\ntaper 8.2\nrings 6 6.3\nbranch at 3000 facing 0 diameter 2")
+    == "the tree tapers to nothing before the top of the log"
+}
