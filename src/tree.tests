@@ -88,3 +88,23 @@ test "a tree that comes to a point just at the top of the log is refused" {
   expect complaint("length 3000\ntaper 8.2\nrings 6 6.3\nbranch at 3000 facing 0 diameter 2")
     == "the tree tapers to nothing before the top of the log"
 }
+
+type Meters = Int where 1 <= it <= 5
+type Tenths = Int where 1 <= it <= 200
+
+test "a height at which the taper has used up a ring exactly is reached in the next year" (
+  meters: Meters,
+  tenths: Tenths,
+) {
+  height = 1000 * meters
+  one_year = "length {height}\ntaper {Mm.units(10 * tenths)}\nrings {Mm.units(5 * tenths * meters)}"
+  expect complaint(one_year) == "the tree tapers to nothing before the top of the log"
+
+  tree = parse("""
+    {one_year} 5
+    branch at {height - 1}.99 facing 0 diameter 2
+    branch at {height} facing 0 diameter 2
+    """)
+
+  expect tree.branches.map(each => each.born) == [1, 2]
+}
