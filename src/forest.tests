@@ -79,10 +79,8 @@ fn whorl_statement(edit rng: Rng, bare: Tree) -> Text {
 
 fn life(edit rng: Rng, height: Mm, bare: Tree) -> Text {
   last = bare.rings.years()
-  arrival = bare.rings.season_at(bare.depth_of_pith(units.to_float(height)))
-    else panic("the tree reaches the top of the log")
-
-  born = if rng.chance(0.6) { arrival.year } else { rng.between(arrival.year, last) }
+  arrival = bare.year_at_height(height) else panic("the tree reaches the top of the log")
+  born = if rng.chance(0.6) { arrival } else { rng.between(arrival, last) }
   died = rng.between(born, last)
   match rng.below(5) {
     0 => "born {born}"

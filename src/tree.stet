@@ -30,6 +30,11 @@ pub data Tree {
 // through this much of the ring record: the years before the tree was that tall.
 pub fn Tree.depth_of_pith(self, height: F64) -> F64 { height * units.to_float(@taper) / 2000 }
 
+// The year in which the tree grew past a height, if it did. Floats could get a tie wrong.
+pub fn Tree.year_at_height(self, height: Mm) -> Year? {
+  @rings.year_at(Mm.units(height.units * @taper.units / 200_000))
+}
+
 table Growth | usual_width: Mm {
   good       | 5
   fair       | 3
@@ -160,7 +165,7 @@ fn Description.grow(self) -> Tree {
   }
 
   var tree = Tree { species: @species, seed: @seed, rings, length, taper: @taper, lean: @lean }
-  if tree.depth_of_pith(units.to_float(length)) >= units.to_float(rings.radius()) {
+  if tree.year_at_height(length) is none {
     fail file_mistake("the tree tapers to nothing before the top of the log")
   }
 
@@ -179,12 +184,10 @@ fn Description.grow(self) -> Tree {
 fn Whorl.first_branch(self, tree: Tree) -> Branch {
   if @height > tree.length { fail @mistake("the branch is above the top of the log") }
 
-  arrival = tree.rings.season_at(tree.depth_of_pith(units.to_float(@height)))
-    else panic("the tree reaches the top of the log")
-
-  born = @born else arrival.year
-  if born < arrival.year {
-    fail @mistake("the tree wasn't that tall until year {arrival.year}")
+  arrival = tree.year_at_height(@height) else panic("the tree reaches the top of the log")
+  born = @born else arrival
+  if born < arrival {
+    fail @mistake("the tree wasn't that tall until year {arrival}")
   }
 
   if @died is some(died) and died < born {
