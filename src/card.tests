@@ -142,3 +142,9 @@ test "the tip of a branch that was pruned alive has no black rim" {
 
   expect has_rim == (died == 14)
 }
+
+test "the gauge still marks a loose knot that's smaller than a pixel" {
+  grain = grown("length 400\nrings 40 40\nbranch at 100 facing 0 diameter 8 rise 0 died 1")
+  graded = grade.grade_all(cuts.saw("cut top at 70\nsaw top 10", grain).boards, grain)[0]
+  expect gauge(graded, 400, 0.1).pixels.has(style.knot_color(:loose))
+}
