@@ -148,3 +148,32 @@ test "the gauge still marks a loose knot that's smaller than a pixel" {
   graded = grade.grade_all(cuts.saw("cut top at 70\nsaw top 10", grain).boards, grain)[0]
   expect gauge(graded, 400, 0.1).pixels.has(style.knot_color(:loose))
 }
+
+type KnotHeight = Int where 0 <= it <= 400
+type ScalePercent = Int where 1 <= it <= 200
+
+test "at any scale, the gauge marks a knot of any size, within a pixel of where it is" (
+  from: KnotHeight,
+  size: KnotHeight,
+  condition: Condition,
+  percent: ScalePercent,
+) {
+  grain = grown("length 400\nrings 40 40")
+  var graded = copy grade.grade_all(cuts.saw("cut top at 70\nsaw top 10", grain).boards, grain)[0]
+  span = Span { from, to: min(from + size, 400) }
+  graded.knots = [grade.KnotMark { span, condition }]
+
+  strip = gauge(graded, 400, F64(percent) / 100)
+  expect strip.pixels.has(style.knot_color(condition))
+
+  pixel = 400 / F64(strip.height)
+  for y in 0..strip.height {
+    height = 400 - (F64(y) + 0.5) * pixel
+    outside = max(F64(span.from) - height, height - F64(span.to)) / pixel
+    expect if strip.at(0, y) == style.knot_color(condition) {
+      outside < 1
+    } else {
+      outside > -0.001
+    }
+  }
+}
