@@ -81,7 +81,7 @@ fn end_view(board: Board, scale: F64) -> View {
 // A strip beside the faces, which marks the clear length and each knot.
 fn gauge(graded: Graded, length: F64, scale: F64) -> Picture {
   var strip = Picture.blank(gauge_width, pixels_for(length, scale), 0x3c444b)
-  mark(edit strip, graded.clear, length, style.clear_color)
+  if graded.clear.length() > 0 { mark(edit strip, graded.clear, length, style.clear_color) }
   for condition in Condition.all {  // Loose comes last, so that it's never hidden.
     for knot in graded.knots {
       if knot.condition == condition {
@@ -93,9 +93,10 @@ fn gauge(graded: Graded, length: F64, scale: F64) -> Picture {
   strip
 }
 
+// Colors at least one row, however short the span is.
 fn mark(edit strip: Picture, span: Span, length: F64, color: Color) {
-  top = ((1 - F64(span.to) / length) * F64(strip.height)).round().to_int_clamped(0, strip.height)
-  bottom =
-    ((1 - F64(span.from) / length) * F64(strip.height)).round().to_int_clamped(top, strip.height)
+  rows = strip.height
+  top = ((1 - F64(span.to) / length) * F64(rows)).round().to_int_clamped(0, rows - 1)
+  bottom = ((1 - F64(span.from) / length) * F64(rows)).round().to_int_clamped(top + 1, rows)
   strip.paste(Picture.blank(strip.width, bottom - top, color), 0, top)
 }
