@@ -59,6 +59,11 @@ test "cuts that can't be made are refused" {
   expect complaint(each("", "saw top 30")) == "these cuts make no boards"
 }
 
+test "a length that's too exact is refused for that, and not for its range" {
+  expect complaint("kerf 3.175")
+    == "1: expected a kerf with at most two decimal places, but found '3.175'"
+}
+
 test "a piece that the saw has used up gives no boards from its other sides" {
   used_up = each(
     "cut top at 20\ncut bottom at 20\nsaw top rest",
