@@ -82,3 +82,15 @@ test "comments and blank lines are skipped, and lines keep their numbers" {
   found = statements("# A pine\r\n\r\n  Length\t2400  # mm\r\n")
   expect found == [Statement { line: 3, words: ["length", "2400"] }]
 }
+
+type Thousandths = Int where 0 <= it <= 30_000
+
+test "a length is only blamed for its range if it's out of range" (thousandths: Thousandths) {
+  word = "{thousandths / 1000}.{(thousandths % 1000).zero_pad(3)}"
+  var statement = Statement { line: 1, words: [word] }, complaint = ""
+  _ = statement.length("a length", 1, 20) catch mistake { complaint = mistake.message }
+
+  is_in_range = 1000 <= thousandths <= 20_000
+  expect complaint.contains("from 1 to 20 mm") != is_in_range
+  expect complaint.is_empty() == (is_in_range and thousandths % 10 == 0)
+}
