@@ -27,8 +27,8 @@ is one pixel, unless you say otherwise:
     out/main examples/oak.tree examples/quarter.cuts oak.ppm --scale 2
 
 ## A tree file
-Lengths are in millimeters. Directions are degrees clockwise from the top of the log, as it lies
-with its base toward you. Only `length` and some years are needed.
+Lengths are in millimeters, with at most two decimal places. Directions are degrees clockwise from
+the top of the log, as it lies with its base toward you. Only `length` and some years are needed.
 
     species larch           # or pine (the default), oak, cherry or walnut
     length 2000

@@ -67,6 +67,12 @@ pub fn Statement.whole_number(edit self, what: Str, low: Int, high: Int) -> Int 
 pub fn Statement.length(edit self, what: Str, low: Mm, high: Mm) -> Mm {
   claim if succeeds { low <= result <= high }
 
+  if @words.get(@position) is some(next) and Mm.read(next) is none {
+    if next.to_float() is some(number) and units.to_float(low) <= number <= units.to_float(high) {
+      fail @expected("{what} with at most two decimal places")
+    }
+  }
+
   @read("{what} from {units.show(low)} to {units.show(high)} mm", word => {
     length = try Mm.read(word)
     if low <= length <= high { length } else { none }
