@@ -24,6 +24,12 @@ test "the ring angle is the angle at which the rings meet the face" {
     == 90
 }
 
+test "a thick piece's ring angle isn't swayed by a middle that's level with the pith" {
+  expect graded("", "cut top at 95\nsaw top 190")[0].ring_angle == 45
+  expect graded("", "cut left at 25\ncut right at 25\ncut top at 75\nsaw top 150")[0].ring_angle
+    == 25
+}
+
 test "a board is only called rift if its rings slant all the way across" {
   expect graded("", "cut top at 55\nsaw top 20")[0].figure == :mixed
   expect graded("", "cut left at -30\ncut top at 55\nsaw top 20")[0].figure == :rift
