@@ -30,6 +30,24 @@ test "a thick piece's ring angle isn't swayed by a middle that's level with the 
     == 25
 }
 
+test "the ring angle is the average all through a piece of any shape" (seed: Seed) {
+  var rng = random.new(seed)
+  (width, thickness) = (rng.between(1, 120), rng.between(1, 120))
+  (left, bottom) = (rng.between(-60, 60 - width), rng.between(-60, 60 - thickness))
+
+  // An upright tree's rings are around the pith, and this piece is all wood.
+  var total = 0.0
+  for x in left..left + width {
+    for y in bottom..bottom + thickness {
+      total += (F64(x) + 0.5).abs().atan2((F64(y) + 0.5).abs()).to_degrees()
+    }
+  }
+
+  edges = "cut left at {-left}\ncut right at {left + width}"
+  piece = graded("", "{edges}\ncut bottom at {-bottom}\nsaw bottom {thickness}")[0]
+  expect F64(piece.ring_angle).is_near(total / F64(width * thickness), 5)
+}
+
 test "a board is only called rift if its rings slant all the way across" {
   expect graded("", "cut top at 55\nsaw top 20")[0].figure == :mixed
   expect graded("", "cut left at -30\ncut top at 55\nsaw top 20")[0].figure == :rift
