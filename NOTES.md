@@ -5,6 +5,10 @@
   steepest rings come first, and then the longest clear length. The angle is an average over the
   board, rounded to 5 degrees, so that the length decides between boards that a sawyer would call
   alike.
+- Should a plank's angle be a true average too? A piece that's at least four times as wide as it's
+  thick is measured only on its faces and its middle, which can be 6 degrees out near the pith,
+  before rounding. The owner's oak case needs that: it has 65 and 45 where the true averages would
+  give 70 and 40.
 - SPEC.md doesn't say when in its last year a branch dies. One that `died 20` lived through all of
   year 20, so its knot is loose from ring 21 outward.
 - SPEC.md calls a knot loose "only where" the trunk grew around a dead branch. The faces keep to

@@ -7,6 +7,7 @@ import ./knot { Knot }
 import ./patch { Extent, Spot }
 import ./rings { Year }
 import ./spans { Span }
+import ./space
 
 // Where a knot passes through a board. It's loose if it's loose anywhere in that board.
 pub data KnotMark { span: Span, condition: Condition }
@@ -129,8 +130,13 @@ fn run_outs(board: Board, length: Size, grain: Grain) -> List<Span> {
 
 // The angle between the rings and the faces all through a board, leaving out the swirls at knots.
 fn ring_angles(board: Board, grain: Grain) -> List<F64> {
-  (lower, upper) = (board.level_of(:lower), board.level_of(:upper))
-  levels = [lower, (lower + upper) / 2, upper]
+  // A plank is judged by its faces and its middle, and a thicker piece all the way through.
+  is_plank = board.thickness() * 4 <= board.block.thickness(:left)
+  layers = if is_plank { 2 } else { 64 }
+  levels = List.filled_by(layers + 1, layer => {
+    space.mix(board.level_of(:lower), board.level_of(:upper), F64(layer) / F64(layers))
+  })
+
   levels.flat_map(level => board.wood_on_level(level, grain)).map(place => {
     growth = board.in_section(grain.trunk.growth_direction(place)).abs()
     growth.x.atan2(growth.y).to_degrees()

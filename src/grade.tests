@@ -45,7 +45,11 @@ test "the ring angle is the average all through a piece of any shape" (seed: See
 
   edges = "cut left at {-left}\ncut right at {left + width}"
   piece = graded("", "{edges}\ncut bottom at {-bottom}\nsaw bottom {thickness}")[0]
-  expect F64(piece.ring_angle).is_near(total / F64(width * thickness), 5)
+
+  // Rounding accounts for 2.5 degrees. A plank's three levels can add 6 more, if the pith is
+  // between two of them (see NOTES.md).
+  tolerance = if width >= 4 * thickness { 9.0 } else { 3.0 }
+  expect F64(piece.ring_angle).is_near(total / F64(width * thickness), tolerance)
 }
 
 test "a board is only called rift if its rings slant all the way across" {
