@@ -22,6 +22,12 @@ test "sawing right through leaves a slab at the far side" {
   expect sawing.slabs == 1
 }
 
+test "a piece with wood on both faces is a board, wherever that wood is" {
+  limb = "branch at {each(3000, 3250)} facing 0 diameter 100 rise 0"
+  grain = grown("length 6000\ntaper 0\nrings 50 50 50\n{limb}")
+  expect saw("cut top at 165\nsaw top 25", grain).boards.size == 1
+}
+
 test "pieces are set aside by name, and sawn from any side" {
   sawing = sawn("""
     cut top at 0 as upper

@@ -85,6 +85,12 @@ test "a board that tapers away is only clear as far as it has wood on both faces
   expect board.clear.from == 0 and 250 < board.clear.to < 350
 }
 
+test "a board through the pith of a thin, bowed pole is clear from end to end" {
+  grain = grown("length 30000\ntaper 0\nlean 45 toward 90\nrings 5 4")
+  board = grade_all(cuts.saw("cut top at 2\nsaw top 4", grain).boards, grain)[0]
+  expect board.clear == Span { from: 0, to: 30_000 }
+}
+
 test "the steepest rings come first, and then the longest clear length" {
   boards = graded(
     "branch at 500 facing 0 diameter 20",
