@@ -49,8 +49,8 @@ test "in a tree of any shape, each face shows the log just where the cuts file p
   cuts_text = "kerf {kerf}\nturn {turn}\ncut {side.name} at 0.5\nsaw {side.name} 1 x 2"
   boards = cuts.saw(cuts_text, grain).boards catch _ { [] }
   if boards.size < 2 {
-    // The wood is too thin for two boards, or too narrow beside its bow to be found on a face.
-    expect units.to_float(grain.tree.rings.radius() - kerf * 2) < 4 + grain.trunk.length / 1000
+    // The wood is too thin for two boards.
+    expect grain.tree.rings.radius() - kerf * 2 < 4
     return
   }
 
