@@ -38,8 +38,8 @@
   log, is born before the tree was that tall, or is so low that its knot would hide rings in the
   base.
 - A sawn piece with no wood on one of its faces is a slab, which is counted but not listed or
-  numbered. Wood narrower than a 64th of the piece may be missed. Cuts that make no board are
-  refused.
+  numbered. Wood may be missed if it's under 10 mm long, or is narrower than a 64th of the piece and
+  not opposite the pith. Cuts that make no board are refused.
 - A piece that the saw has used up gives no more boards, from any side. Asking for one is refused,
   and `x all` takes none.
 - Both faces of a board are seen from the same side, the top or the left, so that neighbors line up.

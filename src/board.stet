@@ -86,33 +86,64 @@ pub fn Board.place_in_log(self, point: Vec2, height: F64) -> Vec3 {
 // Turns a point or a direction in the log's section into one in the board's.
 pub fn Board.in_section(self, in_log: Vec2) -> Vec2 { vec2(in_log.dot(@across), in_log.dot(@up)) }
 
-// Probes a level of the board on a grid, and returns the places that are wood.
+// Returns places that are spread evenly over the wood on a level of the board. Wood that's too
+// small for the grid still gives one.
 pub fn Board.wood_on_level(self, level: F64, grain: Grain) -> List<Vec3> {
   var found = List<Vec3>()
   for row in 0..=probe_rows {
-    found.append(@wood_across(level, grain.trunk.length * (F64(row) / F64(probe_rows)), grain))
+    height = grain.trunk.length * (F64(row) / F64(probe_rows))
+    for column in 0..probe_columns {
+      place = @probe(column, level, height)
+      if is_wood(place, grain) { found.push(place) }
+    }
   }
 
+  if found.is_empty() and @find_wood(level, grain) is some(place) { found.push(place) }
   found
-}
-
-pub fn Board.has_both_faces_at(self, height: F64, grain: Grain) -> Bool {
-  Face.all.all(face => not @wood_across(@level_of(face), height, grain).is_empty())
-}
-
-fn Board.wood_across(self, level: F64, height: F64, grain: Grain) -> List<Vec3> {
-  places = List.filled_by(probe_columns, column => {
-    x = mix(@low_corner().x, @high_corner().x, (F64(column) + 0.5) / F64(probe_columns))
-    @place_in_log(vec2(x, level), height)
-  })
-
-  places.filter(place => grain.at(place) is :wood(_) | :knot(_))
 }
 
 const probe_rows = 12
 const probe_columns = 64
 
+// How far apart the heights are at which a face is searched for wood.
+pub const search_step = 10
+
+fn Board.probe(self, column: Int, level: F64, height: F64) -> Vec3 {
+  x = mix(@low_corner().x, @high_corner().x, (F64(column) + 0.5) / F64(probe_columns))
+  @place_in_log(vec2(x, level), height)
+}
+
+fn is_wood(place: Vec3, grain: Grain) -> Bool { grain.at(place) is :wood(_) | :knot(_) }
+
+fn Board.find_wood(self, level: F64, grain: Grain) -> Vec3? {
+  var height = 0.0
+  while height <= grain.trunk.length {
+    if @find_wood_across(level, height, grain) is some(place) { return place }
+    height += F64(search_step)
+  }
+
+  none
+}
+
+// Wood is likeliest opposite the pith, so that's tried first, however narrow it may be there.
+fn Board.find_wood_across(self, level: F64, height: F64, grain: Grain) -> Vec3? {
+  by_pith = vec2(@in_section(grain.trunk.pith_at(height)).x, level)
+  likeliest = @place_in_log(by_pith, height)
+  if @holds(by_pith) and is_wood(likeliest, grain) { return likeliest }
+
+  for column in 0..probe_columns {
+    place = @probe(column, level, height)
+    if is_wood(place, grain) { return place }
+  }
+
+  none
+}
+
+pub fn Board.has_both_faces_at(self, height: F64, grain: Grain) -> Bool {
+  Face.all.all(face => @find_wood_across(@level_of(face), height, grain) is not none)
+}
+
 // A piece from the outside of the log has wood on one face at most, and isn't a board.
 pub fn Board.is_slab(self, grain: Grain) -> Bool {
-  Face.all.any(face => @wood_on_level(@level_of(face), grain).is_empty())
+  Face.all.any(face => @find_wood(@level_of(face), grain) is none)
 }

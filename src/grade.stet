@@ -1,6 +1,6 @@
 // Judges each board by its ring angle and its knots, and puts the boards in order.
 import parallel
-import ./board { Board }
+import ./board { Board, search_step }
 import ./branch { Condition }
 import ./grain { Grain }
 import ./knot { Knot }
@@ -113,13 +113,11 @@ fn whole_mm(height: F64, grain: Grain) -> Size {
   height.clamp(0, grain.trunk.length).floor().to_int(0) else panic("a height is a finite number")
 }
 
-const run_out_step = 10
-
 // The stretches where a board runs out of a tapered or bowed log, so that a face has no wood.
 fn run_outs(board: Board, length: Size, grain: Grain) -> List<Span> {
   var found = List<Span>()
-  for from in 0..length by run_out_step {
-    to = min(from + run_out_step, length)
+  for from in 0..length by search_step {
+    to = min(from + search_step, length)
     if not [from, to].all(height => board.has_both_faces_at(F64(height), grain)) {
       found.push(Span { from, to })
     }
