@@ -87,6 +87,17 @@ test "a knot is sound while its branch lives, then loose, and ends where it was 
     == [("wood", 1), ("sound", 4), ("loose", 10), ("wood", 15)]
 }
 
+test "a twig in the swelling of a thick limb has its knot in its own years" {
+  limb = "branch at 420 facing 90 diameter 100 rise 0"
+  (life, first, last) = each(("died 19", 1, 20), ("died 13 shed 14", 1, 14), ("born 12", 12, 20))
+  grain = with_branch("{life}\n{limb}")
+  years = List
+    .filled_by(1500, step => grain.at(vec3(F64(step) / 10, 0, 500)))
+    .filter_map(material => if material is :knot(found) { found.year } else { none })
+
+  expect years.first() == first and years.last() == last
+}
+
 test "the wood beside a loose knot grew after the branch died" (sample: SampleTree) {
   grain = sample.grain()
   for index, knot in grain.knots {
