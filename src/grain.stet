@@ -76,6 +76,9 @@ pub fn Grain.at(self, place: Vec3) -> Material {
         == (@knots[found.knot].branch.died is some(last_alive) and last_alive < found.year)
   }
 
+  // No knot lies in a ring that grew before its branch was born.
+  claim if result is :knot(found) { @knots[found.knot].branch.born <= found.year }
+
   // No knot lies in a ring that grew after its branch was shed.
   claim if result is :knot(found) and @knots[found.knot].branch.shed is some(shed) {
     found.year <= shed

@@ -1,3 +1,4 @@
+import random
 import ./forest
 import ./samples { SampleTree, grown, place_in }
 import ./script { Bearing }
@@ -150,6 +151,18 @@ test "in a tree of any shape, a knot fills its outline until it's shed, and is l
         :wood(wood) => expect knot.branch.shed is some(shed) and wood.season.year > shed
         :bark(_) | :air => {}
       }
+    }
+  }
+}
+
+test "in a tree of any shape, no part of a knot stops short of its last ring" (seed: Seed) {
+  grain = forest.grown(seed)
+  var rng = random.new(seed)
+  for knot in grain.knots {
+    last_year = knot.branch.shed else grain.tree.rings.years()
+    for _ in 0..100 {
+      past_end = place_in(knot, knot.end, rng.below(360), min(1.3 * rng.float(), 1))
+      expect not (grain.at(past_end).year() is some(year) and year <= last_year)
     }
   }
 }
