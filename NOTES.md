@@ -25,7 +25,8 @@
 4. A knot is called loose only where the trunk grew around a branch that was already dead.
 5. A length that's called knot-free has no knot in it.
 6. Every board is shown once, sorted by ring angle and then by longest knot-free length.
-7. A knot lies in no ring later than the year that its branch was shed, anywhere across its width.
+7. A knot lies in no ring earlier than the year that its branch was born, or later than the year that
+   it was shed, anywhere across its width. It runs out to that last ring, or to the bark.
 
 ## Other rules
 - A good, fair or lean year is 5, 3 or 1.2 mm wide, give or take a quarter by the seed. Widths are

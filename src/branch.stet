@@ -1,5 +1,5 @@
 // A branch's life, and what that makes of its knot.
-import ./rings { Year }
+import ./rings { Rings, Year }
 import ./script { Bearing }
 import ./units { Mm }
 
@@ -29,8 +29,13 @@ pub fn Branch.condition_in(self, year: Year) -> Condition {
   if year <= last_alive { :sound } else { :loose }
 }
 
-// Whether this year's ring grew over the branch's stub, and so has none of its knot.
-pub fn Branch.is_healed_over_in(self, year: Year) -> Bool { @shed is some(last) and last < year }
+// Whether this year's ring grew around the branch or its stub, and so can hold its knot.
+pub fn Branch.is_present_in(self, year: Year) -> Bool {
+  @born <= year and not (@shed is some(last) and last < year)
+}
+
+// The last year whose ring holds its knot.
+pub fn Branch.last_year(self, rings: Rings) -> Year { @shed else rings.years() }
 
 // How far the knot spreads above and below its axis.
 pub fn Branch.half_height(self) -> F64 {

@@ -74,7 +74,7 @@ fn around_thick_knots(grain: Grain) -> List<Vec2> {
   while height <= grain.trunk.length {
     is_swollen = thick.any(knot => {
       spread = 2 * knot.branch.half_height()
-      knot.origin.z - spread < height < knot.axis_at(knot.end).z + spread
+      knot.origin.z - spread < height < knot.axis_at(knot.fades_from).z + spread
     })
 
     if is_swollen {

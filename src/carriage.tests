@@ -24,7 +24,8 @@ fn expect_within_bounds(grain: Grain, turn: Bearing, seed: Seed) {
   var rng = random.new(seed)
   for _ in 0..200 {
     knot = grain.knots[rng.below(grain.knots.size)]
-    on_swelling = place_in(knot, knot.end * (0.5 + rng.float()), rng.below(360), 2 * rng.float())
+    on_swelling =
+      place_in(knot, knot.fades_from * (0.5 + rng.float()), rng.below(360), 2 * rng.float())
     height = if rng.chance(0.7) {
       on_swelling.z.clamp(0, grain.trunk.length)
     } else {

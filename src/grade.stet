@@ -160,16 +160,16 @@ fn mark_of(knot: Knot, board: Board, grain: Grain) -> KnotMark? {
   }
 }
 
-// A knot only fills its outline up to the year that its branch was shed, or the tree was felled.
+// A knot only fills its outline in the years that its branch was on the tree.
 fn follow(knot: Knot, board: Board, grain: Grain) -> (Extent, Condition) {
-  last_year = knot.branch.shed else grain.tree.rings.years()
-  last_depth = grain.tree.rings.depth_after(last_year)
+  last_year = knot.branch.last_year(grain.tree.rings)
+  depths = grain.tree.rings.depths_of(knot.branch.born, last_year)
   var slices = patch.along(knot, board), extent = Extent {}
 
   // A few slices find most of the extent, and then most of the others have nothing to add.
   for stride in [256, 16, 1] {
     for index in 0..slices.size by stride {
-      slices[index].add_heights_within(last_depth, grain, edit extent)
+      slices[index].add_heights_within(depths, grain, edit extent)
     }
   }
 

@@ -268,7 +268,7 @@ test "a stub is only marked at heights where the board has a ring that's old eno
   for knot in grain.knots {
     healed = grain.tree.rings.depth_after(knot.branch.shed else panic("every branch was shed"))
     for short_of_end in [0.1, 1, 3] {
-      place = place_in(knot, knot.end - short_of_end, around, F64(percent) / 100)
+      place = place_in(knot, knot.fades_from - short_of_end, around, F64(percent) / 100)
       needle = board_on(place, 0, 0, 0.01, 0.01)
       mark = mark_of(knot, needle, grain) else continue
 
@@ -321,6 +321,10 @@ fn expect_grazed_knots_marked(seed: Seed) {
 
 test "a board that only grazes any knot, at its end or its side, still has it" (seed: Seed) {
   expect_grazed_knots_marked(seed)
+}
+
+test "it does so where the last ring only ripples into the edge of a very thick knot" {
+  expect_grazed_knots_marked(287_686_477)
 }
 
 test "a knot that turns loose just as it leaves the top of the log is loose" {

@@ -47,16 +47,41 @@ pub type Grain {
 pub fn Grain.new(take tree: Tree) -> Grain {
   trunk = Trunk(tree)
   knots = tree.branches.map(branch => Knot(branch, tree.rings, trunk))
-  last_band = band_of(trunk.length)
-  var knots_by_band = List.filled(last_band + 1, List<Size>())
-  for index, knot in knots {
-    (low, high) = knot.heights()
-    for band in band_of(max(low, 0))..=band_of(min(high, trunk.length)) {
-      knots_by_band[band].push(index)
-    }
+  var grain = Grain {
+    trunk,
+    knots,
+    knots_by_band: by_band(knots, trunk),
+    bark_ridges: Noise(tree.seed, 4),
+    tree,
   }
 
-  Grain { trunk, knots, knots_by_band, bark_ridges: Noise(tree.seed, 4), tree }
+  // Only now that every swelling is known can each knot be followed out to its last ring.
+  shortfalls = knots.map(knot => grain.shortfall_of(knot))
+  for index, shortfall in shortfalls { grain.knots[index].lengthen(shortfall) }
+  grain.knots_by_band = by_band(grain.knots, trunk)
+  grain
+}
+
+// How much longer a knot's outline has to be, for all of its end to be beyond its last ring.
+fn Grain.shortfall_of(self, knot: Knot) -> F64 {
+  // The margin covers the waves in that ring, between the places that are looked at.
+  margin = 0.5 + knot.branch.half_height() / 6
+  beyond = @tree.rings.depth_after(knot.branch.last_year(@tree.rings)) + margin
+  space.crossing(extra => {
+    knot.section_at(knot.end + extra).all(place => {
+      @depth_at(Vec3.of(place.xy(), min(place.z, @trunk.length))) > beyond
+    })
+  })
+}
+
+fn by_band(knots: [Knot], trunk: Trunk) -> List<List<Size>> {
+  var bands = List.filled(band_of(trunk.length) + 1, List<Size>())
+  for index, knot in knots {
+    (low, high) = knot.heights()
+    for band in band_of(max(low, 0))..=band_of(min(high, trunk.length)) { bands[band].push(index) }
+  }
+
+  bands
 }
 
 fn band_of(height: F64) -> Int {
@@ -130,7 +155,7 @@ fn Grain.bend_at(self, place: Vec3) -> (F64, Bool) {
 fn Grain.knot_at(self, place: Vec3, year: Year) -> (Size, Influence)? {
   var inside: (Size, Influence)? = none, deepest = 0.0
   for index in @knots_by_band[band_of(place.z)] {
-    if @knots[index].branch.is_healed_over_in(year) { continue }
+    if not @knots[index].branch.is_present_in(year) { continue }
 
     influence = @knots[index].influence_at(place) else continue
     if influence.is_inside and influence.radius - influence.from_axis > deepest {

@@ -1,4 +1,5 @@
 import random
+import ./branch { Branch }
 import ./forest
 import ./samples { SampleTree, grown, place_in }
 import ./script { Bearing }
@@ -114,6 +115,10 @@ test "the wood beside a loose knot grew after the branch died" (sample: SampleTr
   }
 }
 
+fn is_outside_its_years(branch: Branch, year: Year) -> Bool {
+  year < branch.born or (branch.shed is some(shed) and year > shed)
+}
+
 test "all across its width, a knot fills the rings up to the year it was shed, and no later one" (
   sample: SampleTree,
   around: Bearing,
@@ -126,7 +131,7 @@ test "all across its width, a knot fills the rings up to the year it was shed, a
         match grain.at(place_in(knot, reach, around + 37 * step, share)) {
           :knot(found) =>
             expect grain.knots[found.knot].branch.shed is some(shed) and found.year <= shed
-          :wood(wood) => expect knot.branch.shed is some(shed) and wood.season.year > shed
+          :wood(wood) => expect is_outside_its_years(knot.branch, wood.season.year)
           :bark(_) | :air => {}
         }
       }
@@ -148,14 +153,14 @@ test "in a tree of any shape, a knot fills its outline until it's shed, and is l
             else panic("a living branch's knot was called loose")
           expect grain.trunk.depth_at(place) >= grain.tree.rings.depth_after(died)
         }
-        :wood(wood) => expect knot.branch.shed is some(shed) and wood.season.year > shed
+        :wood(wood) => expect is_outside_its_years(knot.branch, wood.season.year)
         :bark(_) | :air => {}
       }
     }
   }
 }
 
-test "in a tree of any shape, no part of a knot stops short of its last ring" (seed: Seed) {
+fn expect_knots_reach_last_ring(seed: Seed) {
   grain = forest.grown(seed)
   var rng = random.new(seed)
   for knot in grain.knots {
@@ -165,6 +170,14 @@ test "in a tree of any shape, no part of a knot stops short of its last ring" (s
       expect not (grain.at(past_end).year() is some(year) and year <= last_year)
     }
   }
+}
+
+test "in a tree of any shape, no part of a knot stops short of its last ring" (seed: Seed) {
+  expect_knots_reach_last_ring(seed)
+}
+
+test "nor does the tall end of a steep knot in a crowded whorl" {
+  expect_knots_reach_last_ring(910_085_513)
 }
 
 test "a stub that has healed over doesn't hide a knot that passes through its tip" {

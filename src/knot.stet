@@ -3,8 +3,8 @@
 // A knot is a cone that widens while its branch lives, and then a cylinder. Places along it are
 // given by their "reach": how far out from the pith they are, not counting the rise.
 //
-// That outline has a flat end, but rings curve. So a shed branch's knot is only the part of it
-// that's in the rings up to the year of shedding.
+// That outline has a flat end, but rings curve, and other knots push them outward. So the outline
+// is longer than the knot, which is only the part of it that's in the rings of its branch's years.
 import ./branch { Branch }
 import ./rings { Rings }
 import ./space { Vec2, Vec3, ease, mix, vec2 }
@@ -28,6 +28,7 @@ pub type Knot {
   pub readonly start: F64 = 0,
   full_grown: F64 = 0,
   pub readonly end: F64 = 0,
+  pub readonly fades_from: F64 = 0,  // The reach past which its swelling dies away.
   // The part of the ring record that the branch lived through.
   birth_depth: F64,
   pub readonly death_depth: F64,
@@ -50,14 +51,33 @@ pub fn Knot.new(branch: Branch, rings: Rings, trunk: Trunk) -> Knot {
 
   knot.start = space.crossing(reach => trunk.depth_at(knot.axis_at(reach)) > knot.birth_depth)
   knot.full_grown = knot.reach_of(knot.death_depth, trunk)
-  knot.end = if branch.shed is some(year) {
+  knot.fades_from = if branch.shed is some(year) {
     knot.reach_of(rings.depth_after(year), trunk)
   } else {
     // The trunk's surface is curved, so the branch has to go on a little to come right through it.
     knot.reach_of(units.to_float(rings.radius()), trunk) + knot.full_radius
   }
 
+  knot.end = knot.fades_from
   knot
+}
+
+// Makes the outline longer, and leaves the rings as they were.
+pub fn Knot.lengthen(edit self, extra: F64) { @end += extra }
+
+// Places that are spread over the full-grown outline's section, at a reach.
+pub fn Knot.section_at(self, reach: F64) -> List<Vec3> {
+  var places: List<Vec3> = [@axis_at(reach)]
+  for share in [0.5, 1] {
+    for degrees in 0..360 by 30 {
+      offset = space.toward(F64(degrees)) * (share * @full_radius)
+      places.push(
+        @axis_at(reach) + Vec3.of(@outward.perpendicular() * offset.x, offset.y * @stretch)
+      )
+    }
+  }
+
+  places
 }
 
 // Where the full-grown knot's axis passes through a depth in the swollen rings around it.
@@ -83,10 +103,11 @@ fn Knot.swelling_on_axis(self, reach: F64, radius: F64) -> F64 {
   min(0.85 * radius, 0.3 * max(reach - @start, 0))
 }
 
-// The heights between which the knot can bend a ring.
+// The heights between which the knot lies, or can bend a ring.
 pub fn Knot.heights(self) -> (F64, F64) {
   spread = (1 + bend_along) * @full_radius * @stretch
-  (@origin.z - spread, @axis_at(@end + bend_past_end * @full_radius).z + spread)
+  farthest = max(@end, @fades_from + bend_past_end * @full_radius)
+  (@origin.z - spread, @axis_at(farthest).z + spread)
 }
 
 // What a knot does to a place that's in it or near it.
@@ -115,7 +136,7 @@ pub fn Knot.influence_at(self, place: Vec3) -> Influence? {
 
   if falloff == 0 { return none }
 
-  healing = ease(@end + bend_past_end * @full_radius, @end, reach)
+  healing = ease(@fades_from + bend_past_end * @full_radius, @fades_from, reach)
   Influence {
     swelling: @swelling_on_axis(reach, radius) * falloff * healing,
     from_axis,

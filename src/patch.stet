@@ -2,6 +2,7 @@
 import ./board { Board }
 import ./grain { Grain }
 import ./knot { Knot }
+import ./rings { Depths }
 import ./space { Vec2, Vec3, mix }
 
 // Knots are followed outward in slices this thick. Each slice is taken to be a little larger than
@@ -176,25 +177,31 @@ pub fn Extent.add(edit self, low: F64, high: F64) {
   @high = max(@high, high)
 }
 
+// A ring may ripple between two places that are at the same depth, by this share of their distance.
+const unseen_slope = 0.03
+
 // Wood that's this close outside a ring is taken to be in it, for the same reason that slices are
 // taken to be larger than they are.
 const ring_margin = 0.1
 
-// Adds the heights at which the patch is in rings up to a depth. A ring's edge may cross it, or dip
+// Adds the heights at which the patch is in some of the rings. A ring's edge may cross it, or dip
 // into it between the places that are looked at, and then each quarter gets a closer look.
-pub fn Patch.add_heights_within(self, depth: F64, grain: Grain, edit found: Extent) {
+pub fn Patch.add_heights_within(self, depths: Depths, grain: Grain, edit found: Extent) {
   own = @extent_below(grain.trunk.length)
   if found.low <= own.low and own.high <= found.high { return }
 
-  seen = @survey(depth, grain)
-  if seen.least - seen.spread() >= depth { return }
+  seen = @survey(depths.to, grain)
+  slack = seen.spread() + unseen_slope * (own.high - own.low)
+  if seen.least - slack >= depths.to or seen.greatest + slack < depths.from { return }
 
-  is_small = own.high - own.low <= slice_thickness
-  if seen.greatest < depth + ring_margin or (is_small and seen.least < depth + ring_margin) {
+  (from, to) = (depths.from - ring_margin, depths.to + ring_margin)
+  is_all_in = from < seen.least and seen.greatest < to
+  is_partly_in = from < seen.greatest and seen.least < to
+  if is_all_in or (is_partly_in and own.high - own.low <= slice_thickness) {
     return found.add(own.low, own.high)
   }
 
-  for quarter in @quarters() { quarter.add_heights_within(depth, grain, edit found) }
+  for quarter in @quarters() { quarter.add_heights_within(depths, grain, edit found) }
 }
 
 fn Patch.quarters(self) -> List<Patch> {

@@ -68,3 +68,10 @@ pub fn Rings.depth_after(self, year: Int) -> F64 {
 
   units.to_float(@edges[year])
 }
+
+// A part of the record, from one depth up to another.
+pub data Depths { from: F64, to: F64 }
+
+pub fn Rings.depths_of(self, first: Year, last: Year) -> Depths {
+  Depths { from: @depth_after(first - 1), to: @depth_after(last) }
+}
