@@ -71,6 +71,17 @@ test "from the outside in, one knot is healed over, loose, sound and then missed
   expect boards[3].clear == Span { from: 0, to: 1000 }
 }
 
+test "a board that passes just beside a dead branch has no knot, loose or sound" {
+  beside = "cut right at {each("-10", "-10.2")}\nsaw right 25"
+  board = graded("branch at 500 facing 0 diameter 20 died 5", beside)[0]
+  expect board.knots == [] and board.clear.length() == 1000
+}
+
+test "nor does the half of a log that's split at the pith, away from its branch" {
+  board = graded("branch at 500 facing 0 diameter 30", "cut top at 0\nsaw top 25")[0]
+  expect board.knots == [] and board.clear.length() == 1000
+}
+
 test "a knot that's buried between the faces still counts" {
   board = graded("branch at 800 facing 90 diameter 10 rise 0", "cut top at 20\nsaw top 40")[0]
   expect board.clear == Span { from: 0, to: 795 } and board.count(:sound) == 1
