@@ -46,7 +46,7 @@ pub fn grade_all(boards: [Board], grain: Grain) -> List<Graded> {
   claim every graded in result {
     if graded.count(:loose) > 0 {
       any knot in grain.knots {
-        any spot: Spot { shows_dead_knot(spot, knot, graded.board, grain) }
+        any spot: Spot { is_dead_knot_at(spot, knot, graded.board, grain) }
       }
     }
   }
@@ -77,6 +77,17 @@ spec fn Graded.has_no_mark_in_clear(self) -> Bool {
   every mark in @knots { mark.span.to <= @clear.from or @clear.to <= mark.span.from }
 }
 
+// Whether a spot is in the board and in the knot, where a ring grew around the dead branch.
+spec fn is_dead_knot_at(spot: Spot, knot: Knot, board: Board, grain: Grain) -> Bool {
+  board.low_corner().x <= spot.point.x <= board.high_corner().x
+    and board.low_corner().y <= spot.point.y <= board.high_corner().y
+    and knot.holds(spot.place(board))
+    and grain.at(spot.place(board)) is :knot(found)
+    and knot.branch.died is some(died)
+    and died < found.year
+    and not (knot.branch.shed is some(shed) and shed < found.year)
+}
+
 fn best_first(take boards: List<Graded>) -> List<Graded> {
   claim is_permutation(result, old boards)
   claim is_in_order(result)
@@ -94,7 +105,7 @@ fn grade(number: Int, board: Board, grain: Grain) -> Graded {
 
   claim if result.count(:loose) > 0 {
     any knot in grain.knots {
-      any spot: Spot { shows_dead_knot(spot, knot, board, grain) }
+      any spot: Spot { is_dead_knot_at(spot, knot, board, grain) }
     }
   }
 
@@ -149,7 +160,7 @@ fn mark_of(knot: Knot, board: Board, grain: Grain) -> KnotMark? {
 
   // Nor is it loose unless this board holds a part of the knot that the branch didn't live to see.
   claim if result is some(mark) and mark.condition == :loose {
-    any spot: Spot { shows_dead_knot(spot, knot, board, grain) }
+    any spot: Spot { is_dead_knot_at(spot, knot, board, grain) }
   }
 
   (extent, condition) = follow(knot, board, grain)

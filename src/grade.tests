@@ -439,6 +439,18 @@ test "a board that holds just the sound part of a dead branch's knot has a sound
   }
 }
 
+test "a board that stops at the side or the root of any knot doesn't have it" (seed: Seed) {
+  grain = forest.grown(seed)
+  for knot in grain.knots.last_items(8) {
+    for (turn, distance) in [(90, knot.full_radius), (270, knot.full_radius), (180, -knot.start)] {
+      // `board_on` moves the face back by up to a hundredth of a millimeter.
+      up = (knot.branch.facing + turn) % 360
+      place = knot.origin + Vec3.of(space.toward(F64(up)) * (distance + 0.01), 0)
+      expect mark_of(knot, board_on(place, up, 9000, 9000, 20), grain) is none
+    }
+  }
+}
+
 // Whether a place is within a few tenths of a millimeter of a knot's outline, and of the rings that
 // the knot fills.
 fn is_at_knot(place: Vec3, knot: Knot, grain: Grain) -> Bool {

@@ -145,6 +145,9 @@ pub fn Knot.influence_at(self, place: Vec3) -> Influence? {
   }
 }
 
+// Whether a place is in the outline.
+pub fn Knot.holds(self, place: Vec3) -> Bool { @influence_at(place)?.is_inside == true }
+
 // Whether a place is in the outline, once that's made longer and thicker by a margin all around.
 pub fn Knot.is_near(self, place: Vec3, margin: F64) -> Bool {
   offset = place - @origin
