@@ -11,9 +11,6 @@
   give 70 and 40.
 - SPEC.md doesn't say when in its last year a branch dies. One that `died 20` lived through all of
   year 20, so its knot is loose from ring 21 outward.
-- SPEC.md calls a knot loose "only where" the trunk grew around a dead branch. The faces keep to
-  that exactly, but a board that stops a few tenths of a millimeter short of the loose part may be
-  tallied as loose. That's taken to be close enough, since it lets a very thin dead ring be found.
 - SPEC.md colors "each sawn face". That's taken to mean a board's two faces. Its edges aren't drawn,
   and nor are slabs and offcuts.
 - SPEC.md sets no limits. The ones below keep a slip of the finger from using all of the memory.
@@ -44,9 +41,9 @@
 - A piece that the saw has used up gives no more boards, from any side. Asking for one is refused,
   and `x all` takes none.
 - Both faces of a board are seen from the same side, the top or the left, so that neighbors line up.
-- A board's knot counts as loose if it's loose anywhere in that board. A board that misses a knot
-  by a few tenths of a millimeter may be counted as having it, and likewise its loose part. A loose
-  part that's less than a tenth of a millimeter deep in a board may be missed.
+- A board's knot counts as loose if it's loose anywhere in that board. A board that only touches a
+  knot, or its loose part, doesn't have it. Any sliver of it counts, down to a ten-thousandth of a
+  millimeter, even if it's too small to see.
 - A clear length has wood on both faces, judged every 10 mm, though its edges may have bark. A knot
   that's buried between the faces ends it too. It's in whole millimeters, and errs on the short
   side.

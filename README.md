@@ -75,14 +75,14 @@ A side is top, bottom, left or right, and a distance is from the pith at the bas
   again. Every board that it makes is kept, unless it's judged a slab. Judging slabs, making as many
   boards as the file asks for, and that neighbors' pictures show the same wood, are only tested.
 - **Loose knots.** It's proved that a place in a knot is loose just when the ring there grew after
-  the branch died, and that no place is in a knot if that ring grew after the branch was shed. It's
-  also proved that a board's knot is never graded loose if its branch never died, or was shed in the
-  year that it died.
+  the branch died, and that no place is in a knot if that ring grew before the branch was born or
+  after it was shed. It's also proved that a board's knot is never graded loose if its branch never
+  died, or was shed in the year that it died.
 
   Each loose grade is checked as the program runs, and it's proved that none skips that check. It
-  takes a place in that very board that's outside all the rings up to the branch's last living year,
-  and that's in the knot's outline once that's made half a millimeter larger all around. The
-  outline, a place's depth, and that a loose knot isn't missed, are only tested.
+  takes a place in that very board that's knot wood, inside that knot's outline, in a ring that grew
+  after the branch died and before it was healed over. The outline, that it reaches the knot's last
+  ring, a place's depth, and that a loose knot isn't missed, are only tested.
 - **Clear length.** It's proved that each board's clear length misses every knot that was found in
   it, and that the search for it gives the longest stretch between the flaws that it's given.
   Finding the knots, and finding and passing on the missing wood, are only tested.

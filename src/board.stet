@@ -86,6 +86,39 @@ pub fn Board.place_in_log(self, point: Vec2, height: F64) -> Vec3 {
 // Turns a point or a direction in the log's section into one in the board's.
 pub fn Board.in_section(self, in_log: Vec2) -> Vec2 { vec2(in_log.dot(@across), in_log.dot(@up)) }
 
+// A place in a board.
+pub data Spot { point: Vec2, height: F64 }
+
+pub fn Spot.place(self, board: Board) -> Vec3 { board.place_in_log(@point, @height) }
+
+// Where a line in the log's section enters and leaves the board, once that's grown by a margin. If
+// the line misses it, the first distance is the greater.
+pub fn Board.crossed_by(self, origin: Vec2, direction: Vec2, margin: F64) -> (F64, F64) {
+  (from, paces) = (@in_section(origin), @in_section(direction))
+  var first = -F64.infinity(), last = F64.infinity()
+  for dimension in 0..2 {
+    near = @low_corner().component(dimension) - from.component(dimension) - margin
+    far = @high_corner().component(dimension) - from.component(dimension) + margin
+    pace = paces.component(dimension)
+    if pace == 0 {
+      if near > 0 or far < 0 { return (F64.infinity(), -F64.infinity()) }
+    } else {
+      first = max(first, min(near / pace, far / pace))
+      last = min(last, max(near / pace, far / pace))
+    }
+  }
+
+  (first, last)
+}
+
+// How far along such a line the board's nearest and farthest corners are.
+pub fn Board.shadow_on(self, origin: Vec2, direction: Vec2, margin: F64) -> (F64, F64) {
+  paces = @in_section(direction)
+  middle = ((@low_corner() + @high_corner()) / 2 - @in_section(origin)).dot(paces)
+  half = ((@high_corner() - @low_corner()) / 2 + vec2(margin, margin)).dot(paces.abs())
+  (middle - half, middle + half)
+}
+
 // Returns places that are spread evenly over the wood on a level of the board. Wood that's too
 // small for the grid still gives one.
 pub fn Board.wood_on_level(self, level: F64, grain: Grain) -> List<Vec3> {

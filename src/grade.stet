@@ -1,10 +1,11 @@
 // Judges each board by its ring angle and its knots, and puts the boards in order.
 import parallel
-import ./board { Board, search_step }
+import ./board { Board, Spot, search_step }
 import ./branch { Condition }
 import ./grain { Grain }
 import ./knot { Knot }
-import ./patch { Extent, Spot }
+import ./overlap { Overlap }
+import ./patch
 import ./rings { Year }
 import ./spans { Span }
 import ./space
@@ -163,58 +164,33 @@ fn mark_of(knot: Knot, board: Board, grain: Grain) -> KnotMark? {
     any spot: Spot { is_dead_knot_at(spot, knot, board, grain) }
   }
 
-  (extent, condition) = follow(knot, board, grain)
-  if extent.low > extent.high { return none }
+  // A knot only fills its outline in the years that its branch was on the tree.
+  rings = grain.tree.rings
+  depths = rings.depths_of(knot.branch.born, knot.branch.last_year(rings))
+  in_board = try overlap.of(knot, board, grain.trunk.length)
+  known = try in_board.spot_within(depths, grain)
+  extent = patch.extent_of(knot, board, depths, known.height, grain)
   KnotMark {
     span: Span { from: whole_mm(extent.low, grain), to: whole_mm(extent.high.ceil(), grain) },
-    condition,
+    condition: if dead_spot(in_board, knot, board, grain) is none { :sound } else { :loose },
   }
 }
 
-// A knot only fills its outline in the years that its branch was on the tree.
-fn follow(knot: Knot, board: Board, grain: Grain) -> (Extent, Condition) {
+fn dead_spot(in_board: Overlap, knot: Knot, board: Board, grain: Grain) -> Spot? {
+  claim if result is some(spot) { is_dead_knot_at(spot, knot, board, grain) }
+
+  died = try knot.branch.died
   last_year = knot.branch.last_year(grain.tree.rings)
-  depths = grain.tree.rings.depths_of(knot.branch.born, last_year)
-  var slices = patch.along(knot, board), extent = Extent {}
+  if died == last_year { return none }
 
-  // A few slices find most of the extent, and then most of the others have nothing to add.
-  for stride in [256, 16, 1] {
-    for index in 0..slices.size by stride {
-      slices[index].add_heights_within(depths, grain, edit extent)
-    }
-  }
+  spot = try in_board.spot_within(grain.tree.rings.depths_of(died + 1, last_year), grain)
 
-  if knot.branch.condition_in(last_year) == :sound { return (extent, :sound) }
-
-  // The dead rings may be too thin to land on. But the outline is all in one piece, so if it
-  // goes from the knot into any ring after the branch's death, then it passes through one of them.
-  slices.append(patch.at_end(knot, board))
-  outlived = slices.last_where(slice => {
-    slice.spot_beyond(knot.death_depth, grain) is some(spot)
-      and shows_dead_knot(spot, knot, board, grain)
-  })
-
-  (extent, if outlived is none { :sound } else { :loose })
-}
-
-// Whether a spot is in the board, at the knot, and outside the rings that its branch lived through.
-// The search only proposes a spot, and this decides. It allows for the search's oversize slices.
-fn shows_dead_knot(spot: Spot, knot: Knot, board: Board, grain: Grain) -> Bool {
-  claim if result {
-    board.low_corner().x <= spot.point.x <= board.high_corner().x
-      and board.low_corner().y <= spot.point.y <= board.high_corner().y
-      and 0 <= spot.height <= grain.trunk.length
-      and knot.is_near(spot.place(board), 0.5)
-  }
-
-  claim if result and grain.at(spot.place(board)).year() is some(year) {
-    knot.branch.died is some(died) and died < year
-  }
-
+  // The search isn't proved, so its answer is checked against the wood that a face would show.
   place = spot.place(board)
-  is_in_board = board.holds(spot.point) and 0 <= spot.height <= grain.trunk.length
-  if not (is_in_board and knot.is_near(place, 0.5)) { return false }
+  is_dead = grain.at(place) is :knot(found) and died < found.year <= last_year
+  if not (board.holds(spot.point) and knot.holds(place) and is_dead) {
+    panic("an overlap is inside its board and its knot")
+  }
 
-  year = grain.at(place).year() else return true
-  knot.branch.condition_in(year) == :loose
+  spot
 }

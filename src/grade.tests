@@ -2,7 +2,7 @@ import random
 import ./cuts
 import ./forest
 import ./mill { Block }
-import ./samples { SampleTree, grown, place_in }
+import ./samples { SampleTree, grown, is_near, place_in }
 import ./script { Bearing }
 import ./space { Vec3, vec2 }
 import ./tree { Seed }
@@ -378,14 +378,15 @@ fn reach_at_depth(depth: F64, knot: Knot, around: Int, share: F64, grain: Grain)
     + space.crossing(out => depth_on_line(knot.start + out, knot, around, share, grain) > depth)
 }
 
-fn expect_first_loose_wood_marked(seed: Seed) {
+// Tries boards that reach out along a knot only as far as a depth.
+fn expect_marked_up_to(seed: Seed, depth_in: fn(Knot, Grain) -> F64) {
   grain = forest.grown(seed)
   var rng = random.new(seed)
   for _ in 0..4 {
     index = rng.below(grain.knots.size)
     knot = grain.knots[index]
     (around, share) = (rng.below(360), min(2 * rng.float(), 0.995))
-    reach = reach_at_depth(knot.death_depth + 0.1, knot, around, share, grain)
+    reach = reach_at_depth(depth_in(knot, grain), knot, around, share, grain)
     place = place_in(knot, reach, around, share)
     if not (grain.at(place) is :knot(found) and found.knot == index) { continue }
 
@@ -398,11 +399,30 @@ fn expect_first_loose_wood_marked(seed: Seed) {
 }
 
 test "a board that only just reaches the loose part of a knot has a loose knot" (seed: Seed) {
-  expect_first_loose_wood_marked(seed)
+  for deep in [0.1, 0.001] {
+    expect_marked_up_to(seed, (knot, _) => knot.death_depth + deep)
+  }
 }
 
 test "it does so where the dead ring only bulges into its face" {
-  expect_first_loose_wood_marked(each(118, 464, 758, 814, 898, 2523))
+  expect_marked_up_to(each(118, 464, 758, 814, 898, 2523), (knot, _) => knot.death_depth + 0.1)
+}
+
+fn expect_first_ring_marked(seed: Seed) {
+  expect_marked_up_to(seed, (knot, grain) => {
+    // Any nearer to its point, a knot may be thinner than the millionth of a millimeter that
+    // counts.
+    by_its_point = depth_on_line(knot.start + 0.05, knot, 0, 0, grain)
+    max(grain.tree.rings.depth_after(knot.branch.born - 1) + 0.01, by_its_point)
+  })
+}
+
+test "a board that only just reaches a knot's first ring has that knot" (seed: Seed) {
+  expect_first_ring_marked(seed)
+}
+
+test "it does so where a steep knot enters that ring between two slices" {
+  expect_first_ring_marked(each(1987, 3573, 6304, 10_561))
 }
 
 // The least reach at which a knot meets a dead ring. The lines that are tried are closer together
@@ -455,7 +475,7 @@ test "a board that stops at the side or the root of any knot doesn't have it" (s
 // the knot fills.
 fn is_at_knot(place: Vec3, knot: Knot, grain: Grain) -> Bool {
   rings = grain.tree.rings
-  knot.is_near(place, 0.6)
+  is_near(knot, place, 0.6)
     and grain.depth_at(place) < rings.depth_after(knot.branch.shed else rings.years()) + 0.25
 }
 

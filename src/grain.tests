@@ -1,7 +1,7 @@
 import random
 import ./branch { Branch }
 import ./forest
-import ./samples { SampleTree, grown, place_in }
+import ./samples { SampleTree, grown, is_near, place_in }
 import ./script { Bearing }
 import ./space { vec3 }
 import ./tree { Seed }
@@ -217,11 +217,11 @@ test "a place is near a knot only within the margin of its side or its ends" {
     "length 1000\nrings 20 20 20 20\nbranch at 500 facing 70 diameter 16 rise {each(0, 60)} born 2 died 2 shed 3"
   ).knots[0]
   for around in 0..360 by 45 {
-    expect knot.is_near(place_in(knot, knot.end + 0.4, around, 8.4 / 8), 0.5)
-    expect not knot.is_near(place_in(knot, knot.end - 1, around, 8.6 / 8), 0.5)
+    expect is_near(knot, place_in(knot, knot.end + 0.4, around, 8.4 / 8), 0.5)
+    expect not is_near(knot, place_in(knot, knot.end - 1, around, 8.6 / 8), 0.5)
   }
 
-  expect not knot.is_near(knot.axis_at(knot.start - 0.6), 0.5)
-  expect not knot.is_near(knot.axis_at(knot.end + 0.6), 0.5)
-  expect not knot.is_near(knot.axis_at(knot.start) + vec3(0, 0, 2), 0.5)
+  expect not is_near(knot, knot.axis_at(knot.start - 0.6), 0.5)
+  expect not is_near(knot, knot.axis_at(knot.end + 0.6), 0.5)
+  expect not is_near(knot, knot.axis_at(knot.start) + vec3(0, 0, 2), 0.5)
 }

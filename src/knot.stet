@@ -148,14 +148,6 @@ pub fn Knot.influence_at(self, place: Vec3) -> Influence? {
 // Whether a place is in the outline.
 pub fn Knot.holds(self, place: Vec3) -> Bool { @influence_at(place)?.is_inside == true }
 
-// Whether a place is in the outline, once that's made longer and thicker by a margin all around.
-pub fn Knot.is_near(self, place: Vec3, margin: F64) -> Bool {
-  offset = place - @origin
-  reach = offset.xy().dot(@outward)
-  from_axis = vec2(offset.xy().cross(@outward), (offset.z - reach * @slope) / @stretch).length()
-  @start - margin <= reach <= @end + margin and from_axis <= @radius_at(reach + margin) + margin
-}
-
 // A branch has rings of its own, from the same years as the trunk's. This returns the depth in the
 // ring record of the branch's wood at a distance from its axis.
 pub fn Knot.depth_in_branch(self, from_axis: F64) -> F64 {

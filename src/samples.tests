@@ -4,7 +4,7 @@ import ./grain { Grain }
 import ./knot { Knot }
 import ./rings { RingWidth }
 import ./script { Bearing }
-import ./space { Vec3 }
+import ./space { Vec3, vec2 }
 import ./species { Species }
 import ./tree { Seed }
 import ./units
@@ -80,4 +80,15 @@ pub fn grown(description: Str) -> Grain {
 pub fn place_in(knot: Knot, reach: F64, degrees: Int, share: F64) -> Vec3 {
   offset = space.toward(F64(degrees)) * (share * knot.radius_at(reach))
   knot.axis_at(reach) + Vec3.of(knot.outward.perpendicular() * offset.x, offset.y * knot.stretch)
+}
+
+// Whether a place is in a knot's outline, once that's made longer and thicker by a margin all
+// around.
+pub fn is_near(knot: Knot, place: Vec3, margin: F64) -> Bool {
+  offset = place - knot.origin
+  reach = offset.xy().dot(knot.outward)
+  from_axis =
+    vec2(offset.xy().cross(knot.outward), (offset.z - reach * knot.slope) / knot.stretch).length()
+  knot.start - margin <= reach <= knot.end + margin
+    and from_axis <= knot.radius_at(reach + margin) + margin
 }
