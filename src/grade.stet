@@ -104,6 +104,10 @@ fn grade(number: Int, board: Board, grain: Grain) -> Graded {
     if mark_of(knot, board, grain) is some(mark) { result.knots.has(mark) }
   }
 
+  claim every mark in result.knots {
+    any knot in grain.knots { mark_of(knot, board, grain) == mark }
+  }
+
   claim if result.count(:loose) > 0 {
     any knot in grain.knots {
       any spot: Spot { is_dead_knot_at(spot, knot, board, grain) }

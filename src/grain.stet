@@ -45,6 +45,10 @@ pub type Grain {
 }
 
 pub fn Grain.new(take tree: Tree) -> Grain {
+  // Each knot has the years of its own branch, as the teacher described it.
+  claim result.knots.size == old tree.branches.size
+  claim every index, knot in result.knots { knot.branch == (old tree).branches[index] }
+
   trunk = Trunk(tree)
   knots = tree.branches.map(branch => Knot(branch, tree.rings, trunk))
   var grain = Grain {

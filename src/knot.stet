@@ -35,6 +35,8 @@ pub type Knot {
 }
 
 pub fn Knot.new(branch: Branch, rings: Rings, trunk: Trunk) -> Knot {
+  claim result.branch == branch
+
   height = units.to_float(branch.height)
   origin = Vec3.of(trunk.pith_at(height), height)
   rise = F64(branch.rise).to_radians()

@@ -56,6 +56,10 @@ pub data Season { year: Year, progress: F64 }
 
 // Like `year_at`, for a depth that was worked out from the shape of the wood.
 pub fn Rings.season_at(self, depth: F64) -> Season? {
+  claim if (depth * 100).floor().to_int() is some(hundredths) {
+    result?.year == @year_at(Mm.units(hundredths))
+  }
+
   units_deep = (depth * 100).floor().to_int() else panic("a depth is a finite number")
   year = try @year_at(Mm.units(units_deep))
   start = @depth_after(year - 1)
