@@ -143,6 +143,10 @@ fn Cell.halves(self, way: Way) -> [Cell; 2] {
   ]
 }
 
+// Samples that are d apart can hide a ripple of this times d squared, until they span all of it.
+const ripple_bend = 0.015
+const ripple_width = 5.0
+
 // How far the depth is taken to stray between neighboring samples. Rings are smooth, so that's no
 // more than they differ, and then a little for a ripple that leaves both the same.
 fn doubt_along(way: Way, samples: [Sample]) -> F64 {
@@ -153,7 +157,8 @@ fn doubt_along(way: Way, samples: [Sample]) -> F64 {
     next = samples[index + way.stride]
     apart =
       Vec3.of(next.spot.point - sample.spot.point, next.spot.height - sample.spot.height).length()
-    doubt = max(doubt, (next.depth - sample.depth).abs() + 0.015 * apart * min(apart, 5))
+    doubt =
+      max(doubt, (next.depth - sample.depth).abs() + ripple_bend * apart * min(apart, ripple_width))
   }
 
   doubt

@@ -98,9 +98,6 @@ fn Patch.uprights(self) -> List<Upright> {
 // The least and the greatest depths in the ring record that were seen.
 data Survey { least: F64 = F64.infinity(), greatest: F64 = 0 }
 
-// Rings are smooth, so between the places that were seen they're taken to stray no more than this.
-fn Survey.spread(self) -> F64 { @greatest - @least }
-
 // Looks at the ends and the middle of each upright.
 fn Patch.survey(self, grain: Grain) -> Survey {
   var seen = Survey {}
@@ -134,7 +131,8 @@ fn Extent.add(edit self, low: F64, high: F64) {
   @high = max(@high, high)
 }
 
-// A ring may ripple between two places that are at the same depth, by this share of their distance.
+// Rings are smooth, so between the places that were seen they're taken to stray no more than those
+// differ, and then by this share of their distance, for a ripple that leaves them the same.
 const unseen_slope = 0.03
 
 // Wood that's this close outside a ring is taken to be in it, for the same reason that slices are
@@ -151,7 +149,7 @@ fn Patch.add_heights_within(self, depths: Depths, grain: Grain, edit found: Exte
   if found.low <= own.low and own.high <= found.high { return }
 
   seen = @survey(grain)
-  slack = seen.spread() + unseen_slope * (own.high - own.low)
+  slack = seen.greatest - seen.least + unseen_slope * (own.high - own.low)
   (from, to) = (depths.from - depth_of_slice, depths.to + ring_margin)
   if seen.least - slack >= depths.to or seen.greatest + slack < from { return }
 
