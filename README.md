@@ -49,6 +49,9 @@ height, unless you give a later year. `died` is its last living year, and `shed`
 before the trunk healed over its stub. A branch that was pruned alive, as in `died 15 shed 15`,
 leaves a knot that's sound all the way to its tip.
 
+Branches may pass through each other, and each is tallied by its own years. But a face shows only
+one knot at any place, so a dead twig inside a living limb is tallied as loose and never drawn.
+
 ## A cuts file
 A side is top, bottom, left or right, and a distance is from the pith at the base, toward that side.
 
