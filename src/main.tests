@@ -212,3 +212,77 @@ test "a stub that stood dead for a year or more leaves a loose knot" with scenar
       """
   })
 }
+
+const narrow_cant = "cut left at 20\ncut right at 20"
+
+test "a piece that only nicks a limb's swelling is a slab" with scenarios {
+  with_tool(() => {
+    limb = "length 1000\ntaper 0\n{even_rings}\nbranch at 500 facing 0 diameter 60 rise 0"
+    outside = "cut left at 50\ncut right at 50\ncut top at 160\nsaw top 25\nsaw top 10"
+    expect tally_of(limb, outside) == """
+      pine, 30 years, 1000 mm long: 1 board and 1 slab with a 3 mm kerf
+      board  thick  angle  sawn  clear  between  sound  loose
+          1     10     10  flat    474    0-474      1      0
+
+      """
+  })
+}
+
+test "300 mm of wood makes a board, and any less doesn't" with scenarios {
+  with_tool(() => {
+    tapered = "length 1000\ntaper 100\n{even_rings}"
+    expect tally_of(tapered, "{narrow_cant}\ncut top at 139\nsaw top 25") == """
+      pine, 30 years, 1000 mm long: 1 board and 0 slabs with a 3 mm kerf
+      board  thick  angle  sawn  clear  between  sound  loose
+          1     25      5  flat    300    0-300      0      0
+
+      """
+
+    write_file("cuts", "{narrow_cant}\ncut top at 139.3\nsaw top 25")
+    expect run_command("tree cuts out.ppm --scale 0.2")
+      == CommandResult { exit_code: 1, stderr: "grain: cuts: these cuts make no boards\n" }
+  })
+}
+
+test "in a short log, half of its length is enough" with scenarios {
+  with_tool(() => {
+    short = "length 200\ntaper 100\n{even_rings}"
+    expect tally_of(short, "kerf 0\n{narrow_cant}\ncut top at 153\nsaw top 5 x 2") == """
+      pine, 30 years, 200 mm long: 1 board and 1 slab with a 0 mm kerf
+      board  thick  angle  sawn  clear  between  sound  loose
+          1      5      5  flat    140    0-140      0      0
+
+      """
+  })
+}
+
+test "the stretches at the two ends of a bowed log don't add up" with scenarios {
+  with_tool(() => {
+    bowed = "length 3000\ntaper 0\nlean 20 toward 180\n{even_rings}"
+    expect tally_of(bowed, "{narrow_cant}\ncut top at 79\nsaw top 10 x 2") == """
+      pine, 30 years, 3000 mm long: 1 board and 1 slab with a 3 mm kerf
+      board  thick  angle  sawn  clear  between  sound  loose
+          1     10      5  flat    430    0-430      0      0
+
+      """
+  })
+}
+
+test "knots don't break a board's stretch of wood, sound or loose" with scenarios {
+  with_tool(() => {
+    knotty = """
+      length 700
+      taper 0
+      {even_rings}
+      branch at 220 facing 0 diameter 30 rise 0
+      branch at 440 facing 0 diameter 30 rise 0 died 10
+      """
+
+    expect tally_of(knotty, "{narrow_cant}\ncut top at 130\nsaw top 25") == """
+      pine, 30 years, 700 mm long: 1 board and 0 slabs with a 3 mm kerf
+      board  thick  angle  sawn  clear  between  sound  loose
+          1     25      5  flat    245  455-700      1      1
+
+      """
+  })
+}
