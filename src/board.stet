@@ -178,5 +178,33 @@ pub fn Board.has_both_faces_at(self, height: F64, grain: Grain) -> Bool {
 
 // A piece from the outside of the log has wood on one face at most, and isn't a board.
 pub fn Board.is_slab(self, grain: Grain) -> Bool {
+  claim result == not @has_stretch(grain)
+
   Face.all.any(face => @find_wood(@level_of(face), grain) is none)
+}
+
+// Whether it has the wood that a board needs.
+pub spec fn Board.has_stretch(self, grain: Grain) -> Bool {
+  any from: Size {
+    any to: Size { @is_stretch(from, to, grain) }
+  }
+}
+
+// Whether both faces have wood all the way between two heights, and those are at least 300 mm or
+// half of the log apart.
+spec fn Board.is_stretch(self, from: Size, to: Size, grain: Grain) -> Bool {
+  length = grain.tree.length
+  is_judged(from, length)
+    and is_judged(to, length)
+    and (to - from >= 300 or 2 * 100 * (to - from) >= length.units)
+    and from <= to
+    and every height in from..=to {
+      if is_judged(height, length) { @has_both_faces_at(F64(height), grain) }
+    }
+}
+
+// Wood is judged every 10 mm, and at the log's last whole millimeter.
+spec fn is_judged(height: Int, length: Mm) -> Bool {
+  top = length.units / 100
+  height == top or (height < top and height % 10 == 0)
 }

@@ -73,10 +73,24 @@ fn collect_boards(mill: Mill, carriage: Carriage, grain: Grain) -> Sawing {
     }
   }
 
+  // A sawn piece is kept just when it has a long enough stretch of wood on both faces.
+  claim if succeeds {
+    every board in result.boards { board.has_stretch(grain) }
+  }
+
   claim if succeeds {
     every piece in mill.pieces {
-      if piece.board_from is some(side) and not Board(piece.block, side, carriage).is_slab(grain) {
+      if piece.board_from is some(side) and Board(piece.block, side, carriage).has_stretch(grain) {
         any board in result.boards { board.on_carriage() == piece.block }
+      }
+    }
+  }
+
+  // Cuts are only refused if no piece has one.
+  claim if fails {
+    every piece in mill.pieces {
+      if piece.board_from is some(side) {
+        not Board(piece.block, side, carriage).has_stretch(grain)
       }
     }
   }

@@ -102,6 +102,18 @@ test "a board through the pith of a thin, bowed pole is clear from end to end" {
   expect board.clear == Span { from: 0, to: 30_000 }
 }
 
+test "no board from the outside of a tree with no branches is a scrap" (seed: Seed, turn: Bearing) {
+  grain = Grain(tree.Tree { ..tree.parse(forest.description(seed)), branches: [] })
+  thickness = max(Mm.units(grain.tree.rings.radius().units / 12), 1)
+  sawing = cuts.saw("kerf 0\nturn {turn}\ncut top at 0\nsaw top {thickness} x all", grain) catch _ {
+    expect grain.tree.rings.radius() < 3  // It's too thin to give a board.
+    return
+  }
+
+  outermost = grade_all(sawing.boards.last_items(1), grain)[0]
+  expect F64(outermost.clear.length()) >= min(300, grain.trunk.length / 2)
+}
+
 test "the steepest rings come first, and then the longest clear length" {
   boards = graded(
     "branch at 500 facing 0 diameter 20",
