@@ -19,6 +19,9 @@ picture:
 Boards are numbered as they come off the saw. They're listed with the steepest rings first, and then
 the longest clear length: the longest stretch with no knot in it, `between` two heights.
 
+A sawn piece is only a board if it has wood on both faces along one unbroken stretch of at least
+300 mm, or half the log's length if that's less. Any other piece is a slab, and is only counted.
+
 The PPM picture has a core for counting the rings, the base of the log, the pattern of cuts, and the
 boards in that same order. Each board shows both faces, base downward, and its end grain. A strip
 beside it marks the clear length in green, sound knots in yellow and loose ones in red. A millimeter
@@ -75,8 +78,11 @@ A side is top, bottom, left or right, and a distance is from the pith at the bas
 - **Only the kerf between neighbors.** It's proved that the boards from any cuts file have some
   width and thickness and are at least a kerf apart, so no wood is in two of them. The saw gives a
   board the thickness asked for, leaves the next face exactly one kerf behind it, and never cuts it
-  again. Every board that it makes is kept, unless it's judged a slab. Judging slabs, making as many
-  boards as the file asks for, and that neighbors' pictures show the same wood, are only tested.
+  again. Making as many boards as the file asks for, and that neighbors' pictures show the same
+  wood, are only tested.
+- **Boards and slabs.** It's proved that every sawn piece is counted as a board or a slab, and that
+  it's a board just when wood is found on both faces, every 10 mm along a long enough stretch.
+  Finding the wood on a face at one height is only tested.
 - **Loose knots.** It's proved that a place in a knot is loose just when the ring there grew after
   the branch died, and that no place is in a knot if that ring grew before the branch was born or
   after it was shed. It's also proved that a board's knot is never graded loose if its branch never

@@ -176,11 +176,45 @@ pub fn Board.has_both_faces_at(self, height: F64, grain: Grain) -> Bool {
   Face.all.all(face => @find_wood_across(@level_of(face), height, grain) is not none)
 }
 
-// A piece from the outside of the log has wood on one face at most, and isn't a board.
+// A board needs wood on both faces for this long without a break, or else for half of the log.
+const least_stretch: Mm = 300
+
+fn is_long_enough(stretch: Mm, log_length: Mm) -> Bool {
+  stretch >= least_stretch or stretch * 2 >= log_length
+}
+
+expect is_long_enough(100, 200) and not is_long_enough(100, 200.01)
+
 pub fn Board.is_slab(self, grain: Grain) -> Bool {
   claim result == not @has_stretch(grain)
 
-  Face.all.any(face => @find_wood(@level_of(face), grain) is none)
+  length = grain.tree.length
+  top = Size(length.units / 100)
+  var start: Size = 0  // Where the wood began again, after its last break.
+  for step in 0..top.ceil_div(search_step) + 1 {
+    // There's wood from `start` up to here, and none just before it. No stretch has ended yet.
+    invariant start <= step * search_step and start % search_step == 0
+    invariant start == 0 or not @has_both_faces_at(F64(min(start - search_step, top)), grain)
+    invariant every passed in start..step * search_step {
+      if passed <= top and passed % search_step == 0 { @has_both_faces_at(F64(passed), grain) }
+    }
+
+    invariant every from: Size {
+      every to: Size {
+        if to <= (step - 1) * search_step { not @is_stretch(from, to, grain) }
+      }
+    }
+
+    height = min(step * search_step, top)
+    if not @has_both_faces_at(F64(height), grain) {
+      start = (step + 1) * search_step
+    } else if is_long_enough(Mm.units(100 * (height - start)), length) {
+      prove @is_stretch(start, height, grain)
+      return false
+    }
+  }
+
+  true
 }
 
 // Whether it has the wood that a board needs.

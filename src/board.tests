@@ -2,7 +2,7 @@ import random
 import ./forest
 import ./tree { Seed }
 
-test "a piece with both faces just inside the wood, at any height, is no slab" (seed: Seed) {
+test "wood is found on faces that are only just inside it, at any height" (seed: Seed) {
   grain = forest.grown(seed)
   var rng = random.new(seed)
   for knot in grain.knots.first_items(8) {
@@ -21,6 +21,6 @@ test "a piece with both faces just inside the wood, at any height, is no slab" (
       up,
     }
 
-    expect board.has_both_faces_at(height, grain) and not board.is_slab(grain)
+    expect board.has_both_faces_at(height, grain)
   }
 }

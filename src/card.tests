@@ -2,7 +2,7 @@ import ./cuts
 import ./eye { places_of }
 import ./forest
 import ./mill { Kerf, Side }
-import ./samples { SampleTree, grown }
+import ./samples { SampleTree, grown, sawn_pieces }
 import ./script { Bearing }
 import ./tree { Seed }
 
@@ -25,12 +25,12 @@ test "neighboring faces show the same wood, separated only by the kerf" (
 ) {
   painter = Painter(sample.grain())
   opening = "turn {turn}\ncut {side.name} at 5\nsaw {side.name} 4"
-  real = cuts.saw("kerf {kerf}\n{opening} x 2", painter.grain).boards
+  real = sawn_pieces("kerf {kerf}\n{opening} x 2", painter.grain)
   (outer, inner) = outer_and_inner(side)
 
   // A saw with no thickness keeps the sawdust as a thin board, whose faces are the neighbors' own.
   if kerf > 0 {
-    dust = cuts.saw("kerf 0\n{opening}\nsaw {side.name} {kerf}", painter.grain).boards[1]
+    dust = sawn_pieces("kerf 0\n{opening}\nsaw {side.name} {kerf}", painter.grain)[1]
     expect face_picture(painter, real[0], inner) == face_picture(painter, dust, outer)
     expect face_picture(painter, real[1], outer) == face_picture(painter, dust, inner)
     expect face_picture(painter, real[0], inner) != face_picture(painter, real[1], outer)
@@ -47,7 +47,7 @@ test "in a tree of any shape, each face shows the log just where the cuts file p
 ) {
   grain = forest.grown(seed)
   cuts_text = "kerf {kerf}\nturn {turn}\ncut {side.name} at 0.5\nsaw {side.name} 1 x 2"
-  boards = cuts.saw(cuts_text, grain).boards catch _ { [] }
+  boards = sawn_pieces(cuts_text, grain) catch _ { [] }
   if boards.size < 2 {
     // The wood is too thin for two boards.
     expect grain.tree.rings.radius() - kerf * 2 < 4

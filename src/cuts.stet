@@ -15,7 +15,7 @@ pub type Sawing {
   pub readonly carriage: Carriage,
   pub readonly kerf: Kerf,
   pub readonly boards: List<Board>,  // In the order that they were sawn.
-  // How many pieces were sawn as boards, but missed the wood on one face or both.
+  // How many pieces were sawn as boards, but have too little wood to be one.
   pub readonly slabs: Size,
 }
   claim every board in @boards { board.is_square_to(@carriage) and is_solid(board.block) }
@@ -30,6 +30,12 @@ pub type Sawing {
 type Sawyer { mill: Mill, pieces_by_name: Map<Text, Size> }
 
 pub fn saw(text: Str, grain: Grain) -> Sawing {
+  (mill, carriage) = carry_out(text, grain)
+  collect_boards(mill, carriage, grain)
+}
+
+// Makes the cuts, without judging the pieces.
+pub fn carry_out(text: Str, grain: Grain) -> (Mill, Carriage) {
   var statements = script.statements(text)
   var kerf: Kerf? = none
   var turn: Bearing? = none
@@ -54,7 +60,7 @@ pub fn saw(text: Str, grain: Grain) -> Sawing {
   }
 
   for edit statement in statements[setup_lines..] { sawyer.obey(edit statement) }
-  collect_boards(sawyer.mill, carriage, grain)
+  (sawyer.mill, carriage)
 }
 
 fn collect_boards(mill: Mill, carriage: Carriage, grain: Grain) -> Sawing {

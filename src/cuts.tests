@@ -22,10 +22,14 @@ test "sawing right through leaves a slab at the far side" {
   expect sawing.slabs == 1
 }
 
-test "a piece with wood on both faces is a board, wherever that wood is" {
-  limb = "branch at {each(3000, 3250)} facing 0 diameter 100 rise 0"
+test "a piece with a long enough stretch of wood is a board, wherever that stretch is" {
+  diameter = each(100, 200)
+  limb = "branch at {each(3000, 3250)} facing 0 diameter {diameter} rise 0"
   grain = grown("length 6000\ntaper 0\nrings 50 50 50\n{limb}")
-  expect saw("cut top at 165\nsaw top 25", grain).boards.size == 1
+
+  // The first piece's top face only has wood in the limb's swelling.
+  sawing = saw("cut top at 165\nsaw top 25 x 2", grain)
+  expect (sawing.boards.size, sawing.slabs) == if diameter == 200 { (2, 0) } else { (1, 1) }
 }
 
 test "pieces are set aside by name, and sawn from any side" {

@@ -2,7 +2,7 @@ import random
 import ./cuts
 import ./forest
 import ./mill { Block }
-import ./samples { SampleTree, grown, is_near, place_in }
+import ./samples { SampleTree, grown, is_near, place_in, sawn_pieces }
 import ./script { Bearing }
 import ./space { Vec3, vec2 }
 import ./tree { Seed }
@@ -92,7 +92,7 @@ test "a board that tapers away is only clear as far as it has wood on both faces
   // outer face runs out after about 300 mm, and its inner face after about 500.
   grain = grown("length 900\ntaper 200\nrings {"5 ".repeat(20)}")
   side = each("top", "bottom", "left", "right")
-  board = grade_all(cuts.saw("cut {side} at 70\nsaw {side} 20", grain).boards, grain)[0]
+  board = grade_all(sawn_pieces("cut {side} at 70\nsaw {side} 20", grain), grain)[0]
   expect board.clear.from == 0 and 250 < board.clear.to < 350
 }
 
@@ -105,8 +105,10 @@ test "a board through the pith of a thin, bowed pole is clear from end to end" {
 test "no board from the outside of a tree with no branches is a scrap" (seed: Seed, turn: Bearing) {
   grain = Grain(tree.Tree { ..tree.parse(forest.description(seed)), branches: [] })
   thickness = max(Mm.units(grain.tree.rings.radius().units / 12), 1)
-  sawing = cuts.saw("kerf 0\nturn {turn}\ncut top at 0\nsaw top {thickness} x all", grain) catch _ {
-    expect grain.tree.rings.radius() < 3  // It's too thin to give a board.
+  cuts_text = "kerf 0\nturn {turn}\ncut top at 0\nsaw top {thickness} x all"
+  sawing = cuts.saw(cuts_text, grain) catch e {
+    // A thin tree may bow right away from these cuts.
+    expect e.message == "these cuts make no boards"
     return
   }
 
@@ -147,8 +149,9 @@ test "a clear length has no knot in it, and no loose knot is missed" (
   turn: Bearing,
 ) {
   grain = sample.grain()
-  sawing = cuts.saw("turn {turn}\ncut top at 2 as a\nsaw top 6\nload a\nsaw left 14 x all", grain)
-  for board in grade_all(sawing.boards, grain) {
+  pieces =
+    sawn_pieces("turn {turn}\ncut top at 2 as a\nsaw top 6\nload a\nsaw left 14 x all", grain)
+  for board in grade_all(pieces, grain) {
     for (height, condition) in knot_wood(board.board, grain) {
       expect not (F64(board.clear.from) < height < F64(board.clear.to))
       expect board.knots.any(mark => {
@@ -164,7 +167,7 @@ test "no board has a loose knot unless the trunk outlived a branch" (sample: Sam
   for edit branch in living.branches { branch.years = [branch.years[0], 12, 12] }
 
   grain = living.grain()
-  boards = grade_all(cuts.saw("cut top at 2\nsaw top 6 x all", grain).boards, grain)
+  boards = grade_all(sawn_pieces("cut top at 2\nsaw top 6 x all", grain), grain)
   expect boards.all(board => board.count(:loose) == 0)
 }
 
@@ -179,7 +182,7 @@ test "no board has a loose knot if every branch was pruned alive" (
   }
 
   grain = pruned.grain()
-  boards = grade_all(cuts.saw("turn {turn}\ncut top at 8\nsaw top 6 x all", grain).boards, grain)
+  boards = grade_all(sawn_pieces("turn {turn}\ncut top at 8\nsaw top 6 x all", grain), grain)
   expect boards.all(board => board.count(:loose) == 0)
 }
 
@@ -526,12 +529,10 @@ test "no clear length has a knot in it, in the boards of a tree of any shape" (
     saw left {thickness}
     """
 
-  sawing = cuts.saw(cuts_text, grain) catch _ {
-    expect grain.tree.rings.radius() < 3  // It's too thin to give a board.
-    return
-  }
+  pieces = sawn_pieces(cuts_text, grain) catch _ { [] }
+  expect pieces.size > 0 or grain.tree.rings.radius() < 3  // It may be too thin to give a board.
 
-  for listed in grade_all(sawing.boards, grain) {
+  for listed in grade_all(pieces, grain) {
     for knot in grain.knots {
       for step in 1..50 {
         place = place_in(knot, space.mix(knot.start, knot.end, F64(step) / 50), 45 * step, 0.99)

@@ -1,5 +1,7 @@
 // Generated trees for the tests of other modules.
+import ./board { Board, Face }
 import ./branch { Rise }
+import ./cuts
 import ./grain { Grain }
 import ./knot { Knot }
 import ./rings { RingWidth }
@@ -74,6 +76,17 @@ fn SampleBranch.statement(self) -> Text {
 
 pub fn grown(description: Str) -> Grain {
   Grain(tree.parse(description) catch e { panic("{e.message}") })
+}
+
+// The sawn pieces that have any wood on each face. Those of a thin, bowed tree may all be slabs,
+// but their knots and faces are as worth testing as a board's.
+pub fn sawn_pieces(cuts_text: Str, grain: Grain) -> List<Board> {
+  (mill, carriage) = cuts.carry_out(cuts_text, grain)
+  mill.pieces
+    .filter_map(piece => Board(piece.block, try piece.board_from, carriage))
+    .filter(
+      piece => Face.all.all(face => piece.wood_on_level(piece.level_of(face), grain).size > 0)
+    )
 }
 
 // A place in a branch's shape, a share of the way from its axis to its edge.
