@@ -184,8 +184,8 @@ test "so does a rising whorl on a leaning tree" with scenarios {
     expect tally_of(oak, "turn 0\ncut top at 110\nsaw top 70\nsaw top 70\nsaw top 70") == """
       oak, 30 years, 1200 mm long: 3 boards and 0 slabs with a 3 mm kerf
       board  thick  angle  sawn     clear  between  sound  loose
-          2     70     65  quarter    899    0-899      4      0
-          3     70     45  mixed      915    0-915      1      0
+          2     70     70  quarter    899    0-899      4      0
+          3     70     40  mixed      915    0-915      1      0
           1     70     35  mixed      913    0-913      1      0
 
       """
@@ -282,6 +282,18 @@ test "knots don't break a board's stretch of wood, sound or loose" with scenario
       pine, 30 years, 700 mm long: 1 board and 0 slabs with a 3 mm kerf
       board  thick  angle  sawn  clear  between  sound  loose
           1     25      5  flat    245  455-700      1      1
+
+      """
+  })
+}
+
+test "a plank that's centered on the pith is listed at its average angle" with scenarios {
+  with_tool(() => {
+    plank = "cut left at 50\ncut right at 50\ncut top at 12.5\nsaw top 25"
+    expect tally_of("length 1000\ntaper 0\n{even_rings}", plank) == """
+      pine, 30 years, 1000 mm long: 1 board and 0 slabs with a 3 mm kerf
+      board  thick  angle  sawn     clear  between  sound  loose
+          1     25     70  quarter   1000   0-1000      0      0
 
       """
   })
