@@ -1,16 +1,17 @@
 import random
 import ./cuts
 import ./forest
-import ./mill { Block }
+import ./mill { Block, Side }
 import ./samples { SampleTree, grown, is_near, place_in, sawn_pieces }
 import ./script { Bearing }
 import ./space { Vec3, vec2 }
 import ./tree { Seed }
 import ./units { Mm }
 
-// Twenty rings of 5 mm.
+const even_tree = "length 1000\ntaper 0\nrings {"5 ".repeat(20)}"
+
 fn graded(branches: Str, cuts_text: Str) -> List<Graded> {
-  grain = grown("length 1000\ntaper 0\nrings {"5 ".repeat(20)}\n{branches}")
+  grain = grown("{even_tree}\n{branches}")
   grade_all(cuts.saw(cuts_text, grain).boards, grain)
 }
 
@@ -46,10 +47,89 @@ test "the ring angle is the average all through a piece of any shape" (seed: See
   edges = "cut left at {-left}\ncut right at {left + width}"
   piece = graded("", "{edges}\ncut bottom at {-bottom}\nsaw bottom {thickness}")[0]
 
-  // Rounding accounts for 2.5 degrees. A plank's three levels can add 6 more, if the pith is
-  // between two of them (see NOTES.md).
-  tolerance = if width >= 4 * thickness { 9.0 } else { 3.0 }
-  expect F64(piece.ring_angle).is_near(total / F64(width * thickness), tolerance)
+  average = total / F64(width * thickness)
+  expect mean(ring_angles(piece.board, grown(even_tree))).is_near(average, 0.5)
+  expect F64(piece.ring_angle).is_near(average, 3)
+}
+
+fn mean(angles: [F64]) -> F64 { angles.sum() / F64(angles.size) }
+
+fn flat_share(angles: [F64]) -> F64 { F64(angles.count(angle => angle < 15)) / F64(angles.size) }
+
+// A plain model. It divides the space around the pith into equal cells, and takes the angle at a
+// random place in each, if that's in the board's wood.
+fn angles_by_cell(board: Board, grain: Grain, slices: Int) -> List<F64> {
+  (columns, layers) = (200, 4)
+  radius = units.to_float(grain.tree.rings.radius())
+  (low, high) = (board.low_corner(), board.high_corner())
+  var rng = random.new(0), angles = List<F64>()
+  for slice in 0..slices {
+    for cell in 0..columns * layers {
+      height = grain.trunk.length * (F64(slice) + rng.float()) / F64(slices)
+      pith = board.in_section(grain.trunk.pith_at(height)).x
+      (left, right) = if high.x - low.x < 8 * radius {
+        (low.x, high.x)
+      } else {
+        (pith - 4 * radius, pith + 4 * radius)
+      }
+
+      point = vec2(
+        space.mix(left, right, (F64(cell % columns) + rng.float()) / F64(columns)),
+        space.mix(low.y, high.y, (F64(cell / columns) + rng.float()) / F64(layers)),
+      )
+
+      place = board.place_in_log(point, height)
+      if board.holds(point) and grain.at(place).year() is not none {
+        steepness = grain.trunk.growth_direction(place).dot(board.up).abs()
+        angles.push(min(steepness, 1).acos().to_degrees())
+      }
+    }
+  }
+
+  angles
+}
+
+fn expect_judged_over_all_its_wood(board: Board, grain: Grain) {
+  var slices = 50, model = List<F64>()
+  while model.size < 5000 {
+    model = angles_by_cell(board, grain, slices)
+    slices *= 3
+  }
+
+  angles = ring_angles(board, grain)
+  expect mean(angles).is_near(mean(model), 1)
+  expect flat_share(angles).is_near(flat_share(model), 0.02)
+}
+
+test "a board's angle and its flat part are judged over all of its wood, in a tree of any shape" (
+  seed: Seed,
+  turn: Bearing,
+  side: Side,
+) {
+  set_time_limit(120s)
+  grain = forest.grown(seed)
+  var rng = random.new(seed)
+  radius = grain.tree.rings.radius().units
+  face = Mm.units(rng.between(-radius / 4, radius / 2))
+  thickness = max(Mm.units(radius / rng.between(1, 20)), 1)
+  cuts_text = "turn {turn}\ncut {side.name} at {face}\nsaw {side.name} {thickness} x all"
+  sawing = cuts.saw(cuts_text, grain) catch e {
+    expect e.message == "these cuts make no boards"
+    return
+  }
+
+  expect_judged_over_all_its_wood(sawing.boards[rng.below(sawing.boards.size)], grain)
+}
+
+test "they are where a pole bows across a board or out of it, and where a board tapers away" {
+  (shape, cuts_text) = each(
+    ("taper 0\nlean 45 toward 90\nrings 5 4", "cut top at 6\nsaw top 4"),
+    ("taper 0\nlean 10 toward 0\nrings 30 30", "cut top at 20\nsaw top 25"),
+    ("taper 60\nrings {"50 ".repeat(20)}", "cut left at -500\ncut top at 790\nsaw top 100"),
+  )
+
+  grain = grown("length 30000\n{shape}")
+  expect_judged_over_all_its_wood(cuts.saw(cuts_text, grain).boards[0], grain)
 }
 
 test "a board is only called rift if its rings slant all the way across" {
