@@ -8,7 +8,7 @@ picture:
     pine, 46 years, 1600 mm long: 8 boards and 0 slabs with a 3 mm kerf
     board  thick  angle  sawn     clear   between  sound  loose
         6     34     65  quarter    428   291-719     10      1
-        5     34     60  quarter    484  747-1231      4      1
+        5     34     55  mixed      484  747-1231      4      1
         7     34     40  mixed      440   288-728      1      3
         2     25     35  mixed      524  779-1303      1      2
         4     34     35  mixed      476  767-1243      1      2
@@ -99,6 +99,7 @@ A side is top, bottom, left or right, and a distance is from the pith at the bas
   own number, by ring angle and then clear length. Measuring the angle, and laying out the picture
   and the tally, are only tested.
 
-Reading the files is only tested, and cuts files are compared with a plain model of the saw. The
-generated trees reach the limits of age, length, taper, lean and branch size, and some generated
-boards only graze a knot or its loose part. Indexes and arithmetic are checked as the program runs.
+Reading the files is only tested. Cuts files are compared with a plain model of the saw, and angles
+with a plain average over all of a board's wood. The generated trees reach the limits of age,
+length, taper, lean and branch size, and some generated boards only graze a knot or its loose part.
+Indexes and arithmetic are checked as the program runs.

@@ -144,14 +144,7 @@ fn run_outs(board: Board, length: Size, grain: Grain) -> List<Span> {
 
 // The angle between the rings and the faces all through a board, leaving out the swirls at knots.
 fn ring_angles(board: Board, grain: Grain) -> List<F64> {
-  // A plank is judged by its faces and its middle, and a thicker piece all the way through.
-  is_plank = board.thickness() * 4 <= board.block.thickness(:left)
-  layers = if is_plank { 2 } else { 64 }
-  levels = List.filled_by(layers + 1, layer => {
-    space.mix(board.level_of(:lower), board.level_of(:upper), F64(layer) / F64(layers))
-  })
-
-  levels.flat_map(level => board.wood_on_level(level, grain)).map(place => {
+  board.wood_throughout(grain).map(place => {
     growth = board.in_section(grain.trunk.growth_direction(place)).abs()
     growth.x.atan2(growth.y).to_degrees()
   })

@@ -122,6 +122,7 @@ test "a board's angle and its flat part are judged over all of its wood, in a tr
 }
 
 test "they are where a pole bows across a board or out of it, and where a board tapers away" {
+  set_time_limit(120s)
   (shape, cuts_text) = each(
     ("taper 0\nlean 45 toward 90\nrings 5 4", "cut top at 6\nsaw top 4"),
     ("taper 0\nlean 10 toward 0\nrings 30 30", "cut top at 20\nsaw top 25"),
@@ -130,6 +131,16 @@ test "they are where a pole bows across a board or out of it, and where a board 
 
   grain = grown("length 30000\n{shape}")
   expect_judged_over_all_its_wood(cuts.saw(cuts_text, grain).boards[0], grain)
+}
+
+test "they are in bowed trees whose wood lines up with places that are a fixed step apart" {
+  set_time_limit(120s)
+  seed = each(246, 304, 334)
+  grain = forest.grown(seed)
+  var rng = random.new(seed)
+  thickness = max(Mm.units(grain.tree.rings.radius().units / rng.between(1, 60)), 1)
+  boards = cuts.saw("kerf 0\nturn {rng.below(360)}\nsaw top {thickness} x all", grain).boards
+  expect_judged_over_all_its_wood(boards[rng.below(boards.size)], grain)
 }
 
 test "a board is only called rift if its rings slant all the way across" {
@@ -183,6 +194,7 @@ test "a board through the pith of a thin, bowed pole is clear from end to end" {
 }
 
 test "no board from the outside of a tree with no branches is a scrap" (seed: Seed, turn: Bearing) {
+  set_time_limit(120s)
   grain = Grain(tree.Tree { ..tree.parse(forest.description(seed)), branches: [] })
   thickness = max(Mm.units(grain.tree.rings.radius().units / 12), 1)
   cuts_text = "kerf 0\nturn {turn}\ncut top at 0\nsaw top {thickness} x all"

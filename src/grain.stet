@@ -143,6 +143,11 @@ fn Grain.bent_depth(self, place: Vec3, bend: F64) -> F64 {
   max(straight - bend, straight / 2)
 }
 
+// No wood is farther than this from the pith, since knots can at most halve a place's depth.
+pub fn Grain.farthest_wood(self) -> F64 {
+  @trunk.farthest_at(2 * units.to_float(@tree.rings.radius()))
+}
+
 // Returns how far all the knots bend the rings at a place, and whether it's in any one's outline.
 fn Grain.bend_at(self, place: Vec3) -> (F64, Bool) {
   var squares = 0.0, is_in_outline = false

@@ -16,7 +16,7 @@ test "saves a picture and prints the tally" with scenarios {
       stdout: """
         pine, 4 years, 300 mm long: 3 boards and 1 slab with a 2 mm kerf
         board  thick  angle  sawn     clear  between  sound  loose
-            2     18     65  quarter    192  108-300      1      0
+            2     18     70  quarter    192  108-300      1      0
             3     18     45  mixed      300    0-300      0      0
             1     18     35  mixed      182  118-300      0      1
 

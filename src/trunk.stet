@@ -10,6 +10,9 @@ const lobe_share = 0.045
 const wave_height = 1.6
 const ripple_height = 0.3
 
+// Inside this radius, the waves and ripples fade toward the pith.
+const calm_radius = 25.0
+
 pub type Trunk {
   pub readonly length: F64,
   // The direction of the lean, times how far it pushes each ring off center, as a part of its
@@ -61,7 +64,13 @@ pub fn Trunk.depth_at(self, place: Vec3) -> F64 {
 
   wave = wave_height * @waves.at(place.x / 45, place.y / 45, place.z / 260)
   ripple = ripple_height * @ripples.at(place.x / 8, place.y / 8, place.z / 45)
-  radius + (wave + ripple) * min(radius / 25, 1) + place.z * @depth_per_height
+  radius + (wave + ripple) * min(radius / calm_radius, 1) + place.z * @depth_per_height
+}
+
+// No place at this depth, or a lesser one, is farther than this from the pith.
+pub fn Trunk.farthest_at(self, depth: F64) -> F64 {
+  least_share = (1 - lobe_share) * (1 - (wave_height + ripple_height) / calm_radius)
+  depth / least_share * (1 + @wide_side.length())
 }
 
 // A ring of radius r is centered on `wide_side * r`. This solves for the one through `offset`.

@@ -17,7 +17,7 @@ test "depth rises all the way out from the pith" (
   for step in 0..600 {
     depth =
       trunk.depth_at(Vec3.of(trunk.pith_at(z) + space.toward(F64(bearing)) * F64(step) / 4, z))
-    expect depth > last
+    expect depth > last and F64(step) / 4 <= trunk.farthest_at(depth)
     last = depth
   }
 }

@@ -23,7 +23,7 @@ diff - cant.tally <<END
 pine, 46 years, 1600 mm long: 8 boards and 0 slabs with a 3 mm kerf
 board  thick  angle  sawn     clear   between  sound  loose
     6     34     65  quarter    428   291-719     10      1
-    5     34     60  quarter    484  747-1231      4      1
+    5     34     55  mixed      484  747-1231      4      1
     7     34     40  mixed      440   288-728      1      3
     2     25     35  mixed      524  779-1303      1      2
     4     34     35  mixed      476  767-1243      1      2
