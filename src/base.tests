@@ -4,6 +4,7 @@ import ./mill { Side }
 import ./rings { RingWidth }
 import ./samples { LeanDegrees, grown }
 import ./script { Bearing }
+import ./space { vec2 }
 import ./species { Species }
 import ./tree { Seed }
 
@@ -77,4 +78,33 @@ test "the picture of the base shows one ring for each year, on every side" (
 
     expect seen == widths.size
   }
+}
+
+// Paints just one pixel of a view.
+fn pixel_in(view: View, x: Int, y: Int, painter: Painter) -> Color {
+  painter.picture(View { ..view, top_left: view.place(F64(x), F64(y)), width: 1, height: 1 })
+    .at(0, 0)
+}
+
+test "all 150 rings of an oak with 60 lean years can be counted, along any line from the pith" {
+  painter = Painter(grown("""
+    species oak
+    length 200
+    years 20 good
+    years 40 fair
+    years 60 lean
+    years 30 fair
+    """))
+
+  view = view_of(Carriage(painter.grain, 0), base_pixels)
+  (x, y) = pixel_of(Vec3.zero(), view)
+  counts = List.filled_by(360, bearing => {
+    eye.rings_along(
+      vec2(F64(x), F64(y)),
+      space.toward(F64(bearing)),
+      (left, top) => pixel_in(view, left, top, painter),
+    )
+  })
+
+  expect counts == List.filled(360, 150)
 }

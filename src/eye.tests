@@ -1,5 +1,7 @@
 // Finds things in a picture from its colors alone.
+import ./paint { backdrop }
 import ./picture { Color, Picture }
+import ./space { Vec2 }
 
 // Returns where each ring begins, in a line of pixels that runs outward. That's where the wood
 // turns suddenly as pale as any before it. A ray thins a dark band too, but never makes it that
@@ -24,11 +26,54 @@ pub fn ring_starts(line: [Color], blur: Size) -> List<Int> {
 // The line runs from the pith, out through the bark.
 pub fn starts_on_base(line: [Color]) -> List<Int> {
   first = 1 + (line.find_where(color => color != line[0]) else panic("the pith is all one color"))
-  last = line.find_last_where(color => color.be_bytes()[2] > 0x50)
-    else panic("sapwood is lighter than bark")
+  last = line.find_last_where(is_lighter_than_bark) else panic("sapwood is lighter than bark")
 
   ring_starts(line[first..last], 1).map(start => first + start)
 }
+
+// Counts the pale bands from the pith to the bark, even if they're too thin for `starts_on_base`.
+// Each step takes in three pixels side by side, since the tip of a ray can mask a single one.
+pub fn rings_along(pith: Vec2, outward: Vec2, color_at: fn(Int, Int) -> Color) -> Int {
+  var steps = List<List<Color>>()
+  while not (steps.last() is some(colors) and colors.has(backdrop)) {
+    middle = pith + outward * (F64(steps.size) / 2)
+    steps.push([-1.0, 0, 1].map(aside => {
+      place = middle + outward.perpendicular() * aside
+      color_at(place.x.to_int_clamped(), place.y.to_int_clamped())
+    }))
+  }
+
+  last = steps.find_last_where(colors => colors.all(is_lighter_than_bark))
+    else panic("there's some sapwood")
+
+  pale_bands(steps[..last].map(colors => colors.sum(paleness)))
+}
+
+// A dark band is this faint where the heartwood is fading around it.
+const least_contrast = 1.025
+
+fn pale_bands(shades: [F64]) -> Int {
+  var bands = 0, is_pale = false, extreme = shades[0], palest = 0.0
+  for shade in shades {
+    palest = max(palest, shade)
+    extreme = if is_pale { max(extreme, shade) } else { min(extreme, shade) }
+    turns = if is_pale {
+      least_contrast * shade < extreme
+    } else {
+      shade > least_contrast * extreme and shade > 0.95 * palest
+    }
+
+    if turns {
+      is_pale = not is_pale
+      extreme = shade
+      if is_pale { bands += 1 }
+    }
+  }
+
+  bands
+}
+
+fn is_lighter_than_bark(color: Color) -> Bool { color.be_bytes()[2] > 0x50 }
 
 // Late wood is browner. Fibers and streaks only change the brightness, which this leaves out.
 fn paleness(color: Color) -> F64 {
