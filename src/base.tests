@@ -1,5 +1,6 @@
 import ./cuts
 import ./eye
+import ./forest
 import ./mill { Side }
 import ./rings { RingWidth }
 import ./samples { LeanDegrees, grown }
@@ -107,4 +108,42 @@ test "all 150 rings of an oak with 60 lean years can be counted, along any line 
   })
 
   expect counts == List.filled(360, 150)
+}
+
+// How far out along a line from the pith each ring ends, after a 0 for the pith itself.
+fn edges_along(outward: Vec3, grain: Grain) -> List<F64> {
+  grain.tree.rings.edges.map(edge => {
+    // `crossing` is good to a thousandth of its unit, and a millimeter would be too coarse.
+    space.crossing(out => grain.depth_at(outward * (out / 1000)) > units.to_float(edge)) / 1000
+  })
+}
+
+test "in the base of a tree of any shape, every ring is about 3 pixels or more, and has a dark band" (
+  seed: Seed,
+  turn: Bearing,
+  bearing: Bearing,
+) {
+  set_time_limit(120s)
+  painter = Painter(forest.grown(seed))
+  view = view_of(Carriage(painter.grain, turn), base_pixels)
+
+  // One of the two sides that are in line with the lean is the narrow one.
+  (pixel, downhill) = (view.right.length(), painter.grain.tree.lean.toward)
+  for degrees in [bearing, downhill, downhill + 180] {
+    outward = Vec3.of(space.toward(F64(degrees)), 0)
+    edges = edges_along(outward, painter.grain)
+    for year in 1..edges.size { expect (edges[year] - edges[year - 1]) / pixel > 2.75 }
+    for edge in edges[1..edges.size - 1] {
+      colors = List.filled_by(9, step => {
+        // The corner that's nearest to this place is the top left of the pixel that holds it.
+        (x, y) = pixel_of(
+          outward * (edge + pixel * F64(step - 4) / 2) - (view.right + view.down) / 2,
+          view,
+        )
+        pixel_in(view, x, y, painter)
+      })
+
+      expect eye.has_dark_band(colors[..5], colors[5..])
+    }
+  }
 }

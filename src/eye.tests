@@ -73,6 +73,11 @@ fn pale_bands(shades: [F64]) -> Int {
   bands
 }
 
+// Whether some pixels at the end of one ring have a dark band, next to those that begin the next.
+pub fn has_dark_band(before: [Color], after: [Color]) -> Bool {
+  before.any(dark => after.any(pale => paleness(pale) > least_contrast * paleness(dark)))
+}
+
 fn is_lighter_than_bark(color: Color) -> Bool { color.be_bytes()[2] > 0x50 }
 
 // Late wood is browner. Fibers and streaks only change the brightness, which this leaves out.
