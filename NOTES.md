@@ -45,6 +45,10 @@ None.
   to 5 degrees, so that the clear length decides between boards that a sawyer would call alike.
 - A board is flat below 30 degrees and quarter from 60. Between them it's rift, or mixed if more
   than a 16th of its wood is below 15 degrees.
+- The view of the base takes in the whole log as seen from that end, with its bow and its swellings,
+  as the pattern of cuts does. The pattern is always 760 pixels wide.
+- The base's 3 pixels are for the places where waves squeeze a ring. Elsewhere on its narrow side,
+  the thinnest ring has about 3.4.
 - The core widens thin rings so that they can be counted.
 - `--scale` is from 0.01 to 20. A picture that could be over 250 megapixels, with its base, is
   refused.

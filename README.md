@@ -29,6 +29,10 @@ is one pixel, unless you say otherwise:
 
     out/main examples/oak.tree examples/quarter.cuts oak.ppm --scale 2
 
+The view of the base grows with the tree, until its thinnest ring is about 3 pixels wide where it's
+narrowest. It stops at 4,000 pixels times `--scale`, but is never under 760. If that leaves some
+rings thinner, its label says to count them in the core.
+
 ## A tree file
 Lengths are in millimeters, with at most two decimal places. Directions are degrees clockwise from
 the top of the log, as it lies with its base toward you. Only `length` and some years are needed.
@@ -73,8 +77,8 @@ A side is top, bottom, left or right, and a distance is from the pith at the bas
 - **One ring for each year.** It's proved that the tree's record has one ring for each of its years,
   in order, with none empty and none overlapping, and that each place in the wood is in the ring
   that the record has at its depth. That the wavy, off-center base has each ring once is only
-  tested. So is counting them by color: in the core, and in the picture of the base where they're
-  several pixels wide.
+  tested. So are the size and the label of its picture, and counting the rings by color, there and
+  in the core.
 - **Only the kerf between neighbors.** It's proved that the boards from any cuts file have some
   width and thickness and are at least a kerf apart, so no wood is in two of them. The saw gives a
   board the thickness asked for, leaves the next face exactly one kerf behind it, and never cuts it

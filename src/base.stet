@@ -10,26 +10,60 @@ import ./space { Vec3 }
 import ./style { column, label }
 import ./units
 
-const base_pixels = 760
+// The width of the pattern of cuts, and the least for the whole base.
+pub const usual_pixels = 760
 
-pub fn draw(painter: Painter, carriage: Carriage, boards: [Graded]) -> Picture {
-  view = view_of(carriage, base_pixels)
-  whole = painter.picture(view)
+// The whole base grows until its thinnest ring is this wide, up to a limit that goes by the scale.
+const ring_pixels = 3.0
+const most_pixels_at_scale_1 = 4000.0
+
+// The width and height of the view of the whole base.
+pub data Fit { pixels: Size, shows_every_ring: Bool }
+
+pub fn fit(grain: Grain, carriage: Carriage, scale: F64) -> Fit {
+  thinnest = grain.trunk.narrowest(units.to_float(grain.tree.rings.thinnest()))
+  needed = whole_pixels(ring_pixels * extent_of(carriage) / thinnest)
+  limit = max(whole_pixels(most_pixels_at_scale_1 * scale), usual_pixels)
+  Fit { pixels: needed.clamp(usual_pixels, limit), shows_every_ring: needed <= limit }
+}
+
+fn whole_pixels(pixels: F64) -> Size {
+  pixels.round().to_int(0) else panic("a view has a finite size")
+}
+
+table title(shows_every_ring: Bool) -> Str {
+  true  => "the base of the log"
+  false => "the base of the log: count its thin rings in the core"
+}
+
+pub fn draw(painter: Painter, carriage: Carriage, boards: [Graded], scale: F64) -> Picture {
+  size = fit(painter.grain, carriage, scale)
+  view = view_of(carriage, usual_pixels)
+  small = painter.picture(view)
+  pattern = with_cuts(small, view, boards, painter.grain)
+  whole = if size.pixels == usual_pixels {
+    small
+  } else {
+    painter.picture(view_of(carriage, size.pixels))
+  }
+
   column(
     [
-      column([label("the base of the log"), whole], 12),
-      column(
-        [label("where each board comes from"), with_cuts(whole, view, boards, painter.grain)],
-        12,
-      ),
+      column([label(title(size.shows_every_ring)), whole], 12),
+      column([label("where each board comes from"), pattern], 12),
     ],
     40,
   )
 }
 
+// Both views show a square that's this many millimeters wide.
+fn extent_of(carriage: Carriage) -> F64 {
+  units.to_float(max(carriage.bounds.thickness(:top), carriage.bounds.thickness(:left)))
+}
+
 fn view_of(carriage: Carriage, pixels: Size) -> View {
   bounds = carriage.bounds
-  step = units.to_float(max(bounds.thickness(:top), bounds.thickness(:left))) / F64(pixels)
+  step = extent_of(carriage) / F64(pixels)
   corner = carriage.toward(:left) * units.to_float(bounds.left)
     + carriage.toward(:top) * units.to_float(bounds.top)
 

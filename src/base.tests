@@ -38,7 +38,14 @@ fn pith_to(side: Side, view: View) -> List<View> {
   })
 }
 
-// These keep each ring several pixels wide. Finer ones can only be counted in the core.
+fn whole_view(grain: Grain, turn: Bearing, scale: F64) -> View {
+  carriage = Carriage(grain, turn)
+  size = fit(grain, carriage, scale)
+  expect size.shows_every_ring
+  view_of(carriage, size.pixels)
+}
+
+// These keep each ring several pixels wide, as `eye.starts_on_base` needs.
 type BroadRing = RingWidth where 4 <= it <= 8
 type BroadRings = List<BroadRing> where 1 <= it.size <= 14
 
@@ -58,7 +65,7 @@ test "the picture of the base shows one ring for each year, on every side" (
     whorl 4 at 2.01 facing {-turn} diameter 4 rise 0
     """))
 
-  view = view_of(Carriage(painter.grain, turn), base_pixels)
+  view = whole_view(painter.grain, turn, 1)
   rings = painter.grain.tree.rings
   heart_years = rings.years() - species.sapwood_years
   for side in Side.all {
@@ -97,7 +104,7 @@ test "all 150 rings of an oak with 60 lean years can be counted, along any line 
     years 30 fair
     """))
 
-  view = view_of(Carriage(painter.grain, 0), base_pixels)
+  view = whole_view(painter.grain, 0, 1)
   (x, y) = pixel_of(Vec3.zero(), view)
   counts = List.filled_by(360, bearing => {
     eye.rings_along(
@@ -125,7 +132,7 @@ test "in the base of a tree of any shape, every ring is about 3 pixels or more, 
 ) {
   set_time_limit(120s)
   painter = Painter(forest.grown(seed))
-  view = view_of(Carriage(painter.grain, turn), base_pixels)
+  view = whole_view(painter.grain, turn, 1000)  // No tree reaches the limit at this scale.
 
   // One of the two sides that are in line with the lean is the narrow one.
   (pixel, downhill) = (view.right.length(), painter.grain.tree.lean.toward)
@@ -146,4 +153,23 @@ test "in the base of a tree of any shape, every ring is about 3 pixels or more, 
       expect eye.has_dark_band(colors[..5], colors[5..])
     }
   }
+}
+
+test "the base grows no more than its rings need, and no more than the scale allows" {
+  grain = grown("length 100\nlean {each(0, 20, 45)} toward 30\nrings 50 0.5 50")
+  carriage = Carriage(grain, 0)
+  full = fit(grain, carriage, 20)
+  edges = edges_along(Vec3.of(space.toward(210), 0), grain)
+  expect 2.75 < (edges[2] - edges[1]) / view_of(carriage, full.pixels).right.length() < 3.75
+
+  expect fit(grain, carriage, F64(full.pixels) / 4000) == Fit { ..full, shows_every_ring: true }
+  expect fit(grain, carriage, F64(full.pixels - 1) / 4000)
+    == Fit { pixels: full.pixels - 1, shows_every_ring: false }
+  expect fit(grain, carriage, 0.01) == Fit { pixels: 760, shows_every_ring: false }
+}
+
+test "a base with broad rings stays 760 pixels wide at any scale, and doesn't need the core" {
+  grain = grown("length 100\nyears 30 good")
+  expect fit(grain, Carriage(grain, 0), each(0.01, 1, 20))
+    == Fit { pixels: 760, shows_every_ring: true }
 }

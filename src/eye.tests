@@ -53,24 +53,29 @@ pub fn rings_along(pith: Vec2, outward: Vec2, color_at: fn(Int, Int) -> Color) -
 const least_contrast = 1.025
 
 fn pale_bands(shades: [F64]) -> Int {
-  var bands = 0, is_pale = false, extreme = shades[0], palest = 0.0
-  for shade in shades {
+  var starts = List<Int>(), is_pale = false, extreme = shades[0], palest = 0.0
+  for step, shade in shades {
     palest = max(palest, shade)
     extreme = if is_pale { max(extreme, shade) } else { min(extreme, shade) }
+
+    // Fibers make a broad ring waver as it darkens, but only a new ring turns pale suddenly.
+    is_sudden = shades[..step].last_items(5).any(before => shade > 1.04 * max(before, extreme))
     turns = if is_pale {
       least_contrast * shade < extreme
     } else {
-      shade > least_contrast * extreme and shade > 0.95 * palest
+      is_sudden and shade > 0.95 * palest
     }
 
-    if turns {
-      is_pale = not is_pale
-      extreme = shade
-      if is_pale { bands += 1 }
-    }
+    if not turns { continue }
+
+    is_pale = not is_pale
+    extreme = shade
+
+    // A jagged line of pixels can cross the same edge twice.
+    if is_pale and starts.last_items(1).all(last => step > last + 2) { starts.push(step) }
   }
 
-  bands
+  starts.size
 }
 
 // Whether some pixels at the end of one ring have a dark band, next to those that begin the next.

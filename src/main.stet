@@ -66,7 +66,7 @@ fn run(options: Options) {
 
   grain = Grain(load(options.tree, tree.parse))
   sawing = load(options.cuts, text => cuts.saw(text, grain))
-  if sheet.megapixels(grain.tree, sawing, options.scale) > F64(sheet.max_megapixels) {
+  if sheet.megapixels(grain, sawing, options.scale) > F64(sheet.max_megapixels) {
     problem = "the picture could be over {sheet.max_megapixels} megapixels"
     fail Failure { trouble: :bad_command, message: "{problem}: lower --scale, or saw fewer boards" }
   }

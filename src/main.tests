@@ -2,6 +2,7 @@
 import server/scenarios { CommandResult, read_file, read_file_bytes, run_command, write_file }
 import ./eye
 import ./picture { Picture }
+import ./space { vec2 }
 
 const small_tree = "length 300\nrings 10 10 10 10\nbranch at 100 facing 0 diameter 10 died 2\n"
 const small_cuts = "kerf 2\ncut top at 32\nsaw top 18 x all\n"
@@ -95,6 +96,17 @@ test "a scale that's out of range, or makes too large a picture, is refused" wit
   })
 }
 
+test "so is one that only makes the base too large" with scenarios {
+  with_tool(() => {
+    write_file("tree", "length 100\nrings 50 50 50 0.05\n")
+    write_file("cuts", "{narrow_cant}\ncut top at 10\nsaw top 20")
+    expect run_command("tree cuts out.ppm --scale 4") == CommandResult {
+      exit_code: 2,
+      stderr: "grain: the picture could be over 250 megapixels: lower --scale, or saw fewer boards\n",
+    }
+  })
+}
+
 fn saved_picture(name: Str) -> Picture {
   bytes = read_file_bytes(name) else panic("the picture was saved")
   width = bytes.words().get(1)?.to_int() else panic("a PPM file's second word is its width")
@@ -124,6 +136,23 @@ test "the base in the saved picture has a ring for each year that the file descr
         .map(((left, top)) => view.at(left, top))
 
       expect 1 + eye.starts_on_base(line).size == 13
+    }
+  })
+}
+
+test "so does a base that has to grow for its lean years" with scenarios {
+  set_time_limit(120s)
+  with_tool(() => {
+    write_file("tree", "length 300\nrings 20 {"0.2 ".repeat(10)} 20\n")
+    expect run_command("tree cuts out.ppm --scale 0.5").exit_code == 0
+
+    page = saved_picture("out.ppm")
+    pith = eye.places_of(Picture.blank(1, 1, 0x5e3a20), page.crop(0, 274, 1200, 1200))
+    (x, y) = pith[pith.size / 2]
+    for bearing in 0..360 by 15 {
+      outward = space.toward(F64(bearing))
+      expect eye.rings_along(vec2(F64(x), F64(274 + y)), outward, (left, top) => page.at(left, top))
+        == 12
     }
   })
 }

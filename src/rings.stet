@@ -25,6 +25,11 @@ pub fn Rings.years(self) -> Int { @edges.size - 1 }
 
 pub fn Rings.radius(self) -> Mm { @edges[@edges.size - 1] }
 
+pub fn Rings.thinnest(self) -> Mm {
+  List.filled_by(@years(), index => @edges[index + 1] - @edges[index]).min()
+    else panic("a tree has at least one year")
+}
+
 pub fn Rings.grow_year(edit self, width: RingWidth) {
   // A year adds one ring of its own width, outside the others, and leaves them as they were.
   claim @edges == old @edges + [old @radius() + width]

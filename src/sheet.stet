@@ -4,11 +4,11 @@ import ./card
 import ./core
 import ./cuts { Sawing }
 import ./grade { Graded }
+import ./grain { Grain }
 import ./paint { Painter, backdrop }
 import ./picture { Picture }
 import ./report
 import ./style { column, heading, row }
-import ./tree { Tree }
 import ./units { Mm }
 
 const margin = 40
@@ -17,15 +17,18 @@ const margin = 40
 pub const max_megapixels = 250
 
 // A generous estimate of the picture's size, made before any of the work of drawing it.
-pub fn megapixels(tree: Tree, sawing: Sawing, scale: F64) -> F64 {
-  var width = 2500.0, thickest = Mm(0)
+pub fn megapixels(grain: Grain, sawing: Sawing, scale: F64) -> F64 {
+  tree = grain.tree
+  base_size = F64(base.fit(grain, sawing.carriage, scale).pixels)
+  var width = max(base_size + F64(4 * margin), 2500), thickest = Mm(0)
   for board in sawing.boards {
     width += 2 * units.to_float(board.block.thickness(:left)) * scale + 250
     thickest = max(thickest, board.thickness())
   }
 
   core_height = F64(tree.rings.years()) / 3
-  boards_height = max(units.to_float(tree.length + thickest) * scale, 1500)
+  log_height = 1500 + base_size - F64(base.usual_pixels)
+  boards_height = max(units.to_float(tree.length + thickest) * scale, log_height)
   width * (core_height + boards_height + 600) / 1_000_000
 }
 
@@ -33,7 +36,7 @@ pub fn megapixels(tree: Tree, sawing: Sawing, scale: F64) -> F64 {
 pub fn draw(painter: Painter, sawing: Sawing, boards: [Graded], scale: F64) -> Picture {
   title = heading(report.headline(painter.grain.tree, sawing))
   cards = row(boards.map(graded => card.draw(graded, painter, scale)), margin)
-  log = base.draw(painter, sawing.carriage, boards)
+  log = base.draw(painter, sawing.carriage, boards, scale)
   column([title, core.draw(painter), row([log, cards], 2 * margin)], margin)
     .with_border(margin, backdrop)
 }

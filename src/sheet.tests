@@ -11,5 +11,26 @@ test "every board is on the sheet once, side by side and in order" {
   places = boards.map(graded => places_of(card.draw(graded, painter, 1), page))
   expect places.all(found => found.size == 1 and found[0].1 == places[0][0].1)
   expect places.is_sorted()
-  expect F64(page.width * page.height) <= megapixels(painter.grain.tree, sawing, 1) * 1_000_000
+  expect F64(page.width * page.height) <= megapixels(painter.grain, sawing, 1) * 1_000_000
+}
+
+test "a larger base has its label, overlaps nothing, and counts toward the megapixels" {
+  set_time_limit(120s)
+  (scale, pixels, title) = each(
+    (0.1, 760, "the base of the log: count its thin rings in the core"),
+    (0.2, 800, "the base of the log: count its thin rings in the core"),
+    (1.0, 1041, "the base of the log"),
+  )
+
+  painter = Painter(grown("length 100\nrings 20 0.32 20"))
+  sawing = cuts.saw("cut top at 10\nsaw top 20", painter.grain)
+  boards = grade.grade_all(sawing.boards, painter.grain)
+  log = base.draw(painter, sawing.carriage, boards, scale)
+  expect (log.width, log.height) == (pixels, pixels + 760 + 92)
+  expect log.crop(0, 0, pixels, 14).trim_sides(backdrop) == style.label(title)
+
+  page = draw(painter, sawing, boards, scale)
+  expect page.crop(40, 248, log.width, log.height) == log
+  expect places_of(card.draw(boards[0], painter, scale), page) == [(40 + pixels + 80, 248)]
+  expect F64(page.width * page.height) <= megapixels(painter.grain, sawing, scale) * 1_000_000
 }

@@ -10,6 +10,9 @@ const lobe_share = 0.045
 const wave_height = 1.6
 const ripple_height = 0.3
 
+// The waves and ripples together seldom add more than this to the depth in a millimeter.
+const wave_slope = 0.1
+
 // Inside this radius, the waves and ripples fade toward the pith.
 const calm_radius = 25.0
 
@@ -65,6 +68,11 @@ pub fn Trunk.depth_at(self, place: Vec3) -> F64 {
   wave = wave_height * @waves.at(place.x / 45, place.y / 45, place.z / 260)
   ripple = ripple_height * @ripples.at(place.x / 8, place.y / 8, place.z / 45)
   radius + (wave + ripple) * min(radius / calm_radius, 1) + place.z * @depth_per_height
+}
+
+// About how narrow a ring of this width gets: opposite the wide side, and between two lobes.
+pub fn Trunk.narrowest(self, width: F64) -> F64 {
+  width / ((1 + lobe_share) / (1 - @wide_side.length()) + wave_slope)
 }
 
 // No place at this depth, or a lesser one, is farther than this from the pith.

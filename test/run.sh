@@ -35,3 +35,17 @@ END
 # The work is spread over the cores, but the same log always shows the same wood.
 "$PROGRAM" "$examples/pine.tree" "$examples/cant.cuts" again.ppm > /dev/null
 cmp cant.ppm again.ppm
+
+# An old oak's base grows to 3,217 pixels, in which base.tests counts all of its rings.
+printf '%s\n' 'species oak' 'length 200' \
+  'years 20 good' 'years 40 fair' 'years 60 lean' 'years 30 fair' > old.tree
+printf '%s\n' 'cut top at 15' 'saw top 30' > old.cuts
+"$PROGRAM" old.tree old.cuts old.ppm > old.tally
+diff - old.tally <<END
+oak, 150 years, 200 mm long: 1 board and 0 slabs with a 3 mm kerf
+board  thick  angle  sawn     clear  between  sound  loose
+    1     30     85  quarter    200    0-200      0      0
+END
+
+{ read -r magic; read -r width height; } < old.ppm
+[ "$height" -eq $((3217 + 1140)) ]
