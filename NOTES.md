@@ -1,7 +1,9 @@
 # Notes
 
 ## Open questions
-None.
+- Should a face be searched more finely? Wood "at any width" makes a board, judged as it is for a
+  clear length, and that search can miss a sliver (see below). A finer one would turn a few slabs
+  into boards, but it would also change some clear lengths, which are meant to stay as they are.
 
 ## Rules that must always hold
 1. The base of the log shows exactly one ring for each year. Each can be counted in its picture,
