@@ -1,9 +1,8 @@
 # Notes
 
 ## Open questions
-- Should a face be searched more finely? Wood "at any width" makes a board, judged as it is for a
-  clear length, and that search can miss a sliver (see below). A finer one would turn a few slabs
-  into boards, but it would also change some clear lengths, which are meant to stay as they are.
+- How exactly should the log's two diameters be printed? The ticket's are all whole millimeters, so
+  others are rounded to those. The volume is worked out before that.
 
 ## Rules that must always hold
 1. The base of the log shows exactly one ring for each year. Each can be counted in its picture,
@@ -12,11 +11,16 @@
 3. No wood ends up in two boards.
 4. A knot is called loose only where the trunk grew around a branch that was already dead.
 5. A length that's called knot-free has no knot in it.
-6. Every board is shown once, sorted by ring angle and then by longest knot-free length.
+6. Every board is shown once, sorted by ring angle and then by longest knot-free length. Ties go
+   by number.
 7. A knot lies in no ring earlier than the year that its branch was born, or later than the year
    that it was shed, anywhere across its width. It runs out to that last ring, or to the bark.
-8. Every sawn piece is either a board or a slab. It's a board just when it has wood on both faces
-   along one unbroken stretch of at least 300 mm, or half the log's length if that's less.
+8. Every sawn piece either gives boards or is one slab. Without `edge`, it's a board just when it
+   has wood on both faces along one unbroken stretch of at least 300 mm, or half the log's length if
+   that's less. With `edge`, it's a slab just when no allowed stretch and row fit in it.
+9. An edged board has a stock width and a trimmed length, and no bark or air in it. That's judged
+   right through its thickness, every 10 mm along and to within a millimeter across.
+10. No other allowed stretch and row would get more volume from an edged board's piece.
 
 ## Other rules
 - A good, fair or lean year is 5, 3 or 1.2 mm wide, give or take a quarter by the seed. Widths are
@@ -30,10 +34,17 @@
   base.
 - A branch that `died 20` lived through all of year 20, so its knot is loose from ring 21 outward.
 - A slab is counted, but not listed, numbered or drawn. Cuts that make no board are refused.
-- For a board's stretch and its clear length alike, a face is judged every 10 mm from the base, and
-  at the log's last whole millimeter. Wood of any width will do, but it may be missed if it's
-  narrower than a 64th of the piece and not opposite the pith. In a stretch, knots count as wood,
-  sound or loose.
+- For an unedged board's stretch and its clear length alike, a face is judged every 10 mm from the
+  base, and at the log's last whole millimeter. Wood of any width will do, but it may be missed if
+  it's narrower than a 64th of the piece and not opposite the pith. The owner wants that search to
+  stay. In a stretch, knots count as wood, sound or loose.
+- If bark parts the wood of a stretch into several widths, the row is centered in the widest, or the
+  leftmost of those. It may be half a hundredth of a millimeter left of center.
+- A width that `edge` gives twice counts toward its 12, and changes nothing else.
+- An edged board is graded by its own wood alone. If none of it is clear, `between` gives the height
+  of its lower end twice.
+- The pattern of cuts shows each edged board's own lower end, since in a bowed log there may be no
+  wood at that place in the base.
 - A piece that the saw has used up gives no more boards, from any side. Asking for one is refused,
   and `x all` takes none.
 - Both faces of a board are seen from the same side, the top or the left, so that neighbors line up.
