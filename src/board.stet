@@ -3,6 +3,7 @@ import ./carriage { Carriage }
 import ./grain { Grain }
 import ./mill { Block, Side }
 import ./space { Vec2, Vec3, mix, vec2 }
+import ./spans { Span }
 import ./units { Mm }
 
 // A board lies with its top or its left face up, so that neighbors are seen from the same side.
@@ -14,6 +15,7 @@ pub data Board {
   upper_side: Side,  // Where its upper face was on the carriage.
   across: Vec2,
   up: Vec2,
+  trimmed_to: Span? = none,  // Until it's edged, it's as long as the log.
 }
 
 pub fn Board.new(block: Block, sawn_from: Side, carriage: Carriage) -> Board {
@@ -50,6 +52,19 @@ pub spec fn Board.on_carriage(self) -> Block {
 }
 
 pub fn Board.thickness(self) -> Mm { @block.thickness(:top) }
+
+// The heights of a board's two ends.
+pub data Ends { low: F64, high: F64 }
+
+pub fn Board.ends(self, grain: Grain) -> Ends {
+  stretch = @trimmed_to else return Ends { low: 0, high: grain.trunk.length }
+  Ends { low: F64(stretch.from), high: F64(stretch.to) }
+}
+
+pub fn Ends.holds(self, height: F64) -> Bool { @low <= height <= @high }
+
+// The height that's a share of the way up.
+fn Ends.at(self, share: F64) -> F64 { mix(@low, @high, share) }
 
 pub fn Board.side_of(self, face: Face) -> Side {
   match face {
@@ -130,7 +145,7 @@ pub fn Board.wood_throughout(self, grain: Grain) -> List<Vec3> {
   var found = List<Vec3>()
   for index in 0..most_tries {
     part = space.scattered(index)
-    height = grain.trunk.length * part.z
+    height = @ends(grain).at(part.z)
     pith = @in_section(grain.trunk.pith_at(height))
     left = max(min(pith.x - width / 2, high.x - width), low.x)
     place = @place_in_log(vec2(left + width * part.x, mix(low.y, high.y, part.y)), height)
@@ -150,7 +165,7 @@ const most_tries = 1_000_000
 pub fn Board.wood_on_level(self, level: F64, grain: Grain) -> List<Vec3> {
   var found = List<Vec3>()
   for row in 0..=probe_rows {
-    height = grain.trunk.length * (F64(row) / F64(probe_rows))
+    height = @ends(grain).at(F64(row) / F64(probe_rows))
     for column in 0..probe_columns {
       place = @probe(column, level, height)
       if is_wood(place, grain) { found.push(place) }
@@ -175,8 +190,9 @@ fn Board.probe(self, column: Int, level: F64, height: F64) -> Vec3 {
 fn is_wood(place: Vec3, grain: Grain) -> Bool { grain.at(place) is :wood(_) | :knot(_) }
 
 fn Board.find_wood(self, level: F64, grain: Grain) -> Vec3? {
-  var height = 0.0
-  while height <= grain.trunk.length {
+  ends = @ends(grain)
+  var height = ends.low
+  while height <= ends.high {
     if @find_wood_across(level, height, grain) is some(place) { return place }
     height += F64(search_step)
   }

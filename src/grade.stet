@@ -1,6 +1,6 @@
 // Judges each board by its ring angle and its knots, and puts the boards in order.
 import parallel
-import ./board { Board, Spot, search_step }
+import ./board { Board, Ends, Spot, search_step }
 import ./branch { Condition }
 import ./grain { Grain }
 import ./knot { Knot }
@@ -64,13 +64,14 @@ pub spec fn has_each_once(listed: [Graded], boards: [Board]) -> Bool {
   }
 }
 
-// The steepest rings come first, and then the longest clear length.
+// The steepest rings come first, and then the longest clear length. Ties go by number.
 pub spec fn is_in_order(boards: [Graded]) -> Bool {
   every i in 1..boards.size {
     (first, next) = (boards[i - 1], boards[i])
+    longer_by = (first.clear.to - first.clear.from) - (next.clear.to - next.clear.from)
     first.ring_angle > next.ring_angle
       or (first.ring_angle == next.ring_angle
-        and first.clear.to - first.clear.from >= next.clear.to - next.clear.from)
+        and (longer_by > 0 or (longer_by == 0 and first.number <= next.number)))
   }
 }
 
@@ -82,6 +83,7 @@ spec fn Graded.has_no_mark_in_clear(self) -> Bool {
 spec fn is_dead_knot_at(spot: Spot, knot: Knot, board: Board, grain: Grain) -> Bool {
   board.low_corner().x <= spot.point.x <= board.high_corner().x
     and board.low_corner().y <= spot.point.y <= board.high_corner().y
+    and board.ends(grain).low <= spot.height <= board.ends(grain).high
     and knot.holds(spot.place(board))
     and grain.at(spot.place(board)) is :knot(found)
     and knot.branch.died is some(died)
@@ -93,7 +95,7 @@ fn best_first(take boards: List<Graded>) -> List<Graded> {
   claim is_permutation(result, old boards)
   claim is_in_order(result)
 
-  boards.sort_by(graded => (-graded.ring_angle, -graded.clear.length()))
+  boards.sort_by(graded => (-graded.ring_angle, -graded.clear.length(), graded.number))
   boards
 }
 
@@ -115,8 +117,9 @@ fn grade(number: Int, board: Board, grain: Grain) -> Graded {
   }
 
   knots = grain.knots.filter_map(knot => mark_of(knot, board, grain))
-  length = whole_mm(grain.trunk.length, grain)
-  clear = spans.longest_clear(length, knots.map(mark => mark.span) + run_outs(board, length, grain))
+  ends = board.ends(grain)
+  whole = Span { from: whole_mm(ends.low, ends), to: whole_mm(ends.high, ends) }
+  clear = spans.longest_clear(whole, knots.map(mark => mark.span) + run_outs(board, whole, grain))
   angles = ring_angles(board, grain)
   average = angles.sum() / F64(angles.size)
   ring_angle = 5 * ((average / 5).round().to_int(0, 18) else panic("a board has some wood"))
@@ -124,16 +127,16 @@ fn grade(number: Int, board: Board, grain: Grain) -> Graded {
   Graded { number, board, ring_angle, figure: figure(ring_angle, is_partly_flat), knots, clear }
 }
 
-// Rounds a height down, and keeps it within the log.
-fn whole_mm(height: F64, grain: Grain) -> Size {
-  height.clamp(0, grain.trunk.length).floor().to_int(0) else panic("a height is a finite number")
+// Rounds a height down, and keeps it between a board's ends.
+fn whole_mm(height: F64, ends: Ends) -> Size {
+  height.clamp(ends.low, ends.high).floor().to_int(0) else panic("a height is a finite number")
 }
 
 // The stretches where a board runs out of a tapered or bowed log, so that a face has no wood.
-fn run_outs(board: Board, length: Size, grain: Grain) -> List<Span> {
+fn run_outs(board: Board, whole: Span, grain: Grain) -> List<Span> {
   var found = List<Span>()
-  for from in 0..length by search_step {
-    to = min(from + search_step, length)
+  for from in whole.from..whole.to by search_step {
+    to = min(from + search_step, whole.to)
     if not [from, to].all(height => board.has_both_faces_at(F64(height), grain)) {
       found.push(Span { from, to })
     }
@@ -164,11 +167,12 @@ fn mark_of(knot: Knot, board: Board, grain: Grain) -> KnotMark? {
   // A knot only fills its outline in the years that its branch was on the tree.
   rings = grain.tree.rings
   depths = rings.depths_of(knot.branch.born, knot.branch.last_year(rings))
-  in_board = try overlap.of(knot, board, grain.trunk.length)
+  ends = board.ends(grain)
+  in_board = try overlap.of(knot, board, ends)
   known = try in_board.spot_within(depths, grain)
   extent = patch.extent_of(knot, board, depths, known.height, grain)
   KnotMark {
-    span: Span { from: whole_mm(extent.low, grain), to: whole_mm(extent.high.ceil(), grain) },
+    span: Span { from: whole_mm(extent.low, ends), to: whole_mm(extent.high.ceil(), ends) },
     condition: if dead_spot(in_board, knot, board, grain) is none { :sound } else { :loose },
   }
 }
@@ -185,7 +189,8 @@ fn dead_spot(in_board: Overlap, knot: Knot, board: Board, grain: Grain) -> Spot?
   // The search isn't proved, so its answer is checked against the wood that a face would show.
   place = spot.place(board)
   is_dead = grain.at(place) is :knot(found) and died < found.year <= last_year
-  if not (board.holds(spot.point) and knot.holds(place) and is_dead) {
+  is_in_board = board.holds(spot.point) and board.ends(grain).holds(spot.height)
+  if not (is_in_board and knot.holds(place) and is_dead) {
     panic("an overlap is inside its board and its knot")
   }
 

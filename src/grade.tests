@@ -61,11 +61,11 @@ fn flat_share(angles: [F64]) -> F64 { F64(angles.count(angle => angle < 15)) / F
 fn angles_by_cell(board: Board, grain: Grain, slices: Int) -> List<F64> {
   (columns, layers) = (200, 4)
   radius = units.to_float(grain.tree.rings.radius())
-  (low, high) = (board.low_corner(), board.high_corner())
+  (low, high, ends) = (board.low_corner(), board.high_corner(), board.ends(grain))
   var rng = random.new(0), angles = List<F64>()
   for slice in 0..slices {
     for cell in 0..columns * layers {
-      height = grain.trunk.length * (F64(slice) + rng.float()) / F64(slices)
+      height = ends.low + (ends.high - ends.low) * (F64(slice) + rng.float()) / F64(slices)
       pith = board.in_section(grain.trunk.pith_at(height)).x
       (left, right) = if high.x - low.x < 8 * radius {
         (low.x, high.x)
@@ -405,8 +405,8 @@ test "a stub is only marked at heights where the board has a ring that's old eno
 fn is_marked(place: Vec3, index: Size, board: Board, grain: Grain) -> Bool {
   mark = mark_of(grain.knots[index], board, grain) else return false
   is_loose = grain.at(place) is :knot(found) and found.condition == :loose
-  mark.span.from <= whole_mm(place.z, grain)
-    and whole_mm(place.z.ceil(), grain) <= mark.span.to
+  mark.span.from <= whole_mm(place.z, board.ends(grain))
+    and whole_mm(place.z.ceil(), board.ends(grain)) <= mark.span.to
     and (mark.condition == :loose or not is_loose)
 }
 
@@ -634,4 +634,71 @@ test "no clear length has a knot in it, in the boards of a tree of any shape" (
       }
     }
   }
+}
+
+fn trimmed(board: Board, from: Size, to: Size) -> Board {
+  Board { ..board, trimmed_to: Span { from, to } }
+}
+
+test "a knot that was trimmed away doesn't count, even if it touches the board's end" {
+  grain = grown("{even_tree}\nbranch at 500 facing 0 diameter 20 rise 0 died 5")
+  piece = cuts.saw("cut top at 80\nsaw top 20", grain).boards[0]
+  (from, to, knots, clear) = each(
+    (100, 490, 0, Span { from: 100, to: 490 }),
+    (510, 900, 0, Span { from: 510, to: 900 }),
+    (100, 500, 1, Span { from: 100, to: 490 }),
+    (500, 900, 1, Span { from: 510, to: 900 }),
+  )
+
+  board = grade(1, trimmed(piece, from, to), grain)
+  expect board.knots.size == knots and board.clear == clear
+}
+
+test "a knot whose loose part was trimmed away is sound" {
+  grain = grown("{even_tree}\nbranch at 500 facing 0 diameter 10 rise 45 died 12")
+  piece = cuts.saw("cut left at 10\nsaw left 20", grain).boards[0]
+  expect grade(1, trimmed(piece, 0, 540), grain).knots.map(mark => mark.condition) == [:sound]
+  expect grade(1, trimmed(piece, 0, 600), grain).knots.map(mark => mark.condition) == [:loose]
+  expect grade(1, trimmed(piece, 590, 900), grain).knots.map(mark => mark.condition) == [:loose]
+}
+
+test "a trimmed board's angle is that of its own stretch of a bowed log" {
+  grain = grown("length 6000\ntaper 0\nlean 10 toward 90\nrings 50 50 50")
+  piece = cuts.saw("cut left at 0\ncut right at 40\ncut top at 60\nsaw top 20", grain).boards[0]
+  (by_the_base, in_the_bow) = (trimmed(piece, 0, 300), trimmed(piece, 2800, 3200))
+  expect grade(1, in_the_bow, grain).ring_angle > grade(1, by_the_base, grain).ring_angle + 20
+  expect_judged_over_all_its_wood(each(by_the_base, in_the_bow), grain)
+}
+
+test "a board that's trimmed through any knot has what's left of it, and no more" (seed: Seed) {
+  grain = forest.grown(seed)
+  top = grain.tree.length.to_int(:floor)
+  var rng = random.new(seed)
+  for _ in 0..8 {
+    index = rng.below(grain.knots.size)
+    knot = grain.knots[index]
+    place = place_in(knot, space.mix(knot.start, knot.end, rng.float()), rng.below(360), 0.99)
+    height = place.z.floor().to_int_clamped()
+    if height >= top or not (grain.at(place) is :knot(found) and found.knot == index) { continue }
+
+    // One board ends just above the place, and the other begins just below it.
+    for (from, to) in [(0, height + 1), (height, top)] {
+      board = trimmed(board_on(place, rng.below(360), 40, 40, 20), from, to)
+      expect is_marked(place, index, board, grain)
+    }
+
+    // A needle through the place has no knot beyond the heights that it's marked at.
+    needle = board_on(place, 0, 0, 0.01, 0.01)
+    span = mark_of(knot, needle, grain)?.span else panic("the knot was missed")
+    for (from, to) in [(0, span.from), (span.to, top)] {
+      if from < to {
+        expect mark_of(knot, trimmed(needle, from, to), grain) is none
+      }
+    }
+  }
+}
+
+test "boards that are alike are listed by number" {
+  boards = graded("", "cut right at 5\ncut left at 5\ncut top at 90\nsaw top 2 x 4")
+  expect boards.map(board => (board.number, board.ring_angle)) == [(1, 0), (2, 0), (3, 0), (4, 0)]
 }

@@ -1,6 +1,6 @@
 // The part of a knot's outline that's in a board. Unlike a patch it's never too large, so a board
 // that only touches a knot has none.
-import ./board { Board, Spot }
+import ./board { Board, Ends, Spot }
 import ./grain { Grain }
 import ./knot { Knot }
 import ./rings { Depths }
@@ -9,22 +9,23 @@ import ./space { Vec3, mix, vec3 }
 // The overlap keeps this far inside every surface, so that rounding can't put a spot outside.
 const hair = 0.000001
 
-// `near` and `far` are the reaches between which it lies, and `top` is where the log ends.
-pub type Overlap { knot: Knot, board: Board, top: F64, near: F64, far: F64 }
+// It lies between the reaches `near` and `far`, and between the heights `bottom` and `top`.
+pub type Overlap { knot: Knot, board: Board, bottom: F64, top: F64, near: F64, far: F64 }
 
-pub fn of(knot: Knot, board: Board, log_length: F64) -> Overlap? {
+pub fn of(knot: Knot, board: Board, ends: Ends) -> Overlap? {
   (nearest, farthest) = board.shadow_on(knot.origin.xy(), knot.outward, -hair)
   whole = Overlap {
     knot,
     board,
-    top: log_length - hair,
+    bottom: ends.low + hair,
+    top: ends.high - hair,
     near: max(knot.start, nearest),
     far: min(knot.end, farthest),
   }
 
   // The outline and the board are both convex, so each of these is one stretch.
   (start, end) = try where_positive(whole.near, whole.far, reach => {
-    whole.radius_at(reach) - whole.over_the_top(reach)
+    whole.radius_at(reach) - whole.past_the_ends(reach)
   })
 
   (near, far) = try where_positive(start, end, reach => {
@@ -60,14 +61,15 @@ fn last_positive(peak: F64, limit: F64, value_at: fn(F64) -> F64) -> F64 {
 
 fn Overlap.radius_at(self, reach: F64) -> F64 { @knot.radius_at(reach) - hair }
 
-// How far the axis is above the log, in the same measure as the knot's radius.
-fn Overlap.over_the_top(self, reach: F64) -> F64 {
-  max(@knot.axis_at(reach).z - @top, 0) / @knot.stretch
+// How far the axis is above or below the board, in the same measure as the knot's radius.
+fn Overlap.past_the_ends(self, reach: F64) -> F64 {
+  height = @knot.axis_at(reach).z
+  (height - height.clamp(@bottom, @top)).abs() / @knot.stretch
 }
 
 // How far it runs to each side of the axis. They're the wrong way round where it misses the board.
 fn Overlap.sides_at(self, reach: F64) -> (F64, F64) {
-  half_width = other_leg(@radius_at(reach), @over_the_top(reach))
+  half_width = other_leg(@radius_at(reach), @past_the_ends(reach))
   (first, last) = @board.crossed_by(@knot.axis_at(reach).xy(), @knot.outward.perpendicular(), -hair)
   (max(first, -half_width), min(last, half_width))
 }
@@ -85,7 +87,7 @@ fn Overlap.spot_at(self, shares: Vec3) -> Spot {
   half_height = other_leg(@radius_at(reach), beside) * @knot.stretch
   Spot {
     point: @board.in_section(axis.xy() + @knot.outward.perpendicular() * beside),
-    height: mix(axis.z - half_height, min(axis.z + half_height, @top), shares.z),
+    height: mix(max(axis.z - half_height, @bottom), min(axis.z + half_height, @top), shares.z),
   }
 }
 

@@ -1,6 +1,6 @@
 // The heights at which a knot passes through a board, found one thin slice at a time. They err on
 // the wide side, so that a clear length errs on the short side.
-import ./board { Board }
+import ./board { Board, Ends }
 import ./grain { Grain }
 import ./knot { Knot }
 import ./rings { Depths }
@@ -100,11 +100,11 @@ data Survey { least: F64 = F64.infinity(), greatest: F64 = 0 }
 
 // Looks at the ends and the middle of each upright.
 fn Patch.survey(self, grain: Grain) -> Survey {
+  ends = @board.ends(grain)
   var seen = Survey {}
   for upright in @uprights() {
     for height in [upright.low, (upright.low + upright.high) / 2, upright.high] {
-      depth =
-        grain.depth_at(@board.place_in_log(upright.point, height.clamp(0, grain.trunk.length)))
+      depth = grain.depth_at(@board.place_in_log(upright.point, height.clamp(ends.low, ends.high)))
       seen.least = min(seen.least, depth)
       seen.greatest = max(seen.greatest, depth)
     }
@@ -113,11 +113,13 @@ fn Patch.survey(self, grain: Grain) -> Survey {
   seen
 }
 
-// The heights of the uprights that begin at or below `top`.
-fn Patch.extent_below(self, top: F64) -> Extent {
+// The heights of the uprights that reach between a board's ends.
+fn Patch.extent_between(self, ends: Ends) -> Extent {
   var extent = Extent {}
   for upright in @uprights() {
-    if upright.low <= top { extent.add(upright.low, upright.high) }
+    if upright.low <= ends.high and ends.low <= upright.high {
+      extent.add(upright.low, upright.high)
+    }
   }
 
   extent
@@ -145,7 +147,7 @@ const depth_of_slice = 1.0
 // Adds the heights at which the patch is in some of the rings. A ring's edge may cross it, or dip
 // into it between the places that are looked at, and then each quarter gets a closer look.
 fn Patch.add_heights_within(self, depths: Depths, grain: Grain, edit found: Extent) {
-  own = @extent_below(grain.trunk.length)
+  own = @extent_between(@board.ends(grain))
   if found.low <= own.low and own.high <= found.high { return }
 
   seen = @survey(grain)
