@@ -148,6 +148,14 @@ pub fn Grain.farthest_wood(self) -> F64 {
   @trunk.farthest_at(2 * units.to_float(@tree.rings.radius()))
 }
 
+// How far a place can surely move within the log's section, and not cross the edge of the wood.
+// It's above 0 just when the place is in the wood, or in a knot.
+pub fn Grain.leeway_at(self, place: Vec3) -> F64 {
+  swellings = F64(@knots_by_band[band_of(place.z)].size)
+  steepest = @trunk.steepest() + knot.steepest_swelling * swellings.sqrt()
+  (F64(@tree.rings.radius().units) - @depth_at(place) * 100) / (100 * steepest)
+}
+
 // Returns how far all the knots bend the rings at a place, and whether it's in any one's outline.
 fn Grain.bend_at(self, place: Vec3) -> (F64, Bool) {
   var squares = 0.0, is_in_outline = false

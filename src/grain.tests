@@ -225,3 +225,23 @@ test "a place is near a knot only within the margin of its side or its ends" {
   expect not is_near(knot, knot.axis_at(knot.end + 0.6), 0.5)
   expect not is_near(knot, knot.axis_at(knot.start) + vec3(0, 0, 2), 0.5)
 }
+
+test "in a tree of any shape, no place is nearer to the edge of the wood than its leeway" (
+  seed: Seed,
+) {
+  grain = forest.grown(seed)
+  var rng = random.new(seed)
+  for _ in 0..2000 {
+    // The depth is at its steepest on the sides of the swellings.
+    knot = grain.knots[rng.below(grain.knots.size)]
+    near = place_in(knot, knot.end * 1.5 * rng.float(), rng.below(360), 3 * rng.float())
+    place = Vec3.of(near.xy(), near.z.clamp(0, grain.trunk.length))
+    leeway = grain.leeway_at(place)
+    expect (leeway > 0) == (grain.at(place) is :wood(_) | :knot(_))
+
+    // It's 0 at the edge, and never changes faster than the place moves.
+    distance = 10 * rng.float().powi(3) + 0.001
+    moved = place + Vec3.of(space.toward(360 * rng.float()) * distance, 0)
+    expect (grain.leeway_at(moved) - leeway).abs() <= distance
+  }
+}

@@ -17,6 +17,10 @@ const bend_beside = 2.6
 const bend_along = 7.0
 const bend_past_end = 4.0
 
+// The most that a swelling changes in a millimeter, in any direction within the log's section. The
+// steepest that was found at ten million places was 1.23.
+pub const steepest_swelling = 1.5
+
 pub type Knot {
   pub readonly branch: Branch,
   pub readonly origin: Vec3,  // Where its axis meets the pith.

@@ -75,6 +75,10 @@ pub fn Trunk.narrowest(self, width: F64) -> F64 {
   width / ((1 + lobe_share) / (1 - @wide_side.length()) + wave_slope)
 }
 
+// The most that the depth changes in a millimeter, in any direction within the log's section. Lobes
+// and the fading of the waves add to the rings' own slope, and so do the waves and ripples.
+pub fn Trunk.steepest(self) -> F64 { 1.2 / (1 - @wide_side.length()) + 0.31 }
+
 // No place at this depth, or a lesser one, is farther than this from the pith.
 pub fn Trunk.farthest_at(self, depth: F64) -> F64 {
   least_share = (1 - lobe_share) * (1 - (wave_height + ripple_height) / calm_radius)

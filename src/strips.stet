@@ -1,0 +1,70 @@
+// The parts of a piece's width that are wood right through its thickness, with no bark or air.
+import ./board { Board }
+import ./grain { Grain }
+import ./space { Vec2, vec2 }
+import ./units { Mm }
+
+// Its edges are each an x in the piece's section.
+pub data Strip { left: Mm, right: Mm }
+
+pub fn Strip.width(self) -> Mm { @right - @left }
+
+// Where the edge of the wood may be near, places are looked at this far apart.
+const least_step: Mm = 1
+
+// Returns the strips at one height, from left to right. Bark can part them, as between two lobes or
+// two swellings. Their edges are the last hundredths of a millimeter that are wood.
+pub fn across(piece: Board, height: F64, grain: Grain) -> List<Strip> {
+  var strips = List<Strip>(), x = -piece.block.left, previous = x
+  var left: Mm? = none  // Where the strip began, if `previous` is in one.
+  loop {
+    leeway = leeway_through(piece, x, height, grain)
+    if left is some(start) and leeway <= 0 {
+      strips.push(Strip { left: start, right: edge_between(previous, x, piece, height, grain) })
+      left = none
+    } else if left is none and leeway > 0 {
+      left = edge_between(x, previous, piece, height, grain)
+    }
+
+    if x >= piece.block.right { break }
+
+    previous = x
+    step = Mm.from_float(leeway.abs(), :down) else panic("a leeway is a finite number")
+    x = min(x + max(step, least_step), piece.block.right)
+  }
+
+  if left is some(start) { strips.push(Strip { left: start, right: x }) }
+  strips
+}
+
+// Like `Grain.leeway_at`, for a line from face to face that moves across the piece. It's above 0 if
+// all of the line is wood.
+fn leeway_through(piece: Board, x: Mm, height: F64, grain: Grain) -> F64 {
+  (along, top) = (units.to_float(x), piece.level_of(:upper))
+  var y = piece.level_of(:lower), least = leeway_at(vec2(along, top), piece, height, grain)
+  loop {
+    leeway = leeway_at(vec2(along, y), piece, height, grain)
+    least = min(least, leeway)
+    y += max(leeway, units.to_float(least_step))
+    if least <= 0 or y >= top { return least }
+  }
+}
+
+// How far a point can move in both directions at once.
+fn leeway_at(point: Vec2, piece: Board, height: F64, grain: Grain) -> F64 {
+  grain.leeway_at(piece.place_in_log(point, height)) / 2.0.sqrt()
+}
+
+fn edge_between(wood: Mm, beyond: Mm, piece: Board, height: F64, grain: Grain) -> Mm {
+  var inside = wood, outside = beyond
+  while (outside - inside).abs() > 0.01 {
+    middle = (inside + outside).div(2, :floor)
+    if leeway_through(piece, middle, height, grain) > 0 {
+      inside = middle
+    } else {
+      outside = middle
+    }
+  }
+
+  inside
+}
