@@ -53,6 +53,8 @@ pub spec fn Board.on_carriage(self) -> Block {
 
 pub fn Board.thickness(self) -> Mm { @block.thickness(:top) }
 
+pub fn Board.width(self) -> Mm { @block.thickness(:left) }
+
 // The heights of a board's two ends.
 pub data Ends { low: F64, high: F64 }
 
@@ -221,7 +223,7 @@ pub fn Board.has_both_faces_at(self, height: F64, grain: Grain) -> Bool {
 // A board needs wood on both faces for this long without a break, or else for half of the log.
 const least_stretch: Mm = 300
 
-fn is_long_enough(stretch: Mm, log_length: Mm) -> Bool {
+pub fn is_long_enough(stretch: Mm, log_length: Mm) -> Bool {
   stretch >= least_stretch or stretch * 2 >= log_length
 }
 

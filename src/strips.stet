@@ -9,6 +9,32 @@ pub data Strip { left: Mm, right: Mm }
 
 pub fn Strip.width(self) -> Mm { @right - @left }
 
+// Whether one of the strips has all of a width, whose edges are in hundredths of a millimeter.
+pub spec fn covers(strips: [Strip], left: Int, right: Int) -> Bool {
+  any strip in strips { strip.left.units <= left and right <= strip.right.units }
+}
+
+// The wood that two lists of strips have in common.
+pub fn common(ours: [Strip], theirs: [Strip]) -> List<Strip> {
+  claim every left: Int {
+    every right: Int {
+      if left <= right {
+        covers(result, left, right) == (covers(ours, left, right) and covers(theirs, left, right))
+      }
+    }
+  }
+
+  var both = List<Strip>()
+  for our in ours {
+    for their in theirs {
+      strip = Strip { left: max(our.left, their.left), right: min(our.right, their.right) }
+      if strip.left <= strip.right { both.push(strip) }
+    }
+  }
+
+  both
+}
+
 // Where the edge of the wood may be near, places are looked at this far apart.
 const least_step: Mm = 1
 
