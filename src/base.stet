@@ -57,9 +57,7 @@ pub fn draw(painter: Painter, carriage: Carriage, boards: [Graded], scale: F64) 
 }
 
 // Both views show a square that's this many millimeters wide.
-fn extent_of(carriage: Carriage) -> F64 {
-  units.to_float(max(carriage.bounds.thickness(:top), carriage.bounds.thickness(:left)))
-}
+fn extent_of(carriage: Carriage) -> F64 { units.to_float(carriage.breadth()) }
 
 fn view_of(carriage: Carriage, pixels: Size) -> View {
   bounds = carriage.bounds

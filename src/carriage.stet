@@ -21,6 +21,9 @@ pub fn Carriage.new(grain: Grain, turn: Bearing) -> Carriage {
   }
 }
 
+// The width of a square that holds the log, and so any piece of it.
+pub fn Carriage.breadth(self) -> Mm { max(@bounds.thickness(:top), @bounds.thickness(:left)) }
+
 // The direction in the log that faces one side of the carriage.
 pub fn Carriage.toward(self, side: Side) -> Vec2 { direction(side, @turn) }
 

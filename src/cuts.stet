@@ -1,12 +1,17 @@
 // Carries out a cuts file on a log.
+import parallel
 import ./board { Board }
 import ./carriage { Carriage }
+import ./edging { Edger, Trim }
 import ./grain { Grain }
 import ./mill { Kerf, Mill, Side, are_apart, is_behind, is_solid }
 import ./script { Bearing, Statement }
+import ./stock { Stock, Width }
 import ./units { Mm }
 
 const usual_kerf: Kerf = 3
+const usual_trim: Trim = 100
+const max_widths = 12
 
 // This is more than the width of any log that a tree file can describe.
 const max_distance: Mm = 20_000
@@ -14,8 +19,9 @@ const max_distance: Mm = 20_000
 pub type Sawing {
   pub readonly carriage: Carriage,
   pub readonly kerf: Kerf,
-  pub readonly boards: List<Board>,  // In the order that they were sawn.
-  // How many pieces were sawn as boards, but have too little wood to be one.
+  pub readonly is_edged: Bool,
+  pub readonly boards: List<Board>,  // In the order that they were sawn, and then from the left.
+  // How many pieces were sawn as boards, but have too little wood to give one.
   pub readonly slabs: Size,
 }
   claim every board in @boards { board.is_square_to(@carriage) and is_solid(board.block) }
@@ -30,21 +36,27 @@ pub type Sawing {
 type Sawyer { mill: Mill, pieces_by_name: Map<Text, Size> }
 
 pub fn saw(text: Str, grain: Grain) -> Sawing {
-  (mill, carriage) = carry_out(text, grain)
-  collect_boards(mill, carriage, grain)
+  (mill, carriage, edger) = carry_out(text, grain)
+  collect_boards(mill, carriage, edger, grain)
 }
 
-// Makes the cuts, without judging the pieces.
-pub fn carry_out(text: Str, grain: Grain) -> (Mill, Carriage) {
+// Makes the cuts, without judging or edging the pieces.
+pub fn carry_out(text: Str, grain: Grain) -> (Mill, Carriage, Edger?) {
   var statements = script.statements(text)
   var kerf: Kerf? = none
   var turn: Bearing? = none
+  var widths: List<Width>? = none
+  var trim: (Trim, Int)? = none  // With its line.
   var setup_lines = 0
   for edit statement in statements {
     if kerf is none and statement.accept("kerf") {
       kerf = Kerf(statement.length("a kerf", 0, 20))
     } else if turn is none and statement.accept("turn") {
       turn = statement.bearing()
+    } else if widths is none and statement.accept("edge") {
+      widths = read_widths(edit statement)
+    } else if trim is none and statement.accept("trim") {
+      trim = (read_trim(edit statement), statement.line)
     } else {
       break
     }
@@ -60,18 +72,49 @@ pub fn carry_out(text: Str, grain: Grain) -> (Mill, Carriage) {
   }
 
   for edit statement in statements[setup_lines..] { sawyer.obey(edit statement) }
-  (sawyer.mill, carriage)
-}
-
-fn collect_boards(mill: Mill, carriage: Carriage, grain: Grain) -> Sawing {
-  // Each board is just where the mill sawed one, and only slabs are left out.
-  claim if succeeds {
-    result.kerf == mill.kerf
-      and result.boards.size + result.slabs
-        == mill.pieces.count(piece => piece.board_from is not none)
+  if widths is none and trim is some((_, line)) {
+    fail script.Mistake { line, message: "trim needs stock widths, such as 'edge 100 150'" }
   }
 
-  claim if succeeds {
+  edger = widths.map(given => Edger {
+    stock: Stock(given, sawyer.mill.kerf, carriage.breadth()),
+    trim: trim?.0 else usual_trim,
+  })
+
+  (sawyer.mill, carriage, edger)
+}
+
+// edge WIDTH...
+fn read_widths(edit statement: Statement) -> List<Width> {
+  var widths = List<Width>()
+  loop {
+    widths.push(statement.whole_number("a width in whole millimeters", 20, 2000))
+    if statement.is_finished() { return widths }
+    if widths.size == max_widths {
+      fail statement.mistake("edge takes at most {max_widths} widths")
+    }
+  }
+}
+
+fn read_trim(edit statement: Statement) -> Trim {
+  statement.read("a multiple of 10 from 10 to 30000", word => Trim.of(try word.to_int()))
+}
+
+// What a sawn piece gives. It's a slab if that's nothing.
+fn boards_from(piece: Board, edger: Edger?, grain: Grain) -> List<Board> {
+  if edger is some(given) { return given.boards_from(piece, grain) }
+  if piece.is_slab(grain) { [] } else { [piece] }
+}
+
+fn collect_boards(mill: Mill, carriage: Carriage, edger: Edger?, grain: Grain) -> Sawing {
+  claim if succeeds { result.kerf == mill.kerf }
+
+  // Without an edger, each board is just where the mill sawed one, and only slabs are left out.
+  claim if succeeds and edger is none {
+    result.boards.size + result.slabs == mill.pieces.count(piece => piece.board_from is not none)
+  }
+
+  claim if succeeds and edger is none {
     every board in result.boards {
       any piece in mill.pieces {
         piece.board_from is not none and board.on_carriage() == piece.block
@@ -80,11 +123,11 @@ fn collect_boards(mill: Mill, carriage: Carriage, grain: Grain) -> Sawing {
   }
 
   // A sawn piece is kept just when it has a long enough stretch of wood on both faces.
-  claim if succeeds {
+  claim if succeeds and edger is none {
     every board in result.boards { board.has_stretch(grain) }
   }
 
-  claim if succeeds {
+  claim if succeeds and edger is none {
     every piece in mill.pieces {
       if piece.board_from is some(side) and Board(piece.block, side, carriage).has_stretch(grain) {
         any board in result.boards { board.on_carriage() == piece.block }
@@ -93,7 +136,7 @@ fn collect_boards(mill: Mill, carriage: Carriage, grain: Grain) -> Sawing {
   }
 
   // Cuts are only refused if no piece has one.
-  claim if fails {
+  claim if fails and edger is none {
     every piece in mill.pieces {
       if piece.board_from is some(side) {
         not Board(piece.block, side, carriage).has_stretch(grain)
@@ -102,18 +145,20 @@ fn collect_boards(mill: Mill, carriage: Carriage, grain: Grain) -> Sawing {
   }
 
   sawn = mill.pieces.filter_map(piece => Board(piece.block, try piece.board_from, carriage))
-  boards = sawn.filter(board => not board.is_slab(grain))
+  by_piece = parallel.map(sawn, piece => boards_from(piece, edger, grain))
+  boards = by_piece.flat_map(row => row)
   if boards.is_empty() {
     fail script.Mistake { line: none, message: "these cuts make no boards" }
   }
 
-  Sawing { carriage, kerf: mill.kerf, boards, slabs: sawn.size - boards.size }
+  slabs = by_piece.count(row => row.is_empty())
+  Sawing { carriage, kerf: mill.kerf, is_edged: edger is not none, boards, slabs }
 }
 
-type Keyword = cut | saw | load | kerf | turn
+type Keyword = cut | saw | load | kerf | turn | edge | trim
 
 fn Sawyer.obey(edit self, edit statement: Statement) {
-  match statement.read("one of kerf, turn, cut, saw, load", Keyword.from_name) {
+  match statement.read("one of kerf, turn, edge, trim, cut, saw, load", Keyword.from_name) {
     :cut => @cut(edit statement)
     :saw => @saw(read_side(edit statement), edit statement)
     :load => {
@@ -122,6 +167,7 @@ fn Sawyer.obey(edit self, edit statement: Statement) {
       @mill.load(piece)
     }
     :kerf | :turn => fail statement.mistake("kerf and turn are given once, before the first cut")
+    :edge | :trim => fail statement.mistake("edge and trim are given once, before the first cut")
   }
 
   statement.finish()

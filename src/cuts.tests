@@ -69,6 +69,41 @@ test "cuts that can't be made are refused" {
   expect complaint(each("", "saw top 30")) == "these cuts make no boards"
 }
 
+test "edge and trim go before the first cut, in any order with kerf and turn" {
+  cuts = "cut left at 52\ncut right at 52\ncut top at 10\nsaw top 20"
+  sawing = sawn("edge 20 50\nturn 5\ntrim 160\nkerf 4\n{cuts}")
+  expect sawing.boards.map(board => (board.width(), board.trimmed_to?.to)) == [(50, 480), (50, 480)]
+  expect sawn("trim 160\nkerf 4\nturn 5\nedge 50 20 50\n{cuts}") == sawing
+  expect complaint(each("cut top at 0\nedge 50", "edge 50\nedge 60", "trim 10\ntrim 20\nedge 50"))
+    == "2: edge and trim are given once, before the first cut"
+  expect complaint("kerf 2\ntrim 300\n{cuts}")
+    == "2: trim needs stock widths, such as 'edge 100 150'"
+}
+
+test "lengths are multiples of 100 unless the file says otherwise" {
+  sawing = saw("edge 50\ncut top at 10\nsaw top 20", grown("length 799\nrings 40"))
+  expect sawing.boards.map(board => board.trimmed_to?.to) == [700]
+}
+
+test "widths and trims that are out of range are refused" {
+  (width, trim) = each(("19", "0"), ("2001", "30010"), ("50.5", "105"), ("wide", "10.5"))
+  expect complaint("edge 50 {width}")
+    == "1: expected a width in whole millimeters from 20 to 2000, but found '{width}'"
+  expect complaint("edge 50\ntrim {trim}")
+    == "2: expected a multiple of 10 from 10 to 30000, but found '{trim}'"
+  expect complaint("edge").ends_with("but the line ended")
+  expect complaint("edge {"50 ".repeat(13)}") == "1: edge takes at most 12 widths"
+
+  cuts = "cut top at 10\nsaw top 20"
+  expect complaint("edge 20 {"2000 ".repeat(11)}\ntrim 10\n{cuts}") == "nothing"
+  expect complaint("edge 20\ntrim 30000\n{cuts}") == "these cuts make no boards"
+}
+
+test "a piece that gives no edged board is one slab, and one that gives several is none" {
+  sawing = sawn("edge 80\ncut top at 99\nsaw top 20\ncut top at 10\nsaw top 20")
+  expect (sawing.boards.size, sawing.slabs) == (2, 1)
+}
+
 test "a length that's too exact is refused for that, and not for its range" {
   expect complaint("kerf 3.175")
     == "1: expected a kerf with at most two decimal places, but found '3.175'"
@@ -114,7 +149,7 @@ test "whatever the cuts, no place in the log is in two boards" (orders: [Order; 
     if complaint(longer) == "nothing" { text = longer }
   }
 
-  boards = sawn(text).boards
+  boards = sawn("{each("", "edge 20 31\n")}{text}").boards
   for x in -100..=100 by 4 {
     for y in -100..=100 by 4 {
       expect boards.count(board => {

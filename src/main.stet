@@ -16,7 +16,7 @@ claim before sheet.draw(_, sawing, boards, _) {
   grade.has_each_once(boards, sawing.boards) and grade.is_in_order(boards)
 }
 
-claim before report.tally(listed) { sheet.draw(boards: listed) returned _ }
+claim before report.tally(listed, _) { sheet.draw(boards: listed) returned _ }
 
 // Grows the tree that TREE describes and saws its log as CUTS says. Saves a PPM picture as PICTURE,
 // and prints a tally of the boards.
@@ -75,7 +75,9 @@ fn run(options: Options) {
   picture = sheet.draw(Painter(grain), sawing, boards, options.scale)
   {
     io.save_with(options.picture.path(), add => picture.write_ppm(add))
-    io.write_stdout("{report.headline(grain.tree, sawing)}\n{report.tally(boards)}")
+    io.write_stdout(
+      "{report.headline(grain.tree, sawing)}\n{report.tally(boards, sawing.is_edged)}"
+    )
   } catch e {
     fail Failure { trouble: :lost_output, message: e.unquoted() }
   }

@@ -327,3 +327,31 @@ test "a plank that's centered on the pith is listed at its average angle" with s
       """
   })
 }
+
+test "an edged board has its width, its length and the height where it begins" with scenarios {
+  with_tool(() => {
+    bowed = "species oak\nlength 1000\ntaper 0\nlean 40 toward 0\n{even_rings}"
+    expect tally_of(bowed, "edge 75\ntrim 300\ncut top at 100\nsaw top 25") == """
+      oak, 30 years, 1000 mm long: 1 board and 0 slabs with a 3 mm kerf
+      board  thick  wide  long  from  angle  sawn  clear  between  sound  loose
+          1     25    75   600   140     10  flat    600  140-740      0      0
+
+      """
+  })
+}
+
+test "cuts that give no edged board are refused, and so is trim without edge" with scenarios {
+  with_tool(() => {
+    write_file("tree", "length 1000\ntaper 100\n{even_rings}")
+    write_file("cuts", "edge 40\n{narrow_cant}\ncut top at 139\nsaw top 25")
+    expect run_command("tree cuts out.ppm --scale 0.2")
+      == CommandResult { exit_code: 1, stderr: "grain: cuts: these cuts make no boards\n" }
+
+    write_file("tree", "length 1000\ntaper 0\n{even_rings}")
+    write_file("cuts", "trim 300\ncut top at 100\nsaw top 25")
+    expect run_command("tree cuts out.ppm --scale 0.2") == CommandResult {
+      exit_code: 1,
+      stderr: "grain: cuts:1: trim needs stock widths, such as 'edge 100 150'\n",
+    }
+  })
+}

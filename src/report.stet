@@ -13,23 +13,29 @@ pub fn headline(tree: Tree, sawing: Sawing) -> Text {
   "{log}: {boards} and {slabs} with a {units.show(sawing.kerf)} mm kerf"
 }
 
-pub fn tally(boards: [Graded]) -> Text {
-  var rows: List<List<Text>> = [
-    ["board", "thick", "angle", "sawn", "clear", "between", "sound", "loose"],
-  ]
+pub fn tally(boards: [Graded], is_edged: Bool) -> Text {
+  var headings: List<Text> = ["board", "thick"]
+  if is_edged { headings += ["wide", "long", "from"] }
+  headings += ["angle", "sawn", "clear", "between", "sound", "loose"]
 
-  for graded in boards {
-    rows.push([
-      "{graded.number}",
-      units.show(graded.board.thickness()),
-      "{graded.ring_angle}",
-      graded.figure.name,
-      "{graded.clear.length()}",
-      "{graded.clear.from}-{graded.clear.to}",
-      "{graded.count(:sound)}",
-      "{graded.count(:loose)}",
-    ])
+  alignments: List<unicode.Align> =
+    headings.map(name => if name == "sawn" { :left } else { :right })
+  unicode.format_table([headings] + boards.map(row_of), alignments)
+}
+
+fn row_of(graded: Graded) -> List<Text> {
+  board = graded.board
+  var row: List<Text> = ["{graded.number}", units.show(board.thickness())]
+  if board.trimmed_to is some(stretch) {
+    row += [units.show(board.width()), "{stretch.length()}", "{stretch.from}"]
   }
 
-  unicode.format_table(rows, [:right, :right, :right, :left, :right, :right, :right, :right])
+  row + [
+    "{graded.ring_angle}",
+    graded.figure.name,
+    "{graded.clear.length()}",
+    "{graded.clear.from}-{graded.clear.to}",
+    "{graded.count(:sound)}",
+    "{graded.count(:loose)}",
+  ]
 }
