@@ -55,6 +55,10 @@ pub fn Board.thickness(self) -> Mm { @block.thickness(:top) }
 
 pub fn Board.width(self) -> Mm { @block.thickness(:left) }
 
+pub fn Board.trimmed_length(self) -> Int {
+  @trimmed_to?.length() else panic("only an edged board is asked")
+}
+
 // The heights of a board's two ends.
 pub data Ends { low: F64, high: F64 }
 

@@ -75,9 +75,7 @@ fn run(options: Options) {
   picture = sheet.draw(Painter(grain), sawing, boards, options.scale)
   {
     io.save_with(options.picture.path(), add => picture.write_ppm(add))
-    io.write_stdout(
-      "{report.headline(grain.tree, sawing)}\n{report.tally(boards, sawing.is_edged)}"
-    )
+    io.write_stdout(report.whole(grain.tree, sawing, boards))
   } catch e {
     fail Failure { trouble: :lost_output, message: e.unquoted() }
   }

@@ -2,8 +2,18 @@
 import unicode
 import ./cuts { Sawing }
 import ./grade { Graded }
+import ./recovery
 import ./tree { Tree }
 import ./units
+
+pub fn whole(tree: Tree, sawing: Sawing, boards: [Graded]) -> Text {
+  var text = "{headline(tree, sawing)}\n{tally(boards, sawing.is_edged)}"
+  if sawing.is_edged {
+    for line in recovery.lines(tree, boards) { text += "{line}\n" }
+  }
+
+  text
+}
 
 pub fn headline(tree: Tree, sawing: Sawing) -> Text {
   age = tree.rings.years().with_noun("year", "years")
