@@ -1,7 +1,8 @@
 // One board's part of the picture: its grade, its two faces with the base downward, and its end.
-import ./board { Board, Face }
+import ./board { Board, Ends, Face }
 import ./branch { Condition }
 import ./grade { Graded }
+import ./grain { Grain }
 import ./paint { Painter, View, backdrop }
 import ./picture { Color, Picture }
 import ./space { Vec3, vec2, vec3 }
@@ -14,14 +15,14 @@ const gauge_width = 6
 // `scale` is in pixels for each millimeter.
 pub fn draw(graded: Graded, painter: Painter, scale: F64) -> Picture {
   board = graded.board
-  length = painter.grain.trunk.length
+  grain = painter.grain
   faces = Face.all.map(face => {
-    surface = painter.picture(face_view(board, face, length, scale)).trim_sides(backdrop)
-    column([surface, label(board.side_of(face).name)], 8)
+    surface = painter.picture(face_view(board, face, grain, scale)).trim_sides(backdrop)
+    column([at_true_height(surface, board, grain, scale), label(board.side_of(face).name)], 8)
   })
 
-  end = painter.picture(end_view(board, scale)).trim_sides(backdrop)
-  body = row([gauge(graded, length, scale), column([row(faces, 10), end], 14)], 6)
+  end = painter.picture(end_view(board, grain, scale)).trim_sides(backdrop)
+  body = row([gauge(graded, grain, scale), column([row(faces, 10), end], 14)], 6)
   column([caption(graded), body], 14)
 }
 
@@ -34,10 +35,16 @@ fn caption(graded: Graded) -> Picture {
     )
   })
 
+  board = graded.board
+  var sizes: List<Picture> = [label("{units.show(board.thickness())} mm thick")]
+  if board.trimmed_to is some(stretch) {
+    sizes += [label("{units.show(board.width())} mm wide"), label("{stretch.length()} mm long")]
+  }
+
   column(
     [
       heading("{graded.number}"),
-      label("{units.show(graded.board.thickness())} mm thick"),
+      column(sizes, 8),
       label("{graded.ring_angle}° {graded.figure.name}", style.ink),
       label("{graded.clear.length()} mm clear", style.clear_color),
       row(counts, 14),
@@ -51,26 +58,49 @@ fn pixels_for(length: F64, scale: F64) -> Size {
   max((length * scale).round().to_int(0) else panic("a board has a finite size"), 1)
 }
 
+// Rows of pixels, of those that the whole log would take. They're counted down from its top.
+data Rows { top: Size, height: Size }
+
+// There's at least one, however close the ends are.
+fn rows_between(ends: Ends, grain: Grain, scale: F64) -> Rows {
+  length = grain.trunk.length
+  rows = pixels_for(length, scale)
+  top = ((1 - ends.high / length) * F64(rows)).round().to_int_clamped(0, rows - 1)
+  bottom = ((1 - ends.low / length) * F64(rows)).round().to_int_clamped(top + 1, rows)
+  Rows { top, height: bottom - top }
+}
+
+// Leaves room for what was trimmed off above and below, so that neighbors line up.
+fn at_true_height(part: Picture, board: Board, grain: Grain, scale: F64) -> Picture {
+  var whole = Picture.blank(part.width, pixels_for(grain.trunk.length, scale), backdrop)
+  whole.paste(part, 0, rows_between(board.ends(grain), grain, scale).top)
+  whole
+}
+
 // Both faces are seen from above, as if the board were clear, so that neighbors line up.
-fn face_view(board: Board, face: Face, length: F64, scale: F64) -> View {
+fn face_view(board: Board, face: Face, grain: Grain, scale: F64) -> View {
+  ends = board.ends(grain)
   breadth = board.high_corner().x - board.low_corner().x
   width = pixels_for(breadth, scale)
-  height = pixels_for(length, scale)
+  height = rows_between(ends, grain, scale).height
   View {
-    top_left: board.place_in_log(vec2(board.low_corner().x, board.level_of(face)), length),
+    top_left: board.place_in_log(vec2(board.low_corner().x, board.level_of(face)), ends.high),
     right: Vec3.of(board.across * (breadth / F64(width)), 0),
-    down: vec3(0, 0, -length / F64(height)),
+    down: vec3(0, 0, (ends.low - ends.high) / F64(height)),
     width,
     height,
   }
 }
 
-fn end_view(board: Board, scale: F64) -> View {
+fn end_view(board: Board, grain: Grain, scale: F64) -> View {
   size = board.high_corner() - board.low_corner()
   width = pixels_for(size.x, scale)
   height = pixels_for(size.y, scale)
   View {
-    top_left: board.place_in_log(vec2(board.low_corner().x, board.high_corner().y), 0),
+    top_left: board.place_in_log(
+      vec2(board.low_corner().x, board.high_corner().y),
+      board.ends(grain).low,
+    ),
     right: Vec3.of(board.across * (size.x / F64(width)), 0),
     down: Vec3.of(board.up * (-size.y / F64(height)), 0),
     width,
@@ -79,13 +109,18 @@ fn end_view(board: Board, scale: F64) -> View {
 }
 
 // A strip beside the faces, which marks the clear length and each knot.
-fn gauge(graded: Graded, length: F64, scale: F64) -> Picture {
-  var strip = Picture.blank(gauge_width, pixels_for(length, scale), 0x3c444b)
-  if graded.clear.length() > 0 { mark(edit strip, graded.clear, length, style.clear_color) }
+fn gauge(graded: Graded, grain: Grain, scale: F64) -> Picture {
+  rows = rows_between(graded.board.ends(grain), grain, scale)
+  bare = Picture.blank(gauge_width, rows.height, 0x3c444b)
+  var strip = at_true_height(bare, graded.board, grain, scale)
+  if graded.clear.length() > 0 {
+    mark(edit strip, graded.clear, style.clear_color, grain, scale)
+  }
+
   for condition in Condition.all {  // Loose comes last, so that it's never hidden.
     for knot in graded.knots {
       if knot.condition == condition {
-        mark(edit strip, knot.span, length, style.knot_color(condition))
+        mark(edit strip, knot.span, style.knot_color(condition), grain, scale)
       }
     }
   }
@@ -93,10 +128,7 @@ fn gauge(graded: Graded, length: F64, scale: F64) -> Picture {
   strip
 }
 
-// Colors at least one row, however short the span is.
-fn mark(edit strip: Picture, span: Span, length: F64, color: Color) {
-  rows = strip.height
-  top = ((1 - F64(span.to) / length) * F64(rows)).round().to_int_clamped(0, rows - 1)
-  bottom = ((1 - F64(span.from) / length) * F64(rows)).round().to_int_clamped(top + 1, rows)
-  strip.paste(Picture.blank(strip.width, bottom - top, color), 0, top)
+fn mark(edit strip: Picture, span: Span, color: Color, grain: Grain, scale: F64) {
+  rows = rows_between(Ends { low: F64(span.from), high: F64(span.to) }, grain, scale)
+  strip.paste(Picture.blank(strip.width, rows.height, color), 0, rows.top)
 }

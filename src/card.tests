@@ -7,7 +7,7 @@ import ./script { Bearing }
 import ./tree { Seed }
 
 fn face_picture(painter: Painter, board: Board, face: Face) -> Picture {
-  painter.picture(face_view(board, face, painter.grain.trunk.length, 0.25))
+  painter.picture(face_view(board, face, painter.grain, 0.25))
 }
 
 // The face that a board turned to the side that it was sawn from, and its other face.
@@ -56,11 +56,11 @@ test "in a tree of any shape, each face shows the log just where the cuts file p
 
   outward = space.toward(F64(side.bearing - turn))
   (outer, inner) = outer_and_inner(side)
-  first = face_view(boards[0], outer, grain.trunk.length, 1)
+  first = face_view(boards[0], outer, grain, 1)
   for index, board in boards {
     showing = 0.5 - F64(index) * (1 + units.to_float(kerf))
     for (face, distance) in [(outer, showing), (inner, showing - 1)] {
-      view = face_view(board, face, grain.trunk.length, 1)
+      view = face_view(board, face, grain, 1)
       expect view.width == first.width and view.height == first.height
 
       // Each pixel is straight behind the same pixel of the first face.
@@ -106,7 +106,7 @@ test "a knot is drawn where its branch was, with a black rim only if it's loose"
 
   cuts_text = "cut left at 30\ncut right at 50\ncut top at 80\nsaw top 20"
   board = cuts.saw(cuts_text, painter.grain).boards[0]
-  face = painter.picture(face_view(board, :upper, 400, 1))
+  face = painter.picture(face_view(board, :upper, painter.grain, 1))
   expect face.width == 80 and face.height == 400
   expect brightness(face.at(34, 300)) < 400 and brightness(face.at(34, 100)) > 400
   expect (brightness(face.at(39, 300)) < 150) == (died == 5)
@@ -120,7 +120,7 @@ test "a knot is drawn where its branch was, with a black rim only if it's loose"
 test "the gauge marks the knots and the clear length, with the base at the bottom" {
   grain = grown("length 400\nrings 40 40\nbranch at 100 facing 0 diameter 20 rise 0 died 1")
   graded = grade.grade_all(cuts.saw("cut top at 70\nsaw top 10", grain).boards, grain)[0]
-  strip = gauge(graded, 400, 0.5)
+  strip = gauge(graded, grain, 0.5)
   expect strip.at(0, 0) == style.clear_color and strip.at(0, 144) == style.clear_color
   expect strip.at(0, 145) == style.knot_color(:loose) and strip.at(0, 199) != style.clear_color
 }
@@ -136,7 +136,7 @@ test "the tip of a branch that was pruned alive has no black rim" {
   // These faces are a millimeter apart, from inside the knot to beyond its tip.
   cuts_text = "kerf 0\ncut left at 30\ncut right at 30\ncut top at 98\nsaw top 1 x 14"
   has_rim = cuts.saw(cuts_text, painter.grain).boards.any(board => {
-    face = painter.picture(face_view(board, :upper, 130, 1))
+    face = painter.picture(face_view(board, :upper, painter.grain, 1))
     face.pixels.any(color => brightness(color) < 70)
   })
 
@@ -146,7 +146,7 @@ test "the tip of a branch that was pruned alive has no black rim" {
 test "the gauge still marks a loose knot that's smaller than a pixel" {
   grain = grown("length 400\nrings 40 40\nbranch at 100 facing 0 diameter 8 rise 0 died 1")
   graded = grade.grade_all(cuts.saw("cut top at 70\nsaw top 10", grain).boards, grain)[0]
-  expect gauge(graded, 400, 0.1).pixels.has(style.knot_color(:loose))
+  expect gauge(graded, grain, 0.1).pixels.has(style.knot_color(:loose))
 }
 
 type KnotHeight = Int where 0 <= it <= 400
@@ -163,7 +163,7 @@ test "at any scale, the gauge marks a knot of any size, within a pixel of where 
   span = Span { from, to: min(from + size, 400) }
   graded.knots = [grade.KnotMark { span, condition }]
 
-  strip = gauge(graded, 400, F64(percent) / 100)
+  strip = gauge(graded, grain, F64(percent) / 100)
   expect strip.pixels.has(style.knot_color(condition))
 
   pixel = 400 / F64(strip.height)
@@ -176,4 +176,71 @@ test "at any scale, the gauge marks a knot of any size, within a pixel of where 
       outside > -0.001
     }
   }
+}
+
+test "an edged board's card has its size, its faces at their true heights and its own lower end" {
+  painter = Painter(grown("""
+    species oak
+    length 1000
+    taper 0
+    lean 40 toward 0
+    rings 50 50 50
+    branch at 450 facing 0 diameter 20 rise 0
+    """))
+
+  grain = painter.grain
+  boards = cuts.saw("edge 75\ntrim 300\ncut top at 100\nsaw top 25", grain).boards
+  (board, graded) = (boards[0], grade.grade_all(boards, grain)[0])
+  stretch = board.trimmed_to else panic("an edged board is trimmed")
+  expect 0 < stretch.from and stretch.length() == 600
+
+  card = draw(graded, painter, 1)
+  expect places_of(label("75 mm wide"), card).size == 1
+  expect places_of(label("600 mm long"), card).size == 1
+
+  // Each face is a part of the one that the board had before it was trimmed.
+  (log_top, rows) = (caption(graded).height + 14, 1000 - stretch.to)
+  for index, face in Face.all {
+    untrimmed = painter.picture(face_view(Board { ..board, trimmed_to: none }, face, grain, 1))
+    var expected = Picture.blank(75, 1000, backdrop)
+    expected.paste(untrimmed.crop(0, rows, 75, 600), 0, rows)
+    expect card.crop(12 + 85 * index, log_top, 75, 1000) == expected
+  }
+
+  // This board's place is partly air at the base of the log.
+  at_base = end_view(Board { ..board, trimmed_to: none }, grain, 1)
+  end = painter.picture(View {
+    ..at_base,
+    top_left: at_base.top_left + vec3(0, 0, F64(stretch.from)),
+  })
+
+  expect painter.picture(at_base).pixels.has(backdrop) and not end.pixels.has(backdrop)
+  expect places_of(end, card).size == 1
+
+  strip = gauge(graded, grain, 1)
+  for y in 0..1000 {
+    expect (strip.at(0, y) != backdrop) == (rows <= y < rows + 600)
+  }
+
+  expect strip.at(0, 550) == style.knot_color(:sound)
+}
+
+test "at any scale, a trimmed face shows just its own stretch, within a pixel of where it is" (
+  from: KnotHeight,
+  size: KnotHeight,
+  percent: ScalePercent,
+) {
+  grain = grown("length 900\nrings 40 40")
+  stretch = Span { from, to: from + size + 50 }
+  board = Board { ..cuts.saw("cut top at 10\nsaw top 10", grain).boards[0], trimmed_to: stretch }
+  scale = F64(percent) / 100
+  view = face_view(board, :upper, grain, scale)
+  expect view.place(0, 0).z == F64(stretch.to)
+  expect view.place(0, F64(view.height)).z.is_near(F64(from), 0.000001)
+
+  placed = at_true_height(Picture.blank(1, view.height, 0), board, grain, scale)
+  top = placed.pixels.find(0) else panic("the face is drawn")
+  expect placed.height == 9 * percent and placed.pixels.count(color => color == 0) == view.height
+  expect F64(top).is_near(F64(900 - stretch.to) * scale, 1)
+  expect F64(top + view.height).is_near(F64(900 - from) * scale, 1)
 }
