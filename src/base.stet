@@ -6,7 +6,7 @@ import ./grade { Graded }
 import ./grain { Grain }
 import ./paint { Painter, View, backdrop }
 import ./picture { Color, Picture }
-import ./space { Vec3 }
+import ./space { Vec3, vec3 }
 import ./style { column, label }
 import ./units
 
@@ -40,7 +40,7 @@ pub fn draw(painter: Painter, carriage: Carriage, boards: [Graded], scale: F64) 
   size = fit(painter.grain, carriage, scale)
   view = view_of(carriage, usual_pixels)
   small = painter.picture(view)
-  pattern = with_cuts(small, view, boards, painter.grain)
+  pattern = with_cuts(small, view, boards, painter)
   whole = if size.pixels == usual_pixels {
     small
   } else {
@@ -75,14 +75,30 @@ fn view_of(carriage: Carriage, pixels: Size) -> View {
 }
 
 // Dims all that isn't in a board, and numbers the boards.
-fn with_cuts(whole: Picture, view: View, boards: [Graded], grain: Grain) -> Picture {
+fn with_cuts(whole: Picture, view: View, boards: [Graded], painter: Painter) -> Picture {
+  grain = painter.grain
   var pattern = Picture.of(whole.width, whole.height, (x, y) => dimmed(whole.at(x, y)))
   for graded in boards {
     board = graded.board
     (x1, y1) = pixel_of(board.place_in_log(board.low_corner(), 0), view)
     (x2, y2) = pixel_of(board.place_in_log(board.high_corner(), 0), view)
     (left, top) = (min(x1, x2), min(y1, y2))
-    pattern.paste(whole.crop(left, top, (x1 - x2).abs(), (y1 - y2).abs()), left, top)
+    (width, height) = ((x1 - x2).abs(), (y1 - y2).abs())
+
+    // A board that begins higher up shows its own end, since a bowed log's base may miss it.
+    raised = vec3(0, 0, board.ends(grain).low)
+    end = if raised.z == 0 {
+      whole.crop(left, top, width, height)
+    } else {
+      painter.picture(View {
+        ..view,
+        top_left: view.place(F64(left), F64(top)) + raised,
+        width,
+        height,
+      })
+    }
+
+    pattern.paste(end, left, top)
   }
 
   for graded in boards {

@@ -15,12 +15,37 @@ test "the pattern lights up the wood that's in a board, on the side that it was 
     cuts.saw("turn {each(0, 130)}\ncut right at 60\ncut top at 10\nsaw right 40", painter.grain)
   view = view_of(sawing.carriage, 100)
   whole = painter.picture(view)
-  pattern = with_cuts(whole, view, grade.grade_all(sawing.boards, painter.grain), painter.grain)
+  pattern = with_cuts(whole, view, grade.grade_all(sawing.boards, painter.grain), painter)
 
   expect pattern.at(72, 50) == whole.at(72, 50)
   expect pattern.at(28, 50) == dimmed(whole.at(28, 50)) and whole.at(28, 50) != backdrop
   expect pattern.at(72, 30) == dimmed(whole.at(72, 30)) and whole.at(72, 30) != backdrop
   expect pattern.at(0, 0) == backdrop
+}
+
+test "it lights up edged boards, and not the edgings or the kerf between them" {
+  painter = Painter(grown("length 300\ntaper 0\nrings 50 50"))
+  sawing = cuts.saw("kerf 10\nedge 60\ncut top at 20\nsaw top 40", painter.grain)
+  view = view_of(sawing.carriage, 200)
+  whole = painter.picture(view)
+  pattern = with_cuts(whole, view, grade.grade_all(sawing.boards, painter.grain), painter)
+  for (across, is_lit) in [(-80, false), (-55, true), (0, false), (55, true), (80, false)] {
+    (x, y) = pixel_of(vec3(F64(across), 0, 0), view)
+    expect whole.at(x, y) != backdrop
+    expect pattern.at(x, y) == if is_lit { whole.at(x, y) } else { dimmed(whole.at(x, y)) }
+  }
+}
+
+test "it shows a board from the bow of a log, though there's no wood at that place in the base" {
+  painter = Painter(grown("length 3000\ntaper 0\nlean 45 toward 0\nrings 30 30"))
+  sawing = cuts.saw("edge 60\ncut top at 170\nsaw top 30", painter.grain)
+  view = view_of(sawing.carriage, 400)
+  whole = painter.picture(view)
+  pattern = with_cuts(whole, view, grade.grade_all(sawing.boards, painter.grain), painter)
+
+  board = sawing.boards[0]
+  (x, y) = pixel_of(board.place_in_log(board.low_corner() + vec2(3, 3), 0), view)
+  expect whole.at(x, y) == backdrop and pattern.at(x, y) != backdrop
 }
 
 // Each pixel of a view from the pith to one side. These take far less time to paint than all of it.

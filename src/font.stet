@@ -32,15 +32,15 @@ const strips: List<(Text, Text)> = [
       """,
   ),
   (
-    "23456789.,:-° ",
+    "23456789.,:-° %",
     """
-      .###. ####. ...#. ##### ..##. ##### .###. .###. ..... ..... ..... ..... .##.. .....
-      #...# ....# ..##. #.... .#... ....# #...# #...# ..... ..... .##.. ..... #..#. .....
-      ....# ....# .#.#. ####. #.... ...#. #...# #...# ..... ..... .##.. ..... #..#. .....
-      ...#. .###. #..#. ....# ####. ..#.. .###. .#### ..... ..... ..... .###. .##.. .....
-      ..#.. ....# ##### ....# #...# .#... #...# ....# ..... .##.. .##.. ..... ..... .....
-      .#... ....# ...#. #...# #...# .#... #...# ...#. .##.. ..#.. .##.. ..... ..... .....
-      ##### ####. ...#. .###. .###. .#... .###. .##.. .##.. .#... ..... ..... ..... .....
+      .###. ####. ...#. ##### ..##. ##### .###. .###. ..... ..... ..... ..... .##.. ..... ##...
+      #...# ....# ..##. #.... .#... ....# #...# #...# ..... ..... .##.. ..... #..#. ..... ##..#
+      ....# ....# .#.#. ####. #.... ...#. #...# #...# ..... ..... .##.. ..... #..#. ..... ...#.
+      ...#. .###. #..#. ....# ####. ..#.. .###. .#### ..... ..... ..... .###. .##.. ..... ..#..
+      ..#.. ....# ##### ....# #...# .#... #...# ....# ..... .##.. .##.. ..... ..... ..... .#...
+      .#... ....# ...#. #...# #...# .#... #...# ...#. .##.. ..#.. .##.. ..... ..... ..... #..##
+      ##### ####. ...#. .###. .###. .#... .###. .##.. .##.. .#... ..... ..... ..... ..... ...##
       """,
   ),
 ]

@@ -7,8 +7,10 @@ import ./grade { Graded }
 import ./grain { Grain }
 import ./paint { Painter, backdrop }
 import ./picture { Picture }
+import ./recovery
 import ./report
-import ./style { column, heading, row }
+import ./style { column, heading, label, row }
+import ./tree { Tree }
 import ./units { Mm }
 
 const margin = 40
@@ -29,14 +31,21 @@ pub fn megapixels(grain: Grain, sawing: Sawing, scale: F64) -> F64 {
   core_height = F64(tree.rings.years()) / 3
   log_height = 1500 + base_size - F64(base.usual_pixels)
   boards_height = max(units.to_float(tree.length + thickest) * scale, log_height)
-  width * (core_height + boards_height + 600) / 1_000_000
+  lettering_height = if sawing.is_edged { 720.0 } else { 600.0 }
+  width * (core_height + boards_height + lettering_height) / 1_000_000
 }
 
 // `scale` is in pixels for each millimeter of a board.
 pub fn draw(painter: Painter, sawing: Sawing, boards: [Graded], scale: F64) -> Picture {
-  title = heading(report.headline(painter.grain.tree, sawing))
+  title = title_of(painter.grain.tree, sawing, boards)
   cards = row(boards.map(graded => card.draw(graded, painter, scale)), margin)
   log = base.draw(painter, sawing.carriage, boards, scale)
   column([title, core.draw(painter), row([log, cards], 2 * margin)], margin)
     .with_border(margin, backdrop)
+}
+
+fn title_of(tree: Tree, sawing: Sawing, boards: [Graded]) -> Picture {
+  headline = heading(report.headline(tree, sawing))
+  if not sawing.is_edged { return headline }
+  column([headline] + recovery.lines(tree, boards).map(line => label(line, style.ink)), 10)
 }

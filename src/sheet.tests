@@ -34,3 +34,21 @@ test "a larger base has its label, overlaps nothing, and counts toward the megap
   expect places_of(card.draw(boards[0], painter, scale), page) == [(40 + pixels + 80, 248)]
   expect F64(page.width * page.height) <= megapixels(painter.grain, sawing, scale) * 1_000_000
 }
+
+test "edged boards are level on the sheet, and what they recover is under the title" {
+  set_time_limit(120s)
+  painter = Painter(grown("length 700\ntaper 60\nrings 30 30"))
+  sawing = cuts.saw("edge 30 45\ncut top at 45\nsaw top 20 x 2", painter.grain)
+  boards = grade.grade_all(sawing.boards, painter.grain)
+  expect Set.of(sawing.boards.map(board => board.trimmed_length())).size > 1
+
+  page = draw(painter, sawing, boards, 0.2)
+  places = boards.map(graded => places_of(card.draw(graded, painter, 0.2), page))
+  expect places.all(found => found.size == 1 and found[0].1 == places[0][0].1)
+  expect F64(page.width * page.height) <= megapixels(painter.grain, sawing, 0.2) * 1_000_000
+
+  top = page.crop(0, 0, page.width, 150)
+  expect recovery.lines(painter.grain.tree, boards)
+      .map(line => places_of(label(line, style.ink), top))
+    == [[(40, 78)], [(40, 102)], [(40, 126)]]
+}
