@@ -1,8 +1,10 @@
 // Carries out a cuts file on a log.
+part proofs/cuts
+
 import parallel
 import ./board { Board }
 import ./carriage { Carriage }
-import ./edging { Edger, Trim }
+import ./edging { Edger, Trim, is_part_of, is_row_from }
 import ./grain { Grain }
 import ./mill { Kerf, Mill, Side, are_apart, is_behind, is_solid }
 import ./script { Bearing, Statement }
@@ -42,6 +44,8 @@ pub fn saw(text: Str, grain: Grain) -> Sawing {
 
 // Makes the cuts, without judging or edging the pieces.
 pub fn carry_out(text: Str, grain: Grain) -> (Mill, Carriage, Edger?) {
+  claim if succeeds and result.2 is some(edger) { edger.stock.kerf == result.0.kerf }
+
   var statements = script.statements(text)
   var kerf: Kerf? = none
   var turn: Bearing? = none
@@ -100,14 +104,49 @@ fn read_trim(edit statement: Statement) -> Trim {
   statement.read("a multiple of 10 from 10 to 30000", word => Trim.of(try word.to_int()))
 }
 
+fn sawn_pieces(mill: Mill, carriage: Carriage) -> List<Board> {
+  claim have_own_wood(result, carriage, mill.kerf)
+  claim result.size == mill.pieces.count(piece => piece.board_from is not none)
+  claim every board in result {
+    any piece in mill.pieces {
+      piece.board_from is some(side) and identical(board, Board(piece.block, side, carriage))
+    }
+  }
+
+  claim every piece in mill.pieces {
+    if piece.board_from is some(side) {
+      any board in result { identical(board, Board(piece.block, side, carriage)) }
+    }
+  }
+
+  mill.pieces.filter_map(piece => Board(piece.block, try piece.board_from, carriage))
+}
+
 // What a sawn piece gives. It's a slab if that's nothing.
 fn boards_from(piece: Board, edger: Edger?, grain: Grain) -> List<Board> {
+  claim if edger is some(given) {
+    identical(result, given.boards_from(piece, grain))
+  } else if piece.has_stretch(grain) {
+    identical(result, [piece])
+  } else {
+    result.size == 0
+  }
+
   if edger is some(given) { return given.boards_from(piece, grain) }
   if piece.is_slab(grain) { [] } else { [piece] }
 }
 
 fn collect_boards(mill: Mill, carriage: Carriage, edger: Edger?, grain: Grain) -> Sawing {
-  claim if succeeds { result.kerf == mill.kerf }
+  proved require if edger is some(given) { given.stock.kerf == mill.kerf }
+
+  // The boards are just what each sawn piece gives, in turn, and one that gives none is a slab.
+  spec given_by = sawn_pieces(mill, carriage).map(piece => boards_from(piece, edger, grain))
+  claim fails == every row in given_by { row.size == 0 }
+  claim if succeeds {
+    result.kerf == mill.kerf
+      and identical(result.boards, given_by.flat_map(row => row))
+      and result.slabs == given_by.count(row => row.size == 0)
+  }
 
   // Without an edger, each board is just where the mill sawed one, and only slabs are left out.
   claim if succeeds and edger is none {
@@ -144,15 +183,39 @@ fn collect_boards(mill: Mill, carriage: Carriage, edger: Edger?, grain: Grain) -
     }
   }
 
-  sawn = mill.pieces.filter_map(piece => Board(piece.block, try piece.board_from, carriage))
+  sawn = sawn_pieces(mill, carriage)
   by_piece = parallel.map(sawn, piece => boards_from(piece, edger, grain))
   boards = by_piece.flat_map(row => row)
+  prove every i in 0..sawn.size { is_row_from(by_piece[i], sawn[i], mill.kerf) }
+  proof rows_stay_apart(sawn, by_piece, carriage, mill.kerf)
+  proof rows_join(by_piece)
+  prove every i in 0..sawn.size {
+    if edger is none and sawn[i].has_stretch(grain) {
+      by_piece[i].size == 1 and identical(by_piece[i][0], sawn[i])
+    }
+  }
+
+  prove every piece in sawn {
+    if edger is none and piece.has_stretch(grain) {
+      any board in boards { identical(board, piece) }
+    }
+  }
+
   if boards.is_empty() {
     fail script.Mistake { line: none, message: "these cuts make no boards" }
   }
 
   slabs = by_piece.count(row => row.is_empty())
   Sawing { carriage, kerf: mill.kerf, is_edged: edger is not none, boards, slabs }
+}
+
+spec fn have_own_wood(boards: [Board], carriage: Carriage, kerf: Kerf) -> Bool {
+  (every board in boards { board.is_square_to(carriage) and is_solid(board.block) })
+    and every i in 0..boards.size {
+      every j in 0..i {
+        are_apart(boards[i].on_carriage(), boards[j].on_carriage(), kerf)
+      }
+    }
 }
 
 type Keyword = cut | saw | load | kerf | turn | edge | trim

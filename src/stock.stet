@@ -69,16 +69,54 @@ pub spec fn Stock.has_all(self, row: [Width]) -> Bool {
 }
 
 // The widths of the best row's boards, added up.
-pub fn Stock.total_in(self, room: Mm) -> Size { @best[room.units].total }
+pub fn Stock.total_in(self, room: Mm) -> Size {
+  require 0 <= room.units < @best.size
+
+  // No row that fits has more.
+  claim every row: List<Width> {
+    if @has_all(row) and room_for(row, @kerf) <= room.units { row.sum() <= result }
+  }
+
+  total = @best[room.units].total
+  prove every row: List<Width> {
+    if @has_all(row) and room_for(row, @kerf) <= room.units { row.sum() <= total }
+  } by {
+    no_row_has_more(self, row, room.units)
+  }
+
+  total
+}
+
+proof fn no_row_has_more(stock: Stock, row: [Width], room: Size) {
+  require room < stock.best.size, stock.has_all(row), room_for(row, stock.kerf) <= room
+  claim row.sum() <= stock.best[room].total
+
+  if row.last() is some(width) {
+    rest = row[..row.size - 1]
+    prove row.sum() == rest.sum() + width
+    prove rest.sum() >= 0
+    prove 100 * width <= room
+    prove is_settled(stock.best, room, stock.widths, stock.kerf)
+    no_row_has_more(stock, rest, room_after(width, room, stock.kerf))
+  }
+}
 
 // The row with the greatest total, then the fewest boards, then the widest board, the next widest
 // and so on. Its boards go from widest to narrowest.
 pub fn Stock.row_in(self, room: Mm) -> List<Width> {
+  require 0 <= room.units < @best.size
   claim @has_all(result) and room_for(result, @kerf) <= room.units
   claim result.sum() == @total_in(room)
 
   var row = List<Width>(), left = Size(room.units)
   while @best[left].total > 0 {
+    invariant left <= room.units < @best.size
+      and @has_all(row)
+      and room_for(row, @kerf) <= room.units
+    invariant left == 0 or left + room_for(row, @kerf) + @kerf.units == room.units
+    invariant row.sum() + @best[left].total == @best[room.units].total
+
+    prove is_settled(@best, left, @widths, @kerf)
     width = @best[left].widest
     row.push(width)
     left = room_after(width, left, @kerf)

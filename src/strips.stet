@@ -25,8 +25,29 @@ pub fn common(ours: [Strip], theirs: [Strip]) -> List<Strip> {
   }
 
   var both = List<Strip>()
-  for our in ours {
-    for their in theirs {
+  for index, our in ours {
+    invariant every left: Int {
+      every right: Int {
+        if left <= right {
+          covers(both, left, right)
+            == (covers(ours[..index], left, right) and covers(theirs, left, right))
+        }
+      }
+    }
+
+    for at, their in theirs {
+      invariant every left: Int {
+        every right: Int {
+          if left <= right {
+            covers(both, left, right)
+              == ((covers(ours[..index], left, right) and covers(theirs, left, right))
+                or (our.left.units <= left
+                  and right <= our.right.units
+                  and covers(theirs[..at], left, right)))
+          }
+        }
+      }
+
       strip = Strip { left: max(our.left, their.left), right: min(our.right, their.right) }
       if strip.left <= strip.right { both.push(strip) }
     }
@@ -41,9 +62,21 @@ const least_step: Mm = 1
 // Returns the strips at one height, from left to right. Bark can part them, as between two lobes or
 // two swellings. Their edges are the last hundredths of a millimeter that are wood.
 pub fn across(piece: Board, height: F64, grain: Grain) -> List<Strip> {
+  require piece.width() >= 0
+  claim every strip in result {
+    -piece.block.left <= strip.left and strip.right <= piece.block.right
+  }
+
   var strips = List<Strip>(), x = -piece.block.left, previous = x
   var left: Mm? = none  // Where the strip began, if `previous` is in one.
   loop {
+    invariant -piece.block.left <= previous <= x
+    invariant x <= piece.block.right
+    invariant if left is some(start) { -piece.block.left <= start }
+    invariant every strip in strips {
+      -piece.block.left <= strip.left and strip.right <= piece.block.right
+    }
+
     leeway = leeway_through(piece, x, height, grain)
     if left is some(start) and leeway <= 0 {
       strips.push(Strip { left: start, right: edge_between(previous, x, piece, height, grain) })
@@ -82,8 +115,13 @@ fn leeway_at(point: Vec2, piece: Board, height: F64, grain: Grain) -> F64 {
 }
 
 fn edge_between(wood: Mm, beyond: Mm, piece: Board, height: F64, grain: Grain) -> Mm {
+  claim min(wood, beyond) <= result <= max(wood, beyond)
+
   var inside = wood, outside = beyond
   while (outside - inside).abs() > 0.01 {
+    invariant min(wood, beyond) <= inside <= max(wood, beyond)
+    invariant min(wood, beyond) <= outside <= max(wood, beyond)
+
     middle = (inside + outside).div(2, :floor)
     if leeway_through(piece, middle, height, grain) > 0 {
       inside = middle
