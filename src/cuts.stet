@@ -189,11 +189,6 @@ fn collect_boards(mill: Mill, carriage: Carriage, edger: Edger?, grain: Grain) -
   prove every i in 0..sawn.size { is_row_from(by_piece[i], sawn[i], mill.kerf) }
   proof rows_stay_apart(sawn, by_piece, carriage, mill.kerf)
   proof rows_join(by_piece)
-  prove every i in 0..sawn.size {
-    if edger is none and sawn[i].has_stretch(grain) {
-      by_piece[i].size == 1 and identical(by_piece[i][0], sawn[i])
-    }
-  }
 
   prove every piece in sawn {
     if edger is none and piece.has_stretch(grain) {

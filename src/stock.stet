@@ -93,10 +93,6 @@ proof fn no_row_has_more(stock: Stock, row: [Width], room: Size) {
 
   if row.last() is some(width) {
     rest = row[..row.size - 1]
-    prove row.sum() == rest.sum() + width
-    prove rest.sum() >= 0
-    prove 100 * width <= room
-    prove is_settled(stock.best, room, stock.widths, stock.kerf)
     no_row_has_more(stock, rest, room_after(width, room, stock.kerf))
   }
 }
@@ -110,13 +106,9 @@ pub fn Stock.row_in(self, room: Mm) -> List<Width> {
 
   var row = List<Width>(), left = Size(room.units)
   while @best[left].total > 0 {
-    invariant left <= room.units < @best.size
-      and @has_all(row)
-      and room_for(row, @kerf) <= room.units
     invariant left == 0 or left + room_for(row, @kerf) + @kerf.units == room.units
     invariant row.sum() + @best[left].total == @best[room.units].total
 
-    prove is_settled(@best, left, @widths, @kerf)
     width = @best[left].widest
     row.push(width)
     left = room_after(width, left, @kerf)

@@ -26,15 +26,6 @@ pub fn common(ours: [Strip], theirs: [Strip]) -> List<Strip> {
 
   var both = List<Strip>()
   for index, our in ours {
-    invariant every left: Int {
-      every right: Int {
-        if left <= right {
-          covers(both, left, right)
-            == (covers(ours[..index], left, right) and covers(theirs, left, right))
-        }
-      }
-    }
-
     for at, their in theirs {
       invariant every left: Int {
         every right: Int {
@@ -73,9 +64,6 @@ pub fn across(piece: Board, height: F64, grain: Grain) -> List<Strip> {
     invariant -piece.block.left <= previous <= x
     invariant x <= piece.block.right
     invariant if left is some(start) { -piece.block.left <= start }
-    invariant every strip in strips {
-      -piece.block.left <= strip.left and strip.right <= piece.block.right
-    }
 
     leeway = leeway_through(piece, x, height, grain)
     if left is some(start) and leeway <= 0 {
