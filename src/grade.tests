@@ -702,3 +702,25 @@ test "boards that are alike are listed by number" {
   boards = graded("", "cut right at 5\ncut left at 5\ncut top at 90\nsaw top 2 x 4")
   expect boards.map(board => (board.number, board.ring_angle)) == [(1, 0), (2, 0), (3, 0), (4, 0)]
 }
+
+test "an edged board's clear length is between its ends, and has no knot in it" (
+  sample: SampleTree,
+  turn: Bearing,
+) {
+  set_time_limit(120s)
+  grain = sample.grain()
+  cuts_text = "edge 20 30\ntrim 70\nturn {turn}\ncut top at 12\nsaw top 6 x 2"
+  sawing = cuts.saw(cuts_text, grain) catch e {
+    expect e.message == "these cuts make no boards"
+    return
+  }
+
+  for listed in grade_all(sawing.boards, grain) {
+    ends = listed.board.ends(grain)
+    expect ends.holds(F64(listed.clear.from)) and ends.holds(F64(listed.clear.to))
+    for (height, condition) in knot_wood(listed.board, grain) {
+      expect not (F64(listed.clear.from) < height < F64(listed.clear.to))
+      if condition == :loose and ends.holds(height) { expect listed.count(:loose) > 0 }
+    }
+  }
+}

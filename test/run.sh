@@ -32,6 +32,21 @@ board  thick  angle  sawn     clear   between  sound  loose
     1     25     20  flat       804  796-1600      0      1
 END
 
+"$PROGRAM" "$examples/pine.tree" "$examples/edged.cuts" edged.ppm > edged.tally
+diff - edged.tally <<END
+pine, 46 years, 1600 mm long: 6 boards and 0 slabs with a 3 mm kerf
+board  thick  wide  long  from  angle  sawn     clear   between  sound  loose
+    5     57   100  1500     0     75  quarter    488  792-1280      1      2
+    3     57   100  1500     0     65  quarter   1500    0-1500      0      0
+    4     57   150  1500     0     55  mixed      435   284-719      9      2
+    2     57   150  1500     0     50  mixed      470  761-1231      2      2
+    6     57   200  1200     0     30  mixed      446   291-737      0      3
+    1     57   100  1500     0     15  flat       467  786-1253      1      2
+log: 314 mm at the base and 289 at the top, 114.4 liters
+boards: 65.0 liters, 57% of the log
+clear: 26.8 liters, 23% of the log
+END
+
 # The work is spread over the cores, but the same log always shows the same wood.
 "$PROGRAM" "$examples/pine.tree" "$examples/cant.cuts" again.ppm > /dev/null
 cmp cant.ppm again.ppm
