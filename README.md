@@ -19,8 +19,9 @@ picture:
 Boards are numbered as they come off the saw. They're listed with the steepest rings first, and then
 the longest clear length: the longest stretch with no knot in it, `between` two heights.
 
-A sawn piece is only a board if it has wood on both faces along one unbroken stretch of at least
-300 mm, or half the log's length if that's less. Any other piece is a slab, and is only counted.
+Boards keep their bark unless they're edged (see below). An unedged piece is only a board if it has
+wood on both faces along one unbroken stretch of at least 300 mm, or half the log's length if that's
+less. Any other piece is a slab, and is only counted.
 
 The PPM picture has a core for counting the rings, the base of the log, the pattern of cuts, and the
 boards in that same order. Each board shows both faces, base downward, and its end grain. A strip
@@ -61,9 +62,12 @@ one knot at any place, so a dead twig inside a living limb is tallied as loose a
 
 ## A cuts file
 A side is top, bottom, left or right, and a distance is from the pith at the base, toward that side.
+The first four lines here may each be given once, in any order, before the first cut.
 
     kerf 3                  # the saw's thickness; 3 by default
-    turn 30                 # roll the log clockwise; both go before the first cut
+    turn 30                 # roll the log clockwise
+    edge 75 100 150         # edge the boards to these widths: 1 to 12 of them, from 20 to 2000
+    trim 300                # with edge, lengths are multiples of this; 100 by default
 
     cut top at 0 as upper   # open a face, and name what falls away if you want it later
     saw top 25 x 2          # take boards of this thickness off that side
@@ -73,6 +77,40 @@ A side is top, bottom, left or right, and a distance is from the pith at the bas
     cut left at 60
     saw right 20 x all      # as many as fit; `saw right rest` makes one board of what's left
 
+## Edging
+With `edge`, each sawn piece is trimmed to one stretch and ripped into a row of square-edged boards.
+Widths are whole millimeters, and `trim` is a multiple of 10, up to 30,000.
+
+    $ out/main examples/pine.tree examples/edged.cuts boards.ppm
+    pine, 46 years, 1600 mm long: 6 boards and 0 slabs with a 3 mm kerf
+    board  thick  wide  long  from  angle  sawn     clear   between  sound  loose
+        5     57   100  1500     0     75  quarter    488  792-1280      1      2
+        3     57   100  1500     0     65  quarter   1500    0-1500      0      0
+        4     57   150  1500     0     55  mixed      435   284-719      9      2
+        2     57   150  1500     0     50  mixed      470  761-1231      2      2
+        6     57   200  1200     0     30  mixed      446   291-737      0      3
+        1     57   100  1500     0     15  flat       467  786-1253      1      2
+    log: 314 mm at the base and 289 at the top, 114.4 liters
+    boards: 65.0 liters, 57% of the log
+    clear: 26.8 liters, 23% of the log
+
+- The stretch starts `from` a multiple of 10 mm above the base. It's at least 300 mm long, or half
+  the log's length if that's less.
+- Neighbors in the row are a kerf apart, and its outer edges need none. All of it is wood or knots,
+  right through its thickness. That's judged every 10 mm along, and to within a millimeter across.
+- The stretch and row are those with the greatest volume. A tie goes to the longest stretch, then
+  the lowest, then the fewest boards, then the widest board, the next widest, and so on.
+- The row is centered in the width that's wood all along the stretch, and its boards go from widest
+  to narrowest, left to right as faces are drawn. A piece that gives no board is one slab.
+
+Boards are numbered piece by piece, and then from the left. Each is graded by its own wood alone,
+though `between` still gives heights from the log's base. The picture has each at its true height,
+with its own lower end.
+
+The log is scaled as a smooth cut-off cone, from its rings and its taper. Its real wood has lobes
+and swellings, so it can differ a little from this scale. `clear` adds up each board's thickness
+times its width times its clear length.
+
 ## What's proved, and what's only tested
 - **One ring for each year.** It's proved that the tree's record has one ring for each of its years,
   in order, with none empty and none overlapping, and that each place in the wood is in the ring
@@ -80,13 +118,18 @@ A side is top, bottom, left or right, and a distance is from the pith at the bas
   tested. So are the size and the label of its picture, and counting the rings by color, there and
   in the core.
 - **Only the kerf between neighbors.** It's proved that the boards from any cuts file have some
-  width and thickness and are at least a kerf apart, so no wood is in two of them. The saw gives a
-  board the thickness asked for, leaves the next face exactly one kerf behind it, and never cuts it
-  again. Making as many boards as the file asks for, and that neighbors' pictures show the same
-  wood, are only tested.
-- **Boards and slabs.** It's proved that every sawn piece is counted as a board or a slab, and that
-  it's a board just when wood is found on both faces, every 10 mm along a long enough stretch.
-  Finding the wood on a face at one height is only tested.
+  width and thickness and are at least a kerf apart, edged or not, so no wood is in two of them. The
+  saw gives a piece the thickness asked for, leaves the next face exactly one kerf behind it, and
+  never cuts it again, except to edge it. Sawing as many as the file asks for, and that neighbors'
+  pictures show the same wood, are only tested.
+- **Boards and slabs.** It's proved that every sawn piece either gives boards or is counted as one
+  slab. Without `edge`, it's a board just when wood is found on both faces, every 10 mm along a long
+  enough stretch. Finding the wood on a face at one height is only tested.
+- **Edging.** It's proved that each edged board has a stock width and an allowed stretch, and lies
+  where only wood was found, at every 10 mm. It's also proved that no other allowed stretch and row,
+  put anywhere in that wood, would give more volume. Finding the wood across a piece at one height
+  is only tested. So are the ties, the centering, the order in a row, that its gaps are no more than
+  a kerf, and the liters.
 - **Loose knots.** It's proved that a place in a knot is loose just when the ring there grew after
   the branch died, and that no place is in a knot if that ring grew before the branch was born or
   after it was shed. It's also proved that a board's knot is never graded loose if its branch never
@@ -100,10 +143,10 @@ A side is top, bottom, left or right, and a distance is from the pith at the bas
   it, and that the search for it gives the longest stretch between the flaws that it's given.
   Finding the knots, and finding and passing on the missing wood, are only tested.
 - **Order.** It's proved that the picture and the tally are each given every board once, under its
-  own number, by ring angle and then clear length. Measuring the angle, and laying out the picture
-  and the tally, are only tested.
+  own number, by ring angle, then clear length and then number. Measuring the angle, and laying out
+  the picture and the tally, are only tested.
 
-Reading the files is only tested. Cuts files are compared with a plain model of the saw, and angles
-with a plain average over all of a board's wood. The generated trees reach the limits of age,
-length, taper, lean and branch size, and some generated boards only graze a knot or its loose part.
-Indexes and arithmetic are checked as the program runs.
+Reading the files is only tested. Cuts files are compared with a plain model of the saw, edging with
+a trial of every stretch and row, and angles with a plain average over all of a board's wood. The
+generated trees reach the limits of age, length, taper, lean and branch size, and some generated
+boards only graze a knot or its loose part. Indexes and arithmetic are checked as the program runs.
