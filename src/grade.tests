@@ -550,9 +550,7 @@ fn first_dead_reach(knot: Knot, grain: Grain) -> F64 {
   first
 }
 
-test "a board that holds just the sound part of a dead branch's knot has a sound knot" (
-  seed: Seed,
-) {
+fn expect_sound_short_of_dead_ring(seed: Seed) {
   grain = forest.grown(seed)
   for knot in grain.knots.filter(each => each.branch.died is not none).last_items(4) {
     first_dead = first_dead_reach(knot, grain)
@@ -562,8 +560,22 @@ test "a board that holds just the sound part of a dead branch's knot has a sound
     if first_dead - 1 <= knot.start or short.z > grain.trunk.length { continue }
 
     board = board_on(short, (knot.branch.facing + 180) % 360, 600, 600, 20)
-    expect mark_of(knot, board, grain)?.condition == :sound
+    condition = mark_of(knot, board, grain)?.condition
+
+    // A swelling can push the branch's first ring out beyond such a board, and its knot with it.
+    is_born = grain.depth_at(short) > grain.tree.rings.depth_after(knot.branch.born - 1)
+    expect condition == :sound or (condition is none and not is_born)
   }
+}
+
+test "a board that holds just the sound part of a dead branch's knot has a sound knot" (
+  seed: Seed,
+) {
+  expect_sound_short_of_dead_ring(seed)
+}
+
+test "it has no loose knot where a limb's swelling leaves it short of the sound part too" {
+  expect_sound_short_of_dead_ring(616_439_221)
 }
 
 test "a board that stops at the side or the root of any knot doesn't have it" (seed: Seed) {
