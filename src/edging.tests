@@ -138,7 +138,7 @@ test "a piece gives as much as a plain look at all of its wood would, and no bar
 ) {
   set_time_limit(120s)
   grain = sample.grain()
-  for piece in sawn_pieces("turn {turn}\ncut {side.name} at 15\nsaw {side.name} 8 x 2", grain) {
+  for piece in sawn_pieces("turn {turn}\ncut {side.name} at 10\nsaw {side.name} 8 x 2", grain) {
     edger = edger_for(piece, [20, 27, 45], 2, 50)
     boards = edger.boards_from(piece, grain)
     for board in boards { expect_no_bark(board, grain) }
