@@ -1,8 +1,9 @@
 # Notes
 
 ## Open questions
-- How exactly should the log's two diameters be printed? The ticket's are all whole millimeters, so
-  others are rounded to those. The volume is worked out before that.
+- Should a clear length run on through a pin? The ticket only takes pins out of the counts and the
+  marks, and rule 5 allows no knot in a clear length, so a pin still ends one. A board can thus have
+  0 sound and 0 loose knots, and not be clear from end to end.
 
 ## Rules that must always hold
 1. The base of the log shows exactly one ring for each year. Each can be counted in its picture,
@@ -10,7 +11,7 @@
 2. Neighboring faces show the same wood, separated only by the saw's thickness.
 3. No wood ends up in two boards.
 4. A knot is called loose only where the trunk grew around a branch that was already dead.
-5. A length that's called knot-free has no knot in it.
+5. A length that's called knot-free has no knot in it, not even a pin.
 6. Every board is shown once, sorted by ring angle and then by longest knot-free length. Ties go
    by number.
 7. A knot lies in no ring earlier than the year that its branch was born, or later than the year
@@ -21,6 +22,10 @@
 9. An edged board has a stock width and a trimmed length, and no bark or air in it. That's judged
    right through its thickness, every 10 mm along and to within a millimeter across.
 10. No other allowed stretch and row would get more volume from an edged board's piece.
+11. A knot that's thicker than the `pins` limit anywhere in a board is counted in it, and is sound
+    or loose just as it would be without `pins`. Any other is a pin, with no count and no mark.
+12. Without `pins`, every knot in a board is counted and marked. With it, only the counts and the
+    marks change.
 
 ## Other rules
 - A good, fair or lean year is 5, 3 or 1.2 mm wide, give or take a quarter by the seed. Widths are
@@ -43,6 +48,8 @@
 - A width that `edge` gives twice counts toward its 12, and changes nothing else.
 - An edged board is graded by its own wood alone. If none of it is clear, `between` gives the height
   of its lower end twice.
+- The log's two diameters are printed in whole millimeters, with halves up. Its volume is worked out
+  from the exact ones.
 - The pattern of cuts shows each edged board's own lower end, since in a bowed log there may be no
   wood at that place in the base.
 - A piece that the saw has used up gives no more boards, from any side. Asking for one is refused,
@@ -52,6 +59,8 @@
 - A board's knot counts as loose if it's loose anywhere in that board. A board that only touches a
   knot, or its loose part, doesn't have it. Any sliver of it counts, down to a thousandth of a
   millimeter, even if it's too small to see.
+- A pin is judged by the part of the knot that's in the board's wood. What the branch grew to in the
+  bark, or beyond the board's faces, edges or ends, doesn't count.
 - A clear length has wood on both faces, though its edges may have bark. A knot that's buried
   between the faces ends it too. It's in whole millimeters, and errs on the short side.
 - A board's angle is the average over all of its wood, to within about a degree. It's then rounded
