@@ -5,6 +5,9 @@ import ./units { Mm }
 
 pub type Diameter = Mm where 1 <= it <= 1000
 
+// A grader overlooks a knot that's no thicker than this anywhere in a board, and calls it a pin.
+pub type PinLimit = Diameter where it <= 20
+
 // Degrees above square to the trunk.
 pub type Rise = Int where 0 <= it <= 70
 

@@ -108,7 +108,7 @@ fn end_view(board: Board, grain: Grain, scale: F64) -> View {
   }
 }
 
-// A strip beside the faces, which marks the clear length and each knot.
+// A strip beside the faces, which marks the clear length and each knot that's counted.
 fn gauge(graded: Graded, grain: Grain, scale: F64) -> Picture {
   rows = rows_between(graded.board.ends(grain), grain, scale)
   bare = Picture.blank(gauge_width, rows.height, 0x3c444b)
@@ -119,7 +119,7 @@ fn gauge(graded: Graded, grain: Grain, scale: F64) -> Picture {
 
   for condition in Condition.all {  // Loose comes last, so that it's never hidden.
     for knot in graded.knots {
-      if knot.condition == condition {
+      if knot.counts_as(condition) {
         mark(edit strip, knot.span, style.knot_color(condition), grain, scale)
       }
     }

@@ -161,7 +161,7 @@ test "at any scale, the gauge marks a knot of any size, within a pixel of where 
   grain = grown("length 400\nrings 40 40")
   var graded = copy grade.grade_all(cuts.saw("cut top at 70\nsaw top 10", grain).boards, grain)[0]
   span = Span { from, to: min(from + size, 400) }
-  graded.knots = [grade.KnotMark { span, condition }]
+  graded.knots = [grade.KnotMark { span, condition, is_pin: false }]
 
   strip = gauge(graded, grain, F64(percent) / 100)
   expect strip.pixels.has(style.knot_color(condition))
@@ -243,4 +243,34 @@ test "at any scale, a trimmed face shows just its own stretch, within a pixel of
   expect placed.height == 9 * percent and placed.pixels.count(color => color == 0) == view.height
   expect F64(top).is_near(F64(900 - stretch.to) * scale, 1)
   expect F64(top + view.height).is_near(F64(900 - from) * scale, 1)
+}
+
+test "a pin is left out of the caption and the gauge, but its faces still show it" {
+  painter = Painter(grown("""
+    length 300
+    rings 20 20 20
+    branch at 60 facing 0 diameter 6 rise 0 died 1
+    branch at 90 facing 0 diameter 20 rise 0
+    branch at 120 facing 0 diameter 6 rise 0
+    """))
+
+  grain = painter.grain
+  boards = cuts.saw("cut top at 50\nsaw top 12", grain).boards
+  (strict, lenient) = (grade.grade_all(boards, grain)[0], grade.grade_all(boards, grain, 6)[0])
+  (before, after) = (gauge(strict, grain, 1), gauge(lenient, grain, 1))
+  expect before.at(0, 300 - 60) == style.knot_color(:loose)
+  expect before.at(0, 300 - 120) == style.knot_color(:sound)
+
+  bare = before.at(0, 299)
+  for y in 0..300 {
+    is_kept = (300 - y - 90).abs() < 15 or before.at(0, y) == style.clear_color
+    expect after.at(0, y) == if is_kept { before.at(0, y) } else { bare }
+  }
+
+  card = draw(lenient, painter, 0.25)
+  expect places_of(label("1 sound", style.knot_color(:sound)), card).size == 1
+  expect places_of(label("0 loose", style.faint_ink), card).size == 1
+  for face in Face.all {
+    expect places_of(face_picture(painter, boards[0], face).trim_sides(backdrop), card).size == 1
+  }
 }

@@ -1,17 +1,18 @@
 // Judges each board by its ring angle and its knots, and puts the boards in order.
 import parallel
 import ./board { Board, Ends, Spot, search_step }
-import ./branch { Condition }
+import ./branch { Condition, PinLimit }
 import ./grain { Grain }
 import ./knot { Knot }
 import ./overlap { Overlap }
 import ./patch
-import ./rings { Year }
+import ./rings { Depths, Year }
 import ./spans { Span }
 import ./space
 
-// Where a knot passes through a board. It's loose if it's loose anywhere in that board.
-pub data KnotMark { span: Span, condition: Condition }
+// Where a knot passes through a board. It's loose if it's loose anywhere in that board. A pin
+// isn't counted, but it ends a clear length like any other knot.
+pub data KnotMark { span: Span, condition: Condition, is_pin: Bool }
 
 pub data Graded {
   number: Int,  // Boards are numbered from 1, as they come off the saw.
@@ -34,12 +35,16 @@ table figure(ring_angle: Int, is_partly_flat: Bool) -> Figure {
   _       | _     => :quarter
 }
 
+pub fn KnotMark.counts_as(self, condition: Condition) -> Bool {
+  @condition == condition and not @is_pin
+}
+
 pub fn Graded.count(self, condition: Condition) -> Int {
-  @knots.count(mark => mark.condition == condition)
+  @knots.count(mark => mark.counts_as(condition))
 }
 
 // Takes boards in the order that they were sawn, and returns them with the best first.
-pub fn grade_all(boards: [Board], grain: Grain) -> List<Graded> {
+pub fn grade_all(boards: [Board], grain: Grain, pins: PinLimit? = none) -> List<Graded> {
   claim has_each_once(result, boards) and is_in_order(result)
   claim every graded in result { graded.has_no_mark_in_clear() }
 
@@ -52,7 +57,7 @@ pub fn grade_all(boards: [Board], grain: Grain) -> List<Graded> {
     }
   }
 
-  best_first(parallel.filled_by(boards.size, index => grade(index + 1, boards[index], grain)))
+  best_first(parallel.filled_by(boards.size, index => grade(index + 1, boards[index], grain, pins)))
 }
 
 // Each board is there under its own number, and there's room for nothing else.
@@ -99,15 +104,15 @@ fn best_first(take boards: List<Graded>) -> List<Graded> {
   boards
 }
 
-fn grade(number: Int, board: Board, grain: Grain) -> Graded {
+fn grade(number: Int, board: Board, grain: Grain, pins: PinLimit? = none) -> Graded {
   claim result.number == number and identical(result.board, board)
   claim result.has_no_mark_in_clear()
   claim every knot in grain.knots {
-    if mark_of(knot, board, grain) is some(mark) { result.knots.has(mark) }
+    if mark_of(knot, board, grain, pins) is some(mark) { result.knots.has(mark) }
   }
 
   claim every mark in result.knots {
-    any knot in grain.knots { mark_of(knot, board, grain) == mark }
+    any knot in grain.knots { mark_of(knot, board, grain, pins) == mark }
   }
 
   claim if result.count(:loose) > 0 {
@@ -116,7 +121,7 @@ fn grade(number: Int, board: Board, grain: Grain) -> Graded {
     }
   }
 
-  knots = grain.knots.filter_map(knot => mark_of(knot, board, grain))
+  knots = grain.knots.filter_map(knot => mark_of(knot, board, grain, pins))
   ends = board.ends(grain)
   whole = Span { from: whole_mm(ends.low, ends), to: whole_mm(ends.high, ends) }
   clear = spans.longest_clear(whole, knots.map(mark => mark.span) + run_outs(board, whole, grain))
@@ -153,7 +158,7 @@ fn ring_angles(board: Board, grain: Grain) -> List<F64> {
   })
 }
 
-fn mark_of(knot: Knot, board: Board, grain: Grain) -> KnotMark? {
+fn mark_of(knot: Knot, board: Board, grain: Grain, pins: PinLimit? = none) -> KnotMark? {
   // A board's knot is never loose unless the dead branch stayed on the tree into a later year.
   claim if result is some(mark) and mark.condition == :loose {
     knot.branch.died is some(died) and not (knot.branch.shed is some(shed) and shed <= died)
@@ -174,7 +179,22 @@ fn mark_of(knot: Knot, board: Board, grain: Grain) -> KnotMark? {
   KnotMark {
     span: Span { from: whole_mm(extent.low, ends), to: whole_mm(extent.high.ceil(), ends) },
     condition: if dead_spot(in_board, knot, board, grain) is none { :sound } else { :loose },
+    is_pin: pins is some(limit) and not is_thicker_than(limit, in_board, knot, depths, grain),
   }
+}
+
+// A knot only widens on its way out, so this looks for any of it past where it outgrows the limit.
+// Its outline alone won't do, since that goes on widening through the bark.
+fn is_thicker_than(
+  limit: PinLimit,
+  in_board: Overlap,
+  knot: Knot,
+  depths: Depths,
+  grain: Grain,
+) -> Bool {
+  reach = knot.outgrows_at(limit) else return false
+  thicker = in_board.beyond(reach) else return false
+  thicker.spot_within(depths, grain) is not none
 }
 
 fn dead_spot(in_board: Overlap, knot: Knot, board: Board, grain: Grain) -> Spot? {

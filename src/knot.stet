@@ -5,7 +5,7 @@
 //
 // That outline has a flat end, but rings curve, and other knots push them outward. So the outline
 // is longer than the knot, which is only the part of it that's in the rings of its branch's years.
-import ./branch { Branch }
+import ./branch { Branch, Diameter }
 import ./rings { Rings }
 import ./space { Vec2, Vec3, ease, mix, vec2 }
 import ./trunk { Trunk }
@@ -101,6 +101,16 @@ pub fn Knot.radius_at(self, reach: F64) -> F64 {
 
   grown = (reach - @start) / (@full_grown - @start)
   @full_radius * grown * (1.6 - 0.6 * grown)
+}
+
+// The reach past which it's thicker than a diameter, or none if it never is.
+pub fn Knot.outgrows_at(self, diameter: Diameter) -> F64? {
+  if @branch.diameter <= diameter { return none }
+
+  // This solves the curve in `radius_at` for `grown`.
+  share = units.to_float(diameter) / (2 * @full_radius)
+  grown = (1.6 - (1.6 * 1.6 - 4 * 0.6 * share).sqrt()) / (2 * 0.6)
+  mix(@start, @full_grown, grown)
 }
 
 // The swelling builds up more slowly than the trunk grows, so that the years along the knot stay in

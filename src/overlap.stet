@@ -36,6 +36,12 @@ pub fn of(knot: Knot, board: Board, ends: Ends) -> Overlap? {
   Overlap { ..whole, near, far }
 }
 
+// The part of it that's farther out than a reach.
+pub fn Overlap.beyond(self, reach: F64) -> Overlap? {
+  if @far <= reach { return none }
+  Overlap { ..self, near: max(@near, reach) }
+}
+
 // Returns the stretch in which a function with a single peak is above zero.
 fn where_positive(from: F64, to: F64, value_at: fn(F64) -> F64) -> (F64, F64)? {
   var low = from, high = to
