@@ -3,6 +3,7 @@ part proofs/cuts
 
 import parallel
 import ./board { Board }
+import ./branch { PinLimit }
 import ./carriage { Carriage }
 import ./edging { Edger, Trim, is_part_of, is_row_from }
 import ./grain { Grain }
@@ -22,6 +23,7 @@ pub type Sawing {
   pub readonly carriage: Carriage,
   pub readonly kerf: Kerf,
   pub readonly is_edged: Bool,
+  pub readonly pins: PinLimit?,
   pub readonly boards: List<Board>,  // In the order that they were sawn, and then from the left.
   // How many pieces were sawn as boards, but have too little wood to give one.
   pub readonly slabs: Size,
@@ -38,12 +40,12 @@ pub type Sawing {
 type Sawyer { mill: Mill, pieces_by_name: Map<Text, Size> }
 
 pub fn saw(text: Str, grain: Grain) -> Sawing {
-  (mill, carriage, edger) = carry_out(text, grain)
-  collect_boards(mill, carriage, edger, grain)
+  (mill, carriage, edger, pins) = carry_out(text, grain)
+  collect_boards(mill, carriage, edger, pins, grain)
 }
 
 // Makes the cuts, without judging or edging the pieces.
-pub fn carry_out(text: Str, grain: Grain) -> (Mill, Carriage, Edger?) {
+pub fn carry_out(text: Str, grain: Grain) -> (Mill, Carriage, Edger?, PinLimit?) {
   claim if succeeds and result.2 is some(edger) { edger.stock.kerf == result.0.kerf }
 
   var statements = script.statements(text)
@@ -51,6 +53,7 @@ pub fn carry_out(text: Str, grain: Grain) -> (Mill, Carriage, Edger?) {
   var turn: Bearing? = none
   var widths: List<Width>? = none
   var trim: (Trim, Int)? = none  // With its line.
+  var pins: PinLimit? = none
   var setup_lines = 0
   for edit statement in statements {
     if kerf is none and statement.accept("kerf") {
@@ -61,6 +64,8 @@ pub fn carry_out(text: Str, grain: Grain) -> (Mill, Carriage, Edger?) {
       widths = read_widths(edit statement)
     } else if trim is none and statement.accept("trim") {
       trim = (read_trim(edit statement), statement.line)
+    } else if pins is none and statement.accept("pins") {
+      pins = read_pin_limit(edit statement)
     } else {
       break
     }
@@ -85,7 +90,7 @@ pub fn carry_out(text: Str, grain: Grain) -> (Mill, Carriage, Edger?) {
     trim: trim?.0 else usual_trim,
   })
 
-  (sawyer.mill, carriage, edger)
+  (sawyer.mill, carriage, edger, pins)
 }
 
 // edge WIDTH...
@@ -102,6 +107,12 @@ fn read_widths(edit statement: Statement) -> List<Width> {
 
 fn read_trim(edit statement: Statement) -> Trim {
   statement.read("a multiple of 10 from 10 to 30000", word => Trim.of(try word.to_int()))
+}
+
+// Unlike other lengths, one that's too exact is refused with its range too.
+fn read_pin_limit(edit statement: Statement) -> PinLimit {
+  what = "a diameter from 1 to 20 mm with at most two decimal places"
+  statement.read(what, word => PinLimit.of(try Mm.read(word)))
 }
 
 fn sawn_pieces(mill: Mill, carriage: Carriage) -> List<Board> {
@@ -136,7 +147,13 @@ fn boards_from(piece: Board, edger: Edger?, grain: Grain) -> List<Board> {
   if piece.is_slab(grain) { [] } else { [piece] }
 }
 
-fn collect_boards(mill: Mill, carriage: Carriage, edger: Edger?, grain: Grain) -> Sawing {
+fn collect_boards(
+  mill: Mill,
+  carriage: Carriage,
+  edger: Edger?,
+  pins: PinLimit?,
+  grain: Grain,
+) -> Sawing {
   proved require if edger is some(given) { given.stock.kerf == mill.kerf }
 
   // The boards are just what each sawn piece gives, in turn, and one that gives none is a slab.
@@ -201,7 +218,7 @@ fn collect_boards(mill: Mill, carriage: Carriage, edger: Edger?, grain: Grain) -
   }
 
   slabs = by_piece.count(row => row.is_empty())
-  Sawing { carriage, kerf: mill.kerf, is_edged: edger is not none, boards, slabs }
+  Sawing { carriage, kerf: mill.kerf, is_edged: edger is not none, pins, boards, slabs }
 }
 
 spec fn have_own_wood(boards: [Board], carriage: Carriage, kerf: Kerf) -> Bool {
@@ -213,10 +230,10 @@ spec fn have_own_wood(boards: [Board], carriage: Carriage, kerf: Kerf) -> Bool {
     }
 }
 
-type Keyword = cut | saw | load | kerf | turn | edge | trim
+type Keyword = cut | saw | load | kerf | turn | edge | trim | pins
 
 fn Sawyer.obey(edit self, edit statement: Statement) {
-  match statement.read("one of kerf, turn, edge, trim, cut, saw, load", Keyword.from_name) {
+  match statement.read("one of kerf, turn, edge, trim, pins, cut, saw, load", Keyword.from_name) {
     :cut => @cut(edit statement)
     :saw => @saw(read_side(edit statement), edit statement)
     :load => {
@@ -226,6 +243,7 @@ fn Sawyer.obey(edit self, edit statement: Statement) {
     }
     :kerf | :turn => fail statement.mistake("kerf and turn are given once, before the first cut")
     :edge | :trim => fail statement.mistake("edge and trim are given once, before the first cut")
+    :pins => fail statement.mistake("pins is given once, before the first cut")
   }
 
   statement.finish()

@@ -99,6 +99,32 @@ test "widths and trims that are out of range are refused" {
   expect complaint("edge 20\ntrim 30000\n{cuts}") == "these cuts make no boards"
 }
 
+test "pins goes anywhere before the first cut, once, and the same boards are cut" {
+  var lines: List<Text> = [
+    "kerf 4",
+    "turn 5",
+    each("", "edge 20 50\ntrim 160"),
+    "cut top at 10\nsaw top 20",
+  ]
+  without = sawn(lines.join("\n"))
+  lines.insert(each(0..4), "pins 5.25")
+  expect without.pins is none
+    and sawn(lines.join("\n")) == Sawing { ..without, pins: PinLimit(5.25) }
+  expect complaint(each("cut top at 0\npins 6", "pins 6\npins 6"))
+    == "2: pins is given once, before the first cut"
+}
+
+test "a pin limit is from 1 to 20 mm, and any other is refused with that range" {
+  expected = "1: expected a diameter from 1 to 20 mm with at most two decimal places"
+  for limit in ["0.99", "20.01", "-6", "6.125", "small", "nan", "99999999999999999999"] {
+    expect complaint("pins {limit}") == "{expected}, but found '{limit}'"
+  }
+
+  expect complaint("pins") == "{expected}, but the line ended"
+  expect complaint("pins 6 8") == "1: expected the end of the line, but found '8'"
+  expect complaint("pins {each(1, 20)}\ncut top at 10\nsaw top 20") == "nothing"
+}
+
 test "a piece that gives no edged board is one slab, and one that gives several is none" {
   sawing = sawn("edge 80\ncut top at 99\nsaw top 20\ncut top at 10\nsaw top 20")
   expect (sawing.boards.size, sawing.slabs) == (2, 1)

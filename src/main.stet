@@ -71,7 +71,7 @@ fn run(options: Options) {
     fail Failure { trouble: :bad_command, message: "{problem}: lower --scale, or saw fewer boards" }
   }
 
-  boards = grade.grade_all(sawing.boards, grain)
+  boards = grade.grade_all(sawing.boards, grain, sawing.pins)
   picture = sheet.draw(Painter(grain), sawing, boards, options.scale)
   {
     io.save_with(options.picture.path(), add => picture.write_ppm(add))

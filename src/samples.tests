@@ -81,7 +81,7 @@ pub fn grown(description: Str) -> Grain {
 // The sawn pieces that have any wood on each face. Those of a thin, bowed tree may all be slabs,
 // but their knots and faces are as worth testing as a board's.
 pub fn sawn_pieces(cuts_text: Str, grain: Grain) -> List<Board> {
-  (mill, carriage, _) = cuts.carry_out(cuts_text, grain)
+  (mill, carriage, _, _) = cuts.carry_out(cuts_text, grain)
   mill.pieces
     .filter_map(piece => Board(piece.block, try piece.board_from, carriage))
     .filter(
