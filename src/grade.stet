@@ -115,6 +115,30 @@ fn grade(number: Int, board: Board, grain: Grain, pins: PinLimit? = none) -> Gra
     any knot in grain.knots { mark_of(knot, board, grain, pins) == mark }
   }
 
+  // A limit doesn't change which knots a board has, where they are or which of them are loose.
+  claim every knot in grain.knots {
+    if mark_of(knot, board, grain, none) is some(plain) {
+      mark_of(knot, board, grain, pins) is some(mark)
+        and mark.span == plain.span
+        and mark.condition == plain.condition
+    } else {
+      mark_of(knot, board, grain, pins) is none
+    }
+  }
+
+  // No limit lets a clear length run through a knot that would be found without one.
+  claim every knot in grain.knots {
+    if mark_of(knot, board, grain, none) is some(mark) {
+      mark.span.to <= result.clear.from or result.clear.to <= mark.span.from
+    }
+  }
+
+  // Each knot but a pin is counted once, and without a limit, that's all of them.
+  claim result.count(:sound) + result.count(:loose) == result.knots.count(mark => not mark.is_pin)
+  claim if pins is none {
+    result.count(:sound) + result.count(:loose) == result.knots.size
+  }
+
   claim if result.count(:loose) > 0 {
     any knot in grain.knots {
       any spot: Spot { is_dead_knot_at(spot, knot, board, grain) }
@@ -167,6 +191,11 @@ fn mark_of(knot: Knot, board: Board, grain: Grain, pins: PinLimit? = none) -> Kn
   // Nor is it loose unless this board holds a part of the knot that the branch didn't live to see.
   claim if result is some(mark) and mark.condition == :loose {
     any spot: Spot { is_dead_knot_at(spot, knot, board, grain) }
+  }
+
+  // A branch that never outgrew the limit leaves nothing but pins.
+  claim if result is some(mark) and pins is some(limit) and knot.branch.diameter <= limit {
+    mark.is_pin
   }
 
   // A knot only fills its outline in the years that its branch was on the tree.
