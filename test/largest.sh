@@ -25,8 +25,9 @@ grep -q 'lower --scale' error
 cmp out.ppm before.ppm
 
 # Edging it to the most widths, at the finest trim, leaves the most rows and stretches to try.
+# Looking for pins as well mustn't change the boards.
 printf '%s\n' 'edge 20 75 100 150 333 500 777 1000 1250 1500 1999 2000' 'trim 10' \
-  'saw top 2000 x all' > cuts
+  'pins 20' 'saw top 2000 x all' > cuts
 "$PROGRAM" tree cuts out.ppm --scale 0.02 > tally
 [ "$(head -n 1 tally)" = 'pine, 5,000 years, 30000 mm long: 23 boards and 1 slab with a 3 mm kerf' ]
 grep -qx 'log: 12000 mm at the base and 6000 at the top, 1979203.4 liters' tally

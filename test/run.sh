@@ -32,6 +32,11 @@ board  thick  angle  sawn     clear   between  sound  loose
     1     25     20  flat       804  796-1600      0      1
 END
 
+# Three of the pith board's knots are pins, and nothing else in the tally changes.
+{ echo 'pins 6'; cat "$examples/cant.cuts"; } > pins.cuts
+"$PROGRAM" "$examples/pine.tree" pins.cuts pins.ppm --scale 0.2 > pins.tally
+sed '3s/10      1$/ 7      1/' cant.tally | diff - pins.tally
+
 "$PROGRAM" "$examples/pine.tree" "$examples/edged.cuts" edged.ppm > edged.tally
 diff - edged.tally <<END
 pine, 46 years, 1600 mm long: 6 boards and 0 slabs with a 3 mm kerf
