@@ -62,12 +62,13 @@ one knot at any place, so a dead twig inside a living limb is tallied as loose a
 
 ## A cuts file
 A side is top, bottom, left or right, and a distance is from the pith at the base, toward that side.
-The first four lines here may each be given once, in any order, before the first cut.
+The first five lines here may each be given once, in any order, before the first cut.
 
     kerf 3                  # the saw's thickness; 3 by default
     turn 30                 # roll the log clockwise
     edge 75 100 150         # edge the boards to these widths: 1 to 12 of them, from 20 to 2000
     trim 300                # with edge, lengths are multiples of this; 100 by default
+    pins 6                  # don't count knots up to this diameter, which is from 1 to 20
 
     cut top at 0 as upper   # open a face, and name what falls away if you want it later
     saw top 25 x 2          # take boards of this thickness off that side
@@ -111,6 +112,21 @@ The log is scaled as a smooth cut-off cone, from its rings and its taper. Its re
 and swellings, so it can differ a little from this scale. `clear` adds up each board's thickness
 times its width times its clear length.
 
+## Pin knots
+Every branch starts as a point, so a board from the heart has many knots that a grader would
+overlook. With `pins`, a knot is a pin in a board if its diameter is nowhere more than the limit
+within that board. `pins 6` takes board 6 of the first example from 10 sound knots to 7.
+
+- The diameter is that of the whole round knot, at that distance from the pith, so a sliver off the
+  side of a 40 mm knot is still a 40 mm knot. Where a knot is still widening, it's judged to within
+  a tenth of a millimeter.
+- Each board is judged by its own wood, after any edging and trimming. One branch can leave a pin
+  near the pith and a full knot farther out.
+- A pin is left out of `sound` and `loose`, in the tally and in the caption, and gets no yellow or
+  red mark.
+- Faces and ends still show it, and it still ends a clear length. So the boards, their order and
+  their liters are the same as without `pins`.
+
 ## What's proved, and what's only tested
 - **One ring for each year.** It's proved that the tree's record has one ring for each of its years,
   in order, with none empty and none overlapping, and that each place in the wood is in the ring
@@ -142,6 +158,11 @@ times its width times its clear length.
 - **Clear length.** It's proved that each board's clear length misses every knot that was found in
   it, and that the search for it gives the longest stretch between the flaws that it's given.
   Finding the knots, and finding and passing on the missing wood, are only tested.
+- **Pins.** It's proved that a limit doesn't change which knots are found in a board, where they are
+  or which are loose, and that the clear length misses them all, pins too. It's also proved that
+  each of them but a pin is counted once, that all are counted without `pins`, and that a branch no
+  thicker than the limit leaves only pins. Whether a thicker branch's knot is a pin in a board is
+  only tested. So are passing on the file's limit, and showing the counts and the marks.
 - **Order.** It's proved that the picture and the tally are each given every board once, under its
   own number, by ring angle, then clear length and then number. Measuring the angle, and laying out
   the picture and the tally, are only tested.
