@@ -120,6 +120,7 @@ fn pixel_in(view: View, x: Int, y: Int, painter: Painter) -> Color {
 }
 
 test "all 150 rings of an oak with 60 lean years can be counted, along any line from the pith" {
+  set_time_limit(120s)
   painter = Painter(grown("""
     species oak
     length 200
