@@ -128,46 +128,43 @@ within that board. `pins 6` takes board 6 of the first example from 10 sound kno
   their liters are the same as without `pins`.
 
 ## What's proved, and what's only tested
-- **One ring for each year.** It's proved that the tree's record has one ring for each of its years,
-  in order, with none empty and none overlapping, and that each place in the wood is in the ring
-  that the record has at its depth. That the wavy, off-center base has each ring once is only
-  tested. So are the size and the label of its picture, and counting the rings by color, there and
-  in the core.
-- **Only the kerf between neighbors.** It's proved that the boards from any cuts file have some
-  width and thickness and are at least a kerf apart, edged or not, so no wood is in two of them. The
-  saw gives a piece the thickness asked for, leaves the next face exactly one kerf behind it, and
-  never cuts it again, except to edge it. Sawing as many as the file asks for, and that neighbors'
-  pictures show the same wood, are only tested.
+The proofs start from the wood and the knots that the program finds in the log. **Finding them is
+only tested:** the shapes of the rings and knots, where a piece has wood, which knots are in a
+board, and which heights each of them covers. So are reading the two files, drawing the picture and
+printing the tally.
+
+- **One ring for each year.** It's proved that the tree gets one ring for each of its years, in
+  order, with none empty and none overlapping. That the wavy, off-center base shows each ring once
+  is only tested. So is being able to count them, there and in the core.
+- **Only the kerf between neighbors.** It's proved that all boards, edged or not, have some width
+  and thickness and are at least a kerf apart, so no wood is in two of them. It's also proved that
+  the saw gives a piece the thickness asked for, leaves the next face exactly one kerf behind it,
+  and never cuts it again, except to edge it. Sawing as many as the file asks for, and that
+  neighbors' pictures show the same wood, are only tested.
 - **Boards and slabs.** It's proved that every sawn piece either gives boards or is counted as one
   slab. Without `edge`, it's a board just when wood is found on both faces, every 10 mm along a long
-  enough stretch. Finding the wood on a face at one height is only tested.
+  enough stretch.
 - **Edging.** It's proved that each edged board has a stock width and an allowed stretch, and lies
   where only wood was found, at every 10 mm. It's also proved that no other allowed stretch and row,
-  put anywhere in that wood, would give more volume. Finding the wood across a piece at one height
-  is only tested. So are the ties, the centering, the order in a row, that its gaps are no more than
-  a kerf, and the liters.
-- **Loose knots.** It's proved that a place in a knot is loose just when the ring there grew after
-  the branch died, and that no place is in a knot if that ring grew before the branch was born or
-  after it was shed. It's also proved that a board's knot is never graded loose if its branch never
-  died, or was shed in the year that it died.
-
-  Each loose grade is checked as the program runs, and it's proved that none skips that check. It
-  takes a place in that very board that's knot wood, inside that knot's outline, in a ring that grew
-  after the branch died and before it was healed over. The outline, that it reaches the knot's last
-  ring, a place's depth, and that a loose knot isn't missed, are only tested.
-- **Clear length.** It's proved that each board's clear length misses every knot that was found in
-  it, and that the search for it gives the longest stretch between the flaws that it's given.
-  Finding the knots, and finding and passing on the missing wood, are only tested.
+  put anywhere in that wood, would give more volume. The ties, the centering, the order in a row,
+  that its gaps are no more than a kerf, and the liters are only tested.
+- **Loose knots.** It's proved that a knot is loose in just those rings that grew after its branch
+  died, and is in no ring from before the branch was born or after it was shed. It's also proved
+  that a board's knot is never called loose if its branch never died, or was shed in the year that
+  it died. Each time that one is called loose, the program checks that this very board holds a dead
+  part of it, and stops if it doesn't. That no loose knot is counted as sound is only tested.
+- **Clear length.** It's proved that each board's clear length misses all the heights at which a
+  knot was found in it, pins too. It's also proved that the search picks the longest stretch between
+  the flaws that it's given. That those are just the knots and the missing wood is only tested.
 - **Pins.** It's proved that a limit doesn't change which knots are found in a board, where they are
-  or which are loose, and that the clear length misses them all, pins too. It's also proved that
-  each of them but a pin is counted once, that all are counted without `pins`, and that a branch no
-  thicker than the limit leaves only pins. Whether a thicker branch's knot is a pin in a board is
-  only tested. So are passing on the file's limit, and showing the counts and the marks.
+  or which are loose. It's also proved that only pins are left out of the counts, that nothing is
+  left out without `pins`, and that a branch no thicker than the limit leaves only pins. Whether a
+  thicker branch's knot is a pin in a board is only tested, and so the rule that a knot over the
+  limit is always counted isn't proved. Counting each knot exactly once is only tested too.
 - **Order.** It's proved that the picture and the tally are each given every board once, under its
-  own number, by ring angle, then clear length and then number. Measuring the angle, and laying out
-  the picture and the tally, are only tested.
+  own number, by ring angle, then clear length and then number. Measuring the angle is only tested.
 
-Reading the files is only tested. Cuts files are compared with a plain model of the saw, edging with
-a trial of every stretch and row, and angles with a plain average over all of a board's wood. The
-generated trees reach the limits of age, length, taper, lean and branch size, and some generated
-boards only graze a knot or its loose part. Indexes and arithmetic are checked as the program runs.
+The tests compare cuts files with a plain model of the saw, edging with a trial of every stretch and
+row, and angles with a plain average over all of a board's wood. The generated trees reach the
+limits of age, length, taper, lean and branch size, and some generated boards only graze a knot or
+its loose part. Indexes and arithmetic are checked as the program runs.
