@@ -1,5 +1,84 @@
 # Reviews
 
+## 2027-01-08, a second look (57d6587)
+One bug: a small log can take many minutes. No wrong tally, panic or lost file was found. The code
+hasn't changed since the review below, so its bug is still there too.
+
+### Bug: a log with two branches is still running after 15 minutes
+Saw this tree with `saw top 50 x all`:
+
+    species oak
+    length 1200
+    years 30 good
+    lean 10 toward 60
+    branch at 300 facing 270 diameter 30 rise 70 born 27
+    branch at 500 facing 270 diameter 120 rise 30 died 10
+
+- **Right answer:** a tally and a picture in seconds. Every number is in range, and with `seed 1`,
+  or `rise 65` for the first branch, it takes about 2 s.
+- **What it did:** it kept one core busy until I stopped it at 15 minutes, with nothing printed and
+  no picture saved.
+
+Here is a second case, which did finish, after 8 minutes of processor time:
+
+    species walnut
+    length 3000
+    taper 50
+    seed 796
+    lean 5 toward 45
+    rings 5 5 5 5 5 5 5 5 5 5 5 5 5 5 5 5 5 5 5 5
+    whorl 6 at 600 facing 0 diameter 20 rise 45 born 4 died 5 shed 5
+    whorl 1 at 3000 facing 0 diameter 50 rise 20 born 18 died 18
+    whorl 1 at 300 facing 45 diameter 20 rise 70 born 20 died 20
+    whorl 4 at 300 facing 45 diameter 20 rise 45 born 14
+    whorl 2 at 1000 facing 30 diameter 100 rise 70 born 6
+    whorl 1 at 500 facing 45 diameter 100 rise 0 born 3 died 3
+
+Its cuts are these, and `--scale 0.02` doesn't help:
+
+    kerf 20
+    turn -90
+    cut top at 25 as a
+    saw top 50 x all
+    load a
+    cut right at 3 as b
+    saw right 25 x all
+    load b
+    saw bottom 25 x all
+
+It's rare: 2 of about 3,500 random logs ran for minutes, though 1,400 of them were made to provoke
+it. Both have a late branch with `rise 70` just under a thick limb.
+
+### For the owner to decide
+- **A board that's thicker than it's wide is graded and drawn by its narrow sides.** Take
+  `length 1000` and `years 40 fair`, with `edge 25`, `cut top at 90` and `saw top 75`. Board 3 is
+  "10 flat" and comes last, though its rings are at 80 degrees to its broad sides, as in a
+  quarter-sawn board. Those sides aren't drawn.
+- **`shed` needs `died`,** though README.md says that any of a branch's last four parts can be left
+  out. `branch at 500 facing 0 diameter 20 shed 20` is refused, with a clear message.
+- **A low branch can be refused though it would miss the base.** It's judged as if it were full
+  grown at the pith. `branch at 100 facing 0 diameter 120 rise 60`, in 30 fair years, "would cut
+  through the base of the log", though it starts as a point and climbs faster than it widens.
+- **A branch line that's given twice is two knots** in the tally, with no warning.
+- **A run that's interrupted while it saves leaves a hidden file** beside the picture, named
+  `.NAME.….saving~`. The old picture is kept, and the next save to that name clears it away.
+
+### What I tried
+- 900 random logs with round numbers, so that cuts meet knots and rings exactly, split into three
+  pieces and sawn from several sides. The 676 that gave boards, 15,000 in all, were sawn again with
+  the log and its cuts turned by right angles, the tree's lines reversed and another scale. In 43,
+  the tally changed: by one step of angle, between rift and mixed, or by a millimeter of clear
+  length. In one of those, an edged board gained a knot that it grazes by a hundredth of a
+  millimeter, which NOTES.md allows.
+- 2,600 more logs, in a scratch copy that stops a runaway search. None of the 1,180 with ordinary
+  whorls, rising 60 degrees or less, was stopped or took a minute.
+- From the saved pictures alone: 95 cores each had one ring for each year, and with `kerf 0`, 87
+  pairs of neighbors had the same pixels on their shared faces.
+- By eye: pruned, late, one-year and steep branches, a turned quarter-sawn oak, and a bowed log
+  that was edged from the left.
+- Odd ways of writing numbers, two runs saving one picture at once, and a 134-megapixel picture,
+  which took 1 GB.
+
 ## 2027-01-08, after pin knots (7a951cc)
 One small bug, in the picture. No wrong tally, panic or lost file was found.
 
