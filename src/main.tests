@@ -596,3 +596,28 @@ test "a pin limit that's out of range is refused, and so is a second one" with s
     }
   })
 }
+
+test "a late, steep branch just under a thick limb is graded like any other" with scenarios {
+  set_time_limit(120s)
+  with_tool(() => {
+    oak = """
+      species oak
+      length 1200
+      years 30 good
+      lean 10 toward 60
+      branch at 300 facing 270 diameter 30 rise 70 born 27
+      branch at 500 facing 270 diameter 120 rise 30 died 10
+      """
+
+    expect tally_of(oak, "saw top 50 x all") == """
+      oak, 30 years, 1200 mm long: 5 boards and 1 slab with a 3 mm kerf
+      board  thick  angle  sawn     clear   between  sound  loose
+          3     50     65  quarter    482     0-482      1      1
+          2     50     65  quarter    480     0-480      1      1
+          4     50     40  mixed     1200    0-1200      0      0
+          1     50     35  mixed      524  676-1200      0      1
+          5     50     20  flat       560     0-560      0      0
+
+      """
+  })
+}
