@@ -26,6 +26,7 @@
     or loose just as it would be without `pins`. Any other is a pin, with no count and no mark.
 12. Without `pins`, every knot in a board is counted and marked. With it, only the counts and the
     marks change.
+13. A log with a few branches is graded in seconds, with no knot missed and none in a clear length.
 
 ## Other rules
 - A good, fair or lean year is 5, 3 or 1.2 mm wide, give or take a quarter by the seed. Widths are

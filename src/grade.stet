@@ -206,7 +206,7 @@ fn mark_of(knot: Knot, board: Board, grain: Grain, pins: PinLimit? = none) -> Kn
   known = try in_board.spot_within(depths, grain)
   extent = patch.extent_of(knot, board, depths, known.height, grain)
   KnotMark {
-    span: Span { from: whole_mm(extent.low, ends), to: whole_mm(extent.high.ceil(), ends) },
+    span: Span { from: whole_mm(extent.low, ends), to: whole_mm(extent.high, ends) },
     condition: if dead_spot(in_board, knot, board, grain) is none { :sound } else { :loose },
     is_pin: pins is some(limit) and not is_thicker_than(limit, in_board, knot, depths, grain),
   }

@@ -26,9 +26,11 @@ type Patch {
 }
 
 // The heights at which a knot's outline is in a board and at these depths, given one such height.
+// They're rounded outward to whole millimeters.
 pub fn extent_of(knot: Knot, board: Board, depths: Depths, known: F64, grain: Grain) -> Extent {
   slices = along(knot, board)
-  var extent = Extent { low: known, high: known }
+  var extent = Extent {}
+  extent.add_rounded(known, known)
 
   // A few slices find most of the extent, and then most of the others have nothing to add.
   for stride in [256, 16, 1] {
@@ -72,6 +74,10 @@ fn at(reach: F64, knot: Knot, board: Board) -> Patch? {
   }
 }
 
+fn Patch.half_height_at(self, offset: F64) -> F64 {
+  max(@radius * @radius - offset * offset, 0).sqrt() * @stretch
+}
+
 // A line through a knot along the log, at one point of a board's section.
 data Upright { point: Vec2, low: F64, high: F64 }
 
@@ -85,7 +91,7 @@ fn Patch.uprights(self) -> List<Upright> {
     @last,
   ]
   offsets.map(offset => {
-    half_height = max(@radius * @radius - offset * offset, 0).sqrt() * @stretch
+    half_height = @half_height_at(offset)
     (low, high) = (@height - half_height, @height + @climb + half_height)
     Upright {
       point: (@center + @sideways * offset).max(@board.low_corner()).min(@board.high_corner()),
@@ -133,6 +139,9 @@ fn Extent.add(edit self, low: F64, high: F64) {
   @high = max(@high, high)
 }
 
+// A mark is in whole millimeters, so a patch that wouldn't add one isn't worth a look.
+fn Extent.add_rounded(edit self, low: F64, high: F64) { @add(low.floor(), high.ceil()) }
+
 // Rings are smooth, so between the places that were seen they're taken to stray no more than those
 // differ, and then by this share of their distance, for a ripple that leaves them the same.
 const unseen_slope = 0.03
@@ -144,8 +153,12 @@ const ring_margin = 0.1
 // A slice is looked at on its inner side, and its outer side may be up to this much deeper.
 const depth_of_slice = 1.0
 
+// A ring may miss a patch by any amount, so the closer looks have to stop somewhere. What could
+// hide in a patch that spans this few heights is well within the two allowances above.
+const least_span = 0.01
+
 // Adds the heights at which the patch is in some of the rings. A ring's edge may cross it, or dip
-// into it between the places that are looked at, and then each quarter gets a closer look.
+// into it between the places that are looked at, and then each part gets a closer look.
 fn Patch.add_heights_within(self, depths: Depths, grain: Grain, edit found: Extent) {
   own = @extent_between(@board.ends(grain))
   if found.low <= own.low and own.high <= found.high { return }
@@ -158,15 +171,26 @@ fn Patch.add_heights_within(self, depths: Depths, grain: Grain, edit found: Exte
   is_all_in = from < seen.least and seen.greatest < to
   is_partly_in = from < seen.greatest and seen.least < to
   if is_all_in or (is_partly_in and own.high - own.low <= slice_thickness) {
-    return found.add(own.low, own.high)
+    return found.add_rounded(own.low, own.high)
   }
 
-  for quarter in @quarters() { quarter.add_heights_within(depths, grain, edit found) }
+  if own.high - own.low <= least_span { return }
+  for part in @parts() { part.add_heights_within(depths, grain, edit found) }
 }
 
-fn Patch.quarters(self) -> List<Patch> {
+// At the side of an ellipse, its edge is upright. A patch there still spans many heights when its
+// own uprights are this short, and halving those would only double the work.
+const least_upright = 0.001
+
+// Its quarters, or else its left and right halves.
+fn Patch.parts(self) -> List<Patch> {
   middle = (@first + @last) / 2
-  half = (1 - @below - @above) / 2
+  share = 1 - @below - @above
+  if share * (2 * @half_height_at(0.0.clamp(@first, @last)) + @climb) < least_upright {
+    return [Patch { ..self, last: middle }, Patch { ..self, first: middle }]
+  }
+
+  half = share / 2
   [
     Patch { ..self, last: middle, above: @above + half },
     Patch { ..self, last: middle, below: @below + half },
