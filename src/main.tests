@@ -621,3 +621,74 @@ test "a late, steep branch just under a thick limb is graded like any other" wit
       """
   })
 }
+
+const stud_log = "length 1200\ntaper 0\nrings {"5 ".repeat(36)}"
+
+test "a quarter-sawn stud is called quarter, whichever side it was sawn from" with scenarios {
+  with_tool(() => {
+    from_above = "edge 50\ncut top at 130\ncut left at 78\ncut right at 78\nsaw top 100"
+    expect tally_of(stud_log, from_above) == """
+      pine, 36 years, 1200 mm long: 3 boards and 0 slabs with a 3 mm kerf
+      board  thick  wide  long  from  angle  sawn     clear  between  sound  loose
+          2     50   100  1200     0     80  quarter   1200   0-1200      0      0
+          1     50   100  1200     0     55  rift      1200   0-1200      0      0
+          3     50   100  1200     0     55  rift      1200   0-1200      0      0
+      log: 360 mm at the base and 360 at the top, 122.1 liters
+      boards: 18.0 liters, 15% of the log
+      clear: 18.0 liters, 15% of the log
+
+      """
+
+    from_the_left = "edge 100\ncut top at 130\ncut bottom at -30\ncut left at 25\nsaw left 50"
+    expect tally_of(stud_log, from_the_left) == """
+      pine, 36 years, 1200 mm long: 1 board and 0 slabs with a 3 mm kerf
+      board  thick  wide  long  from  angle  sawn     clear  between  sound  loose
+          1     50   100  1200     0     80  quarter   1200   0-1200      0      0
+      log: 360 mm at the base and 360 at the top, 122.1 liters
+      boards: 6.0 liters, 5% of the log
+      clear: 6.0 liters, 5% of the log
+
+      """
+  })
+}
+
+test "a board that's turned on its side keeps its number and its knots" with scenarios {
+  with_tool(() => {
+    log = "{stud_log}\nbranch at 400 facing 0 diameter 30 rise 0 died 10"
+    cuts_text = "edge 25\ncut left at 40\ncut top at 115\ncut bottom at -62\nsaw left 80.5"
+    expect tally_of(log, cuts_text) == """
+      pine, 36 years, 1200 mm long: 2 boards and 0 slabs with a 3 mm kerf
+      board  thick  wide  long  from  angle  sawn  clear   between  sound  loose
+          1     25  80.5  1200     0     15  flat    785  415-1200      0      1
+          2     25  80.5  1200     0     10  flat    785  415-1200      0      1
+      log: 360 mm at the base and 360 at the top, 122.1 liters
+      boards: 4.8 liters, 4% of the log
+      clear: 3.2 liters, 3% of the log
+
+      """
+  })
+}
+
+test "a square board isn't turned, and nor is an unedged one" with scenarios {
+  with_tool(() => {
+    cuts_text = "edge 40 75\ncut top at 145\ncut left at 59\ncut right at 59\nsaw top 75"
+    expect tally_of(stud_log, cuts_text) == """
+      pine, 36 years, 1200 mm long: 2 boards and 0 slabs with a 3 mm kerf
+      board  thick  wide  long  from  angle  sawn     clear  between  sound  loose
+          2     40    75  1200     0     70  quarter   1200   0-1200      0      0
+          1     75    75  1200     0     15  flat      1200   0-1200      0      0
+      log: 360 mm at the base and 360 at the top, 122.1 liters
+      boards: 10.4 liters, 8% of the log
+      clear: 10.4 liters, 8% of the log
+
+      """
+
+    unedged = "cut top at 130\ncut left at 25\ncut right at 25\nsaw top 100"
+    expect tally_of(stud_log, unedged) == """
+      pine, 36 years, 1200 mm long: 1 board and 0 slabs with a 3 mm kerf
+      board  thick  angle  sawn  clear  between  sound  loose
+          1    100     10  flat   1200   0-1200      0      0
+
+      """
+  })
+}
