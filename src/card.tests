@@ -5,6 +5,7 @@ import ./mill { Kerf, Side }
 import ./samples { SampleTree, grown, sawn_pieces }
 import ./script { Bearing }
 import ./tree { Seed }
+import ./units { Mm }
 
 fn face_picture(painter: Painter, board: Board, face: Face) -> Picture {
   painter.picture(face_view(board, face, painter.grain, 0.25))
@@ -272,5 +273,54 @@ test "a pin is left out of the caption and the gauge, but its faces still show i
   expect places_of(label("0 loose", style.faint_ink), card).size == 1
   for face in Face.all {
     expect places_of(face_picture(painter, boards[0], face).trim_sides(backdrop), card).size == 1
+  }
+}
+
+type StickSize = Int where 20 <= it <= 60
+type StickFace = Int where -20 <= it <= 80
+
+test "an edged stick that isn't square has one grade and one card, whichever side it's sawn from" (
+  seed: Seed,
+  turn: Bearing,
+  top: StickFace,
+  left: StickFace,
+  tall: StickSize,
+  broad: StickSize,
+) {
+  set_time_limit(120s)
+  painter = Painter(grown("""
+    seed {seed}
+    length 400
+    lean 5 toward 40
+    rings {"10 ".repeat(16)}
+    whorl 5 at 100 facing {seed % 360} diameter 24 rise 30 died 5
+    """))
+
+  // These cuts leave just the stick, which is all wood.
+  grain = painter.grain
+  stick = """
+    turn {turn}
+    cut top at {top}
+    cut bottom at {tall - top}
+    cut left at {left}
+    cut right at {broad - left}
+    """
+
+  listed = Side.all.map(side => {
+    width = if side is :top | :bottom { broad } else { tall }
+    grade.grade_all(cuts.saw("edge {width}\n{stick}\nsaw {side.name} rest", grain).boards, grain)[0]
+  })
+
+  for side in Side.all {
+    graded = listed[Int(side)]
+    board = graded.board
+    expect (board.thickness(), board.width()) == (Mm(min(tall, broad)), Mm(max(tall, broad)))
+    expect graded.clear == listed[0].clear and graded.knots == listed[0].knots
+
+    is_upright = if tall == broad { side is :left | :right } else { tall > broad }
+    expect board.side_of(:upper) == if is_upright { :left } else { :top }
+    if tall != broad {
+      expect graded == listed[0] and draw(graded, painter, 0.25) == draw(listed[0], painter, 0.25)
+    }
   }
 }

@@ -29,6 +29,10 @@ pub type Sawing {
   pub readonly slabs: Size,
 }
   claim every board in @boards { board.is_square_to(@carriage) and is_solid(board.block) }
+  // An edged board's faces are its broad sides.
+  claim every board in @boards {
+    board.trimmed_to is none or board.thickness() <= board.width()
+  }
   // No wood is in two boards: there's always room for the saw between them.
   claim every i in 0..@boards.size {
     every j in 0..i {
