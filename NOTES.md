@@ -19,14 +19,16 @@
 8. Every sawn piece either gives boards or is one slab. Without `edge`, it's a board just when it
    has wood on both faces along one unbroken stretch of at least 300 mm, or half the log's length if
    that's less. With `edge`, it's a slab just when no allowed stretch and row fit in it.
-9. An edged board has a stock width and a trimmed length, and no bark or air in it. That's judged
-   right through its thickness, every 10 mm along and to within a millimeter across.
+9. An edged board is ripped to a stock width and a trimmed length, and has no bark or air in it.
+   That's judged right through its piece, every 10 mm along and to within a millimeter across.
 10. No other allowed stretch and row would get more volume from an edged board's piece.
 11. A knot that's thicker than the `pins` limit anywhere in a board is counted in it, and is sound
     or loose just as it would be without `pins`. Any other is a pin, with no count and no mark.
 12. Without `pins`, every knot in a board is counted and marked. With it, only the counts and the
     marks change.
 13. A log with a few branches is graded in seconds, with no knot missed and none in a clear length.
+14. An edged board that isn't square has the same sizes, grade and faces, whichever side it was sawn
+    from. Its faces are its broad sides.
 
 ## Other rules
 - A good, fair or lean year is 5, 3 or 1.2 mm wide, give or take a quarter by the seed. Widths are

@@ -108,6 +108,11 @@ Boards are numbered piece by piece, and then from the left. Each is graded by it
 though `between` still gives heights from the log's base. The picture has each at its true height,
 with its own lower end.
 
+A board's faces are its broad sides, so an edged board that's thicker than it's wide is turned on
+its side. With `edge 50` and `saw top 100`, it's 50 `thick` and 100 `wide`, and is graded and drawn
+as if it had been sawn from the left. It keeps its number and its place in the pattern of cuts. A
+square board isn't turned. Nor is an unedged one, however thick it is.
+
 The log is scaled as a smooth cut-off cone, from its rings and its taper. Its real wood has lobes
 and swellings, so it can differ a little from this scale. `clear` adds up each board's thickness
 times its width times its clear length.
@@ -144,10 +149,13 @@ printing the tally.
 - **Boards and slabs.** It's proved that every sawn piece either gives boards or is counted as one
   slab. Without `edge`, it's a board just when wood is found on both faces, every 10 mm along a long
   enough stretch.
-- **Edging.** It's proved that each edged board has a stock width and an allowed stretch, and lies
-  where only wood was found, at every 10 mm. It's also proved that no other allowed stretch and row,
-  put anywhere in that wood, would give more volume. The ties, the centering, the order in a row,
-  that its gaps are no more than a kerf, and the liters are only tested.
+- **Edging.** It's proved that each edged board is ripped to a stock width and an allowed stretch,
+  and lies where only wood was found, at every 10 mm. It's also proved that no other allowed stretch
+  and row, put anywhere in that wood, would give more volume. The ties, the centering, the order in
+  a row, that its gaps are no more than a kerf, and the liters are only tested.
+- **Turned boards.** It's proved that no edged board is left thicker than it's wide, that turning
+  one keeps its wood and its number, and that no other board is turned. That a stick gets the same
+  grade and faces from every side is only tested.
 - **Loose knots.** It's proved that a knot is loose in just those rings that grew after its branch
   died, and is in no ring from before the branch was born or after it was shed. It's also proved
   that a board's knot is never called loose if its branch never died, or was shed in the year that

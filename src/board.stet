@@ -38,6 +38,29 @@ pub fn Board.new(block: Block, sawn_from: Side, carriage: Carriage) -> Board {
   }
 }
 
+// Turns an edged board on its side if it's thicker than it's wide. It then lies just as if it had
+// been sawn from that side.
+pub fn Board.broad_side_up(self, carriage: Carriage) -> Board {
+  claim result.on_carriage() == @on_carriage() and result.trimmed_to == @trimmed_to
+  claim if @is_square_to(carriage) { result.is_square_to(carriage) }
+  claim if @trimmed_to is not none and @thickness() > @width() {
+    result.thickness() == @width() and result.width() == @thickness()
+  } else {
+    identical(result, self)
+  }
+
+  if @trimmed_to is none or @thickness() <= @width() { return self }
+
+  turned = if @upper_side == :top {
+    Board(@block, :left, carriage)
+  } else {
+    block = Block { top: @block.right, right: @block.bottom, bottom: @block.left, left: @block.top }
+    Board(block, :top, carriage)
+  }
+
+  Board { ..turned, trimmed_to: @trimmed_to }
+}
+
 // Whether its directions in the log are those of the carriage's sides.
 pub spec fn Board.is_square_to(self, carriage: Carriage) -> Bool {
   @upper_side is :top | :left

@@ -161,11 +161,15 @@ fn collect_boards(
   proved require if edger is some(given) { given.stock.kerf == mill.kerf }
 
   // The boards are just what each sawn piece gives, in turn, and one that gives none is a slab.
+  // They may be turned on their sides.
   spec given_by = sawn_pieces(mill, carriage).map(piece => boards_from(piece, edger, grain))
   claim fails == every row in given_by { row.size == 0 }
   claim if succeeds {
     result.kerf == mill.kerf
-      and identical(result.boards, given_by.flat_map(row => row))
+      and identical(
+        result.boards,
+        given_by.flat_map(row => row).map(board => board.broad_side_up(carriage)),
+      )
       and result.slabs == given_by.count(row => row.size == 0)
   }
 
@@ -206,10 +210,17 @@ fn collect_boards(
 
   sawn = sawn_pieces(mill, carriage)
   by_piece = parallel.map(sawn, piece => boards_from(piece, edger, grain))
-  boards = by_piece.flat_map(row => row)
+  as_sawn = by_piece.flat_map(row => row)
+  boards = as_sawn.map(board => board.broad_side_up(carriage))
   prove every i in 0..sawn.size { is_row_from(by_piece[i], sawn[i], mill.kerf) }
   proof rows_stay_apart(sawn, by_piece, carriage, mill.kerf)
   proof rows_join(by_piece)
+
+  prove if edger is none {
+    every board in as_sawn { board.trimmed_to is none and board.has_stretch(grain) }
+  }
+
+  prove if edger is none { identical(boards, as_sawn) }
 
   prove every piece in sawn {
     if edger is none and piece.has_stretch(grain) {
