@@ -2,6 +2,7 @@
 import ./paint { backdrop }
 import ./picture { Color, Picture }
 import ./space { Vec2 }
+import ./style
 
 // Returns where each ring begins, in a line of pixels that runs outward. That's where the wood
 // turns suddenly as pale as any before it. A ray thins a dark band too, but never makes it that
@@ -84,6 +85,16 @@ pub fn has_dark_band(before: [Color], after: [Color]) -> Bool {
 }
 
 fn is_lighter_than_bark(color: Color) -> Bool { color.be_bytes()[2] > 0x50 }
+
+// Whether a picture has any wood in it, and not just bark, lettering or the backdrop.
+pub fn has_wood(part: Picture) -> Bool {
+  List
+    .filled_by(part.width * part.height, at => part.at(at % part.width, at / part.width))
+    .any(color => { is_lighter_than_bark(color) and paleness(color) < 0.85 })
+}
+
+// A board's number as the pattern of cuts shows it, if nothing covers it.
+pub fn plate(number: Int) -> Picture { style.label("{number}", style.ink).with_border(3, backdrop) }
 
 // Late wood is browner. Fibers and streaks only change the brightness, which this leaves out.
 fn paleness(color: Color) -> F64 {

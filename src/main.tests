@@ -3,6 +3,7 @@ import server/scenarios { CommandResult, read_file, read_file_bytes, run_command
 import ./eye
 import ./picture { Picture }
 import ./space { vec2 }
+import ./style
 
 const small_tree = "length 300\nrings 10 10 10 10\nbranch at 100 facing 0 diameter 10 died 2\n"
 const small_cuts = "kerf 2\ncut top at 32\nsaw top 18 x all\n"
@@ -690,5 +691,40 @@ test "a square board isn't turned, and nor is an unedged one" with scenarios {
           1    100     10  flat   1200   0-1200      0      0
 
       """
+  })
+}
+
+const bowed_oak = "species oak\nlength 4900\nlean 12 toward 0\nyears 50 fair"
+
+test "a board from the outside of a bow has end grain, like all the others" with scenarios {
+  set_time_limit(120s)
+  with_tool(() => {
+    expect tally_of(bowed_oak, "saw top 25 x all") == """
+      oak, 50 years, 4900 mm long: 11 boards and 3 slabs with a 3 mm kerf
+      board  thick  angle  sawn     clear   between  sound  loose
+          5     25     70  quarter   4900    0-4900      0      0
+          4     25     60  quarter   4900    0-4900      0      0
+          6     25     60  quarter   4900    0-4900      0      0
+          7     25     50  mixed     4900    0-4900      0      0
+          3     25     40  mixed     4900    0-4900      0      0
+          8     25     40  mixed     4900    0-4900      0      0
+          9     25     30  mixed     4900    0-4900      0      0
+          2     25     30  mixed     4260  100-4360      0      0
+          1     25     20  flat      2660  940-3600      0      0
+         10     25     20  flat      1590    0-1590      0      0
+         11     25     15  flat       740     0-740      0      0
+
+      """
+
+    // The ends are in a row, 14 pixels under the names of the faces.
+    page = saved_picture("out.ppm")
+    names = eye.places_of(style.label("top"), page)
+    expect names.size == 11
+    for (left, top) in names { expect eye.has_wood(page.crop(left, top + 28, 80, 5)) }
+
+    // In the pattern of cuts, there's wood on both sides of board 1's number.
+    pattern = page.crop(40, page.height - 800, 760, 760)
+    [(x, y)] = eye.places_of(eye.plate(1), pattern) else panic("board 1 is numbered once")
+    expect [x - 10, x + 16].all(left => eye.has_wood(pattern.crop(left, y, 10, 20)))
   })
 }
