@@ -199,3 +199,35 @@ test "a base with broad rings stays 760 pixels wide at any scale, and doesn't ne
   expect fit(grain, Carriage(grain, 0), each(0.01, 1, 20))
     == Fit { pixels: 760, shows_every_ring: true }
 }
+
+// The pixels of a view that a board takes up, as left, top, width and height.
+fn place_of(board: Board, view: View) -> (Int, Int, Int, Int) {
+  (x1, y1) = pixel_of(board.place_in_log(board.low_corner(), 0), view)
+  (x2, y2) = pixel_of(board.place_in_log(board.high_corner(), 0), view)
+  (min(x1, x2), min(y1, y2), (x1 - x2).abs(), (y1 - y2).abs())
+}
+
+test "the pattern shows every board's wood, from as low down as both of its faces have some" (
+  seed: Seed,
+  is_edged: Bool,
+) {
+  set_time_limit(120s)
+  (grain, sawing) = samples.bowed_sawing(seed, is_edged)
+  painter = Painter(grain)
+  view = view_of(sawing.carriage, 300)
+  whole = painter.picture(view)
+  for board in sawing.boards.first_items(2) + sawing.boards.last_items(2) {
+    (left, top, width, height) = place_of(board, view)
+    corner = view.place(F64(left), F64(top)) + vec3(0, 0, samples.height_of_end(board, grain))
+    end = painter.picture(View { ..view, top_left: corner, width, height })
+    expect eye.has_wood(end)
+
+    // Only the board's number is in the way.
+    pattern = with_cuts(whole, view, grade.grade_all([board], grain), painter)
+    hidden = List
+      .filled_by(width * height, at => (at % width, at / width))
+      .count(((x, y)) => { pattern.at(left + x, top + y) != end.at(x, y) })
+
+    expect hidden <= eye.plate(1).width * eye.plate(1).height
+  }
+}

@@ -324,3 +324,21 @@ test "an edged stick that isn't square has one grade and one card, whichever sid
     }
   }
 }
+
+test "every board's card ends with its wood, from as low down as both faces have some" (
+  seed: Seed,
+  is_edged: Bool,
+) {
+  set_time_limit(120s)
+  (grain, sawing) = samples.bowed_sawing(seed, is_edged)
+  painter = Painter(grain)
+  for board in sawing.boards.first_items(2) + sawing.boards.last_items(2) {
+    view = end_view(board, grain, 0.1)
+    expect view.top_left.z == samples.height_of_end(board, grain)
+
+    end = painter.picture(view).trim_sides(backdrop)
+    card = draw(grade.grade_all([board], grain)[0], painter, 0.1)
+    expect eye.has_wood(end)
+      and card.crop(12, card.height - end.height, end.width, end.height) == end
+  }
+}

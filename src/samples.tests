@@ -1,4 +1,5 @@
 // Generated trees for the tests of other modules.
+import random
 import ./board { Board, Face }
 import ./branch { Rise }
 import ./cuts
@@ -104,4 +105,28 @@ pub fn is_near(knot: Knot, place: Vec3, margin: F64) -> Bool {
     vec2(offset.xy().cross(knot.outward), (offset.z - reach * knot.slope) / knot.stretch).length()
   knot.start - margin <= reach <= knot.end + margin
     and from_axis <= knot.radius_at(reach + margin) + margin
+}
+
+// The boards of a small log that may bow right out of some of them, in any direction.
+pub fn bowed_sawing(seed: Seed, is_edged: Bool) -> (Grain, cuts.Sawing) {
+  var rng = random.new(seed)
+  grain = grown("""
+    seed {seed}
+    length {rng.between(1000, 3000)}.5
+    lean {rng.between(0, 45)} toward {rng.below(360)}
+    rings 30 30 30
+    """)
+
+  side = ["top", "right", "bottom", "left"][rng.below(4)]
+  cuts_text = "turn {rng.below(360)}\nsaw {side} {rng.between(8, 45)} x all"
+  (grain, cuts.saw(if is_edged { "edge 30\n{cuts_text}" } else { cuts_text }, grain))
+}
+
+// A plain model of the height at which a board's end is shown.
+pub fn height_of_end(board: Board, grain: Grain) -> F64 {
+  if board.trimmed_to is some(stretch) { return F64(stretch.from) }
+
+  var height = 0.0
+  while not board.has_both_faces_at(height, grain) { height += 10 }
+  height
 }
