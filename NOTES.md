@@ -29,6 +29,7 @@
 13. A log with a few branches is graded in seconds, with no knot missed and none in a clear length.
 14. An edged board that isn't square has the same sizes, grade and faces, whichever side it was sawn
     from. Its faces are its broad sides.
+15. Every board's end shows its wood, on its card and in the pattern of cuts.
 
 ## Other rules
 - A good, fair or lean year is 5, 3 or 1.2 mm wide, give or take a quarter by the seed. Widths are
@@ -53,8 +54,8 @@
   of its lower end twice.
 - The log's two diameters are printed in whole millimeters, with halves up. Its volume is worked out
   from the exact ones.
-- The pattern of cuts shows each edged board's own lower end, since in a bowed log there may be no
-  wood at that place in the base.
+- The pattern of cuts shows the same section of each board as its end does, since in a bowed log
+  there may be no wood at that place in the base.
 - A piece that the saw has used up gives no more boards, from any side. Asking for one is refused,
   and `x all` takes none.
 - Both faces of a board are seen from the same side, the top or the left, so that neighbors line up.

@@ -30,6 +30,10 @@ is one pixel, unless you say otherwise:
 
     out/main examples/oak.tree examples/quarter.cuts oak.ppm --scale 2
 
+An unedged board's end is its section at the lowest height, in steps of 10 mm, where both faces have
+wood. For most boards that's the base, but one from the outside of a bow begins higher up. The
+pattern of cuts shows that section too.
+
 The view of the base grows with the tree, until its thinnest ring is about 3 pixels wide where it's
 narrowest. It stops at 4,000 pixels times `--scale`, but is never under 760. If that leaves some
 rings thinner, its label says to count them in the core.

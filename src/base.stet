@@ -86,7 +86,7 @@ fn with_cuts(whole: Picture, view: View, boards: [Graded], painter: Painter) -> 
     (width, height) = ((x1 - x2).abs(), (y1 - y2).abs())
 
     // A board that begins higher up shows its own end, since a bowed log's base may miss it.
-    raised = vec3(0, 0, board.ends(grain).low)
+    raised = vec3(0, 0, board.end_height(grain))
     end = if raised.z == 0 {
       whole.crop(left, top, width, height)
     } else {

@@ -247,6 +247,18 @@ pub fn Board.has_both_faces_at(self, height: F64, grain: Grain) -> Bool {
   Face.all.all(face => @find_wood_across(@level_of(face), height, grain) is not none)
 }
 
+// Where its end grain is shown. A board from the outside of a bow has no wood at the base, so this
+// is the lowest judged height at which both faces have some.
+pub fn Board.end_height(self, grain: Grain) -> F64 {
+  if @trimmed_to is some(stretch) { return F64(stretch.from) }
+
+  for height in 0..=grain.tree.length.to_int(:floor) by search_step {
+    if @has_both_faces_at(F64(height), grain) { return F64(height) }
+  }
+
+  panic("a board has a stretch of wood on both faces")
+}
+
 // A board needs wood on both faces for this long without a break, or else for half of the log.
 const least_stretch: Mm = 300
 

@@ -99,7 +99,7 @@ fn end_view(board: Board, grain: Grain, scale: F64) -> View {
   View {
     top_left: board.place_in_log(
       vec2(board.low_corner().x, board.high_corner().y),
-      board.ends(grain).low,
+      board.end_height(grain),
     ),
     right: Vec3.of(board.across * (size.x / F64(width)), 0),
     down: Vec3.of(board.up * (-size.y / F64(height)), 0),

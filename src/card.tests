@@ -209,7 +209,7 @@ test "an edged board's card has its size, its faces at their true heights and it
   }
 
   // This board's place is partly air at the base of the log.
-  at_base = end_view(Board { ..board, trimmed_to: none }, grain, 1)
+  at_base = end_view(Board { ..board, trimmed_to: Span { from: 0, to: 1000 } }, grain, 1)
   end = painter.picture(View {
     ..at_base,
     top_left: at_base.top_left + vec3(0, 0, F64(stretch.from)),

@@ -718,13 +718,15 @@ test "a board from the outside of a bow has end grain, like all the others" with
 
     // The ends are in a row, 14 pixels under the names of the faces.
     page = saved_picture("out.ppm")
-    names = eye.places_of(style.label("top"), page)
+    foot = page.crop(0, 1350, page.width, 70)
+    names = eye.places_of(style.label("top"), foot)
     expect names.size == 11
-    for (left, top) in names { expect eye.has_wood(page.crop(left, top + 28, 80, 5)) }
+    for (left, top) in names { expect eye.has_wood(foot.crop(left, top + 28, 80, 5)) }
 
     // In the pattern of cuts, there's wood on both sides of board 1's number.
     pattern = page.crop(40, page.height - 800, 760, 760)
-    [(x, y)] = eye.places_of(eye.plate(1), pattern) else panic("board 1 is numbered once")
+    [(x, y)] = eye.places_of(eye.plate(1), pattern.crop(0, 0, 760, 100))
+      else panic("board 1 is numbered once")
     expect [x - 10, x + 16].all(left => eye.has_wood(pattern.crop(left, y, 10, 20)))
   })
 }
