@@ -8,6 +8,7 @@ import ./script { Bearing }
 import ./space { vec2 }
 import ./species { Species }
 import ./tree { Seed }
+import ./spans
 
 test "the pattern lights up the wood that's in a board, on the side that it was sawn from" {
   painter = Painter(grown("length 300\nrings 20 20 20 20"))
@@ -230,4 +231,34 @@ test "the pattern shows every board's wood, from as low down as both of its face
 
     expect hidden <= eye.plate(1).width * eye.plate(1).height
   }
+}
+
+// Boards with no grade, which the pattern doesn't show.
+fn numbered(boards: [Board]) -> List<Graded> {
+  List.filled_by(boards.size, index => Graded {
+    number: index + 1,
+    board: boards[index],
+    ring_angle: 0,
+    figure: :flat,
+    knots: [],
+    clear: spans.Span { from: 0, to: 0 },
+  })
+}
+
+// The pattern of cuts, and the label over it.
+fn pattern_and_label(painter: Painter, sawing: cuts.Sawing) -> (Picture, Picture) {
+  both = draw(painter, sawing.carriage, numbered(sawing.boards), 0.1)
+  (
+    both.crop(0, both.height - 760, 760, 760),
+    both.crop(0, both.height - 786, 760, 14).trim_sides(backdrop),
+  )
+}
+
+test "all 70 numbers of an oak's thin boards can be read" {
+  set_time_limit(120s)
+  painter = Painter(grown("species oak\nlength 600\nyears 150 fair"))
+  sawing = cuts.saw("saw top 10 x all", painter.grain)
+  (pattern, heading) = pattern_and_label(painter, sawing)
+  expect eye.plates_in(pattern, 70).count(place => place is not none) == 70
+  expect heading == label("where each board comes from")
 }

@@ -96,6 +96,30 @@ pub fn has_wood(part: Picture) -> Bool {
 // A board's number as the pattern of cuts shows it, if nothing covers it.
 pub fn plate(number: Int) -> Picture { style.label("{number}", style.ink).with_border(3, backdrop) }
 
+// Finds the top left corner of each plate from 1 to `count`, or none for one that can't be read.
+pub fn plates_in(pattern: Picture, count: Size) -> List<(Int, Int)?> {
+  inked = places_of(Picture.blank(2, 2, style.ink), pattern)
+  var found = List.filled<(Int, Int)?>(count, none), unread = copy pattern
+  for number in reverse 1..=count {
+    part = plate(number)
+    (dot_x, dot_y) = places_of(Picture.blank(2, 2, style.ink), part)[0]
+    for (x, y) in inked {
+      (left, top) = (x - dot_x, y - dot_y)
+      is_inside =
+        0 <= left <= pattern.width - part.width and 0 <= top <= pattern.height - part.height
+      if is_inside and matches_at(part, unread, left, top) {
+        expect found[number - 1] is none
+        found[number - 1] = (left, top)
+
+        // Its digits are rubbed out, or the 5 of 15 would be read again.
+        unread.paste(Picture.blank(part.width, part.height, backdrop), left, top)
+      }
+    }
+  }
+
+  found
+}
+
 // Late wood is browner. Fibers and streaks only change the brightness, which this leaves out.
 fn paleness(color: Color) -> F64 {
   [_, red, _, blue] = color.be_bytes()
