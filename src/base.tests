@@ -1,3 +1,4 @@
+import random
 import ./cuts
 import ./eye
 import ./forest
@@ -261,4 +262,51 @@ test "all 70 numbers of an oak's thin boards can be read" {
   (pattern, heading) = pattern_and_label(painter, sawing)
   expect eye.plates_in(pattern, 70).count(place => place is not none) == 70
   expect heading == label("where each board comes from")
+}
+
+// Whether a plate of this size, centered on each of two pixels, would overlap.
+fn would_overlap(first: (Int, Int), second: (Int, Int), size: Picture) -> Bool {
+  (first.0 - second.0).abs() < size.width and (first.1 - second.1).abs() < size.height
+}
+
+test "each number is legible on its own board or said to be left out, and moves only if it must" (
+  seed: Seed,
+  side: Side,
+  is_edged: Bool,
+) {
+  set_time_limit(120s)
+  var rng = random.new(seed)
+  painter = Painter(grown("seed {seed}\nlength 100\nlean {rng.below(30)} toward 70\nrings 50 50"))
+  var cuts_text = "kerf {rng.below(3)}\nturn {rng.below(360)}\ncut {side.name} at 90"
+  for _ in 0..4 {
+    cuts_text += "\nsaw {side.name} {rng.between(1, 8)} x {rng.between(1, 4)}"
+  }
+
+  if is_edged { cuts_text = "edge {rng.between(20, 60)}\n{cuts_text}" }
+
+  sawing = cuts.saw(cuts_text, painter.grain)
+  (boards, view) = (sawing.boards, view_of(sawing.carriage, 760))
+  (pattern, heading) = pattern_and_label(painter, sawing)
+  found = eye.plates_in(pattern, boards.size)
+  expect heading == label(match found.count(place => place is none) {
+    0 => "where each board comes from"
+    1 => "where each board comes from: 1 number left out"
+    missing => "where each board comes from: {missing} numbers left out"
+  })
+
+  middles = boards.map(board => pixel_of(middle_of_wood(board, painter.grain), view))
+  for index, board in boards {
+    plate = eye.plate(index + 1)
+    center = found[index].map(((x, y)) => (x + plate.width / 2, y + plate.height / 2))
+    if middles.count(other => would_overlap(middles[index], other, eye.plate(boards.size))) == 1 {
+      expect center == middles[index]
+    } else if center is some((x, y)) and (x, y) != middles[index] {
+      (left, top, width, height) = place_of(board, view)
+      expect left <= x <= left + width and top <= y <= top + height
+      place = view.place(F64(x), F64(y)) + vec3(0, 0, board.end_height(painter.grain))
+
+      // It has been rounded to a pixel.
+      expect painter.grain.leeway_at(place) > -view.right.length()
+    }
+  }
 }
