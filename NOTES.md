@@ -30,6 +30,7 @@
 14. An edged board that isn't square has the same sizes, grade and faces, whichever side it was sawn
     from. Its faces are its broad sides.
 15. Every board's end shows its wood, on its card and in the pattern of cuts.
+16. No number in the pattern of cuts covers another, and the label counts any that are left out.
 
 ## Other rules
 - A good, fair or lean year is 5, 3 or 1.2 mm wide, give or take a quarter by the seed. Widths are
@@ -56,6 +57,10 @@
   from the exact ones.
 - The pattern of cuts shows the same section of each board as its end does, since in a bowed log
   there may be no wood at that place in the base.
+- A board's number is at the middle of its wood, taken over its whole length. If it would cover
+  another's digits there, it takes the nearest free place where it's all on that board's section,
+  in the direction that it moved. The boards with the least room choose first, and then the lowest
+  numbers. One that has a place isn't moved again to make room for another.
 - A piece that the saw has used up gives no more boards, from any side. Asking for one is refused,
   and `x all` takes none.
 - Both faces of a board are seen from the same side, the top or the left, so that neighbors line up.

@@ -34,6 +34,9 @@ An unedged board's end is its section at the lowest height, in steps of 10 mm, w
 wood. For most boards that's the base, but one from the outside of a bow begins higher up. The
 pattern of cuts shows that section too.
 
+Where numbers would cover each other in the pattern of cuts, they move along their own boards. One
+that has no room there is left out, and the pattern's label says how many are.
+
 The view of the base grows with the tree, until its thinnest ring is about 3 pixels wide where it's
 narrowest. It stops at 4,000 pixels times `--scale`, but is never under 760. If that leaves some
 rings thinner, its label says to count them in the core.
@@ -175,6 +178,10 @@ printing the tally.
   limit is always counted isn't proved. Counting each knot exactly once is only tested too.
 - **Order.** It's proved that the picture and the tally are each given every board once, under its
   own number, by ring angle, then clear length and then number. Measuring the angle is only tested.
+- **Numbers in the pattern.** It's proved that the places chosen for them never have one covering
+  another, that one stays where it is if it overlaps no other, and that one is only left out if
+  others are in the way of every place that it was offered. Finding those places along its board,
+  drawing it there and the label's count are only tested.
 
 The tests compare cuts files with a plain model of the saw, edging with a trial of every stretch and
 row, and angles with a plain average over all of a board's wood. The generated trees reach the

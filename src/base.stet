@@ -1,11 +1,11 @@
 // Two views of the base of the log as it lies on the carriage: whole, and with the cuts laid out.
 import ./board { Board }
 import ./carriage { Carriage }
-import ./font
 import ./grade { Graded }
 import ./grain { Grain }
 import ./paint { Painter, View, backdrop }
 import ./picture { Color, Picture }
+import ./plates { Choices, Plate }
 import ./space { Vec3, vec3 }
 import ./style { column, label }
 import ./units
@@ -36,11 +36,17 @@ table title(shows_every_ring: Bool) -> Str {
   false => "the base of the log: count its thin rings in the core"
 }
 
+fn pattern_title(left_out: Int) -> Text {
+  if left_out == 0 { return "where each board comes from" }
+  "where each board comes from: {left_out.with_noun("number", "numbers")} left out"
+}
+
 pub fn draw(painter: Painter, carriage: Carriage, boards: [Graded], scale: F64) -> Picture {
   size = fit(painter.grain, carriage, scale)
   view = view_of(carriage, usual_pixels)
   small = painter.picture(view)
-  pattern = with_cuts(small, view, boards, painter)
+  var pattern = with_cuts(small, view, boards, painter)
+  left_out = add_numbers(edit pattern, view, boards, painter.grain)
   whole = if size.pixels == usual_pixels {
     small
   } else {
@@ -50,7 +56,7 @@ pub fn draw(painter: Painter, carriage: Carriage, boards: [Graded], scale: F64) 
   column(
     [
       column([label(title(size.shows_every_ring)), whole], 12),
-      column([label("where each board comes from"), pattern], 12),
+      column([label(pattern_title(left_out)), pattern], 12),
     ],
     40,
   )
@@ -74,7 +80,7 @@ fn view_of(carriage: Carriage, pixels: Size) -> View {
   }
 }
 
-// Dims all that isn't in a board, and numbers the boards.
+// Dims all that isn't in a board.
 fn with_cuts(whole: Picture, view: View, boards: [Graded], painter: Painter) -> Picture {
   grain = painter.grain
   var pattern = Picture.of(whole.width, whole.height, (x, y) => dimmed(whole.at(x, y)))
@@ -101,13 +107,60 @@ fn with_cuts(whole: Picture, view: View, boards: [Graded], painter: Painter) -> 
     pattern.paste(end, left, top)
   }
 
-  for graded in boards {
-    number = font.lettering("{graded.number}", 2, style.ink, backdrop).with_border(3, backdrop)
-    (x, y) = pixel_of(middle_of_wood(graded.board, grain), view)
-    pattern.paste(number, x - number.width / 2, y - number.height / 2)
+  pattern
+}
+
+// Returns how many numbers there's no room for.
+fn add_numbers(edit pattern: Picture, view: View, boards: [Graded], grain: Grain) -> Int {
+  // The boards with the least room choose first.
+  all = boards
+    .map(graded => choices_for(graded, view, grain))
+    .sorted_by(choices => (choices.others.size, choices.number))
+
+  places = plates.arrange(all)
+  for index, place in places {
+    if place is some(plate) {
+      pattern.paste(plate_of(all[index].number), plate.left, plate.top)
+    }
   }
 
-  pattern
+  places.count(place => place is none)
+}
+
+fn plate_of(number: Int) -> Picture {
+  label("{number}", style.ink).with_border(plates.border, backdrop)
+}
+
+// A number may slide from the middle of its board, as far as the wood that's shown goes.
+fn choices_for(graded: Graded, view: View, grain: Grain) -> Choices {
+  (board, size) = (graded.board, plate_of(graded.number))
+  middle = Vec3.of(middle_of_wood(board, grain).xy(), board.end_height(grain))
+  (x, y) = pixel_of(middle, view)
+  usual = Plate {
+    left: x - size.width / 2,
+    top: y - size.height / 2,
+    width: size.width,
+    height: size.height,
+  }
+
+  var others = List<Plate>()
+  for distance in 1..view.width {
+    for (right, down) in [(1, 0), (-1, 0), (0, 1), (0, -1)] {
+      step = view.right * F64(right) + view.down * F64(down)
+      half = (if down == 0 { size.width } else { size.height }) / 2
+      if [-half, 0, half].all(
+        part => board.has_wood_at(middle + step * F64(distance + part), grain)
+      ) {
+        others.push(Plate {
+          ..usual,
+          left: usual.left + right * distance,
+          top: usual.top + down * distance,
+        })
+      }
+    }
+  }
+
+  Choices { number: graded.number, usual, others }
 }
 
 // Moves a color three quarters of the way to the backdrop.

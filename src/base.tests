@@ -224,13 +224,8 @@ test "the pattern shows every board's wood, from as low down as both of its face
     end = painter.picture(View { ..view, top_left: corner, width, height })
     expect eye.has_wood(end)
 
-    // Only the board's number is in the way.
     pattern = with_cuts(whole, view, grade.grade_all([board], grain), painter)
-    hidden = List
-      .filled_by(width * height, at => (at % width, at / width))
-      .count(((x, y)) => { pattern.at(left + x, top + y) != end.at(x, y) })
-
-    expect hidden <= eye.plate(1).width * eye.plate(1).height
+    expect pattern.crop(left, top, width, height) == end
   }
 }
 
@@ -264,6 +259,16 @@ test "all 70 numbers of an oak's thin boards can be read" {
   expect heading == label("where each board comes from")
 }
 
+test "the label says how many numbers have no room on their boards" {
+  set_time_limit(120s)
+  (count, ending) = each((2, "1 number left out"), (3, "2 numbers left out"))
+  painter = Painter(grown("length 100\nrings 50 50 50 50"))
+  cuts_text = "kerf 0\ncut left at 5\ncut right at 5\ncut top at 20\nsaw top 2 x {count}"
+  (pattern, heading) = pattern_and_label(painter, cuts.saw(cuts_text, painter.grain))
+  expect eye.plates_in(pattern, count).count(place => place is not none) == 1
+  expect heading == label("where each board comes from: {ending}")
+}
+
 // Whether a plate of this size, centered on each of two pixels, would overlap.
 fn would_overlap(first: (Int, Int), second: (Int, Int), size: Picture) -> Bool {
   (first.0 - second.0).abs() < size.width and (first.1 - second.1).abs() < size.height
@@ -276,25 +281,23 @@ test "each number is legible on its own board or said to be left out, and moves 
 ) {
   set_time_limit(120s)
   var rng = random.new(seed)
-  painter = Painter(grown("seed {seed}\nlength 100\nlean {rng.below(30)} toward 70\nrings 50 50"))
-  var cuts_text = "kerf {rng.below(3)}\nturn {rng.below(360)}\ncut {side.name} at 90"
+  grain = grown("seed {seed}\nlength 100\nlean {rng.below(30)} toward 70\nrings 50 50")
+  kerf = rng.below(3)
+  var cuts_text = "kerf {kerf}\nturn {rng.below(360)}"
+  if is_edged { cuts_text += "\nedge {rng.between(20, 60)}" }
   for _ in 0..4 {
-    cuts_text += "\nsaw {side.name} {rng.between(1, 8)} x {rng.between(1, 4)}"
+    thickness = rng.between(1, 8)
+    cuts_text += "\nsaw {side.name} {thickness} x {20 / (thickness + kerf)}"
   }
 
-  if is_edged { cuts_text = "edge {rng.between(20, 60)}\n{cuts_text}" }
-
-  sawing = cuts.saw(cuts_text, painter.grain)
+  sawing = cuts.saw(cuts_text, grain)
   (boards, view) = (sawing.boards, view_of(sawing.carriage, 760))
-  (pattern, heading) = pattern_and_label(painter, sawing)
+  var pattern = Picture.blank(760, 760, 0)
+  left_out = add_numbers(edit pattern, view, numbered(boards), grain)
   found = eye.plates_in(pattern, boards.size)
-  expect heading == label(match found.count(place => place is none) {
-    0 => "where each board comes from"
-    1 => "where each board comes from: 1 number left out"
-    missing => "where each board comes from: {missing} numbers left out"
-  })
+  expect found.count(place => place is none) == left_out
 
-  middles = boards.map(board => pixel_of(middle_of_wood(board, painter.grain), view))
+  middles = boards.map(board => pixel_of(middle_of_wood(board, grain), view))
   for index, board in boards {
     plate = eye.plate(index + 1)
     center = found[index].map(((x, y)) => (x + plate.width / 2, y + plate.height / 2))
@@ -303,10 +306,10 @@ test "each number is legible on its own board or said to be left out, and moves 
     } else if center is some((x, y)) and (x, y) != middles[index] {
       (left, top, width, height) = place_of(board, view)
       expect left <= x <= left + width and top <= y <= top + height
-      place = view.place(F64(x), F64(y)) + vec3(0, 0, board.end_height(painter.grain))
+      place = view.place(F64(x), F64(y)) + vec3(0, 0, board.end_height(grain))
 
       // It has been rounded to a pixel.
-      expect painter.grain.leeway_at(place) > -view.right.length()
+      expect grain.leeway_at(place) > -view.right.length()
     }
   }
 }

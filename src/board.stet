@@ -218,6 +218,10 @@ fn Board.probe(self, column: Int, level: F64, height: F64) -> Vec3 {
 
 fn is_wood(place: Vec3, grain: Grain) -> Bool { grain.at(place) is :wood(_) | :knot(_) }
 
+pub fn Board.has_wood_at(self, place: Vec3, grain: Grain) -> Bool {
+  @holds(@in_section(place.xy())) and is_wood(place, grain)
+}
+
 fn Board.find_wood(self, level: F64, grain: Grain) -> Vec3? {
   ends = @ends(grain)
   var height = ends.low
