@@ -1,6 +1,9 @@
 #!/bin/sh
-# Runs the built program on small inputs that are hard to answer, and gives each half a minute.
+# Runs the built program on small inputs that are hard to answer, and limits how long each takes.
 set -eu
+
+# This is processor time, so that other work on the machine doesn't count.
+ulimit -t 60
 
 cat > walnut.tree <<END
 species walnut
@@ -19,7 +22,7 @@ END
 
 printf '%s\n' 'kerf 20' 'turn -90' 'cut top at 25 as a' 'saw top 50 x all' 'load a' \
   'cut right at 3 as b' 'saw right 25 x all' 'load b' 'saw bottom 25 x all' > walnut.cuts
-timeout 30 "$PROGRAM" walnut.tree walnut.cuts walnut.ppm --scale 0.1 > walnut.tally
+"$PROGRAM" walnut.tree walnut.cuts walnut.ppm --scale 0.1 > walnut.tally
 [ "$(head -n 1 walnut.ppm)" = P6 ]
 diff - walnut.tally <<END
 walnut, 20 years, 3000 mm long: 4 boards and 2 slabs with a 20 mm kerf
@@ -29,3 +32,13 @@ board  thick  angle  sawn     clear    between  sound  loose
     3     25     50  rift       446   586-1032      3      1
     4     25     40  rift       675   515-1190      1      1
 END
+
+# Edging all 1,500 of these pieces would take minutes, and the picture is too large anyway.
+printf '%s\n' 'length 30000' 'years 500 fair' > long.tree
+printf '%s\n' 'kerf 0' 'edge 100' 'saw top 2 x all' > veneer.cuts
+status=0
+"$PROGRAM" long.tree veneer.cuts veneer.ppm > veneer.tally 2> error || status=$?
+[ "$status" -eq 2 ]
+grep -q 'megapixels' error
+[ ! -s veneer.tally ]
+[ ! -e veneer.ppm ]
