@@ -1,6 +1,7 @@
 // These tests run the real main on a simulated machine.
 import server/scenarios { CommandResult, read_file, read_file_bytes, run_command, write_file }
 import ./eye
+import ./mill { Side }
 import ./picture { Picture }
 import ./space { vec2 }
 import ./style
@@ -728,5 +729,24 @@ test "a board from the outside of a bow has end grain, like all the others" with
     [(x, y)] = eye.places_of(eye.plate(1), pattern.crop(0, 0, 760, 100))
       else panic("board 1 is numbered once")
     expect [x - 10, x + 16].all(left => eye.has_wood(pattern.crop(left, y, 10, 20)))
+  })
+}
+
+type StockWidth = Int where 20 <= it <= 2000
+
+// Edging all of these pieces would take far more than this test's time limit.
+test "too large a picture is soon refused, however many pieces there are to edge" (
+  side: Side,
+  width: StockWidth,
+  is_bowed: Bool,
+) with scenarios {
+  with_tool(() => {
+    lean = if is_bowed { 20 } else { 0 }
+    write_file("tree", "length 1000\nlean {lean} toward 30\nrings {"50 ".repeat(30)}")
+    write_file("cuts", "kerf 0\nedge {width}\nsaw {side.name} 1 x all")
+    expect run_command("tree cuts out.ppm --scale 20") == CommandResult {
+      exit_code: 2,
+      stderr: "grain: the picture could be over 250 megapixels: lower --scale, or saw fewer boards\n",
+    }
   })
 }
