@@ -82,7 +82,8 @@
   the thinnest ring has about 3.4.
 - The core widens thin rings so that they can be counted.
 - `--scale` is from 0.01 to 20. A picture that could be over 250 megapixels, with its base, is
-  refused.
+  refused. That happens as soon as the boards so far are too many, so it may come before cuts are
+  refused for making no board.
 - The picture replaces any file of its name, except the tree file or the cuts file.
 - The exit code is 1 for a mistake in a file, which is named with its line; 2 for a bad command, an
   unreadable file or too large a picture; and 3 if the output couldn't be written.

@@ -43,10 +43,18 @@ pub type Sawing {
 // The mill, and the names that the file has given to its pieces.
 type Sawyer { mill: Mill, pieces_by_name: Map<Text, Size> }
 
-pub fn saw(text: Str, grain: Grain) -> Sawing {
+// Edging many pieces takes long, so `check` is shown the boards so far from time to time, and at
+// last all of them. It can stop the work by failing.
+pub fn saw<E>(text: Str, grain: Grain, check: fn(Carriage, [Board]) fails E = allow) -> Sawing {
   (mill, carriage, edger, pins) = carry_out(text, grain)
-  collect_boards(mill, carriage, edger, pins, grain)
+  by_piece = rows_from(sawn_pieces(mill, carriage), edger, grain, so_far => {
+    check(carriage, so_far.map(board => board.broad_side_up(carriage)))
+  })
+
+  collect_boards(by_piece, mill, carriage, edger, pins, grain)
 }
+
+pub fn allow(_carriage: Carriage, _boards: [Board]) {}
 
 // Makes the cuts, without judging or edging the pieces.
 pub fn carry_out(text: Str, grain: Grain) -> (Mill, Carriage, Edger?, PinLimit?) {
@@ -151,7 +159,54 @@ fn boards_from(piece: Board, edger: Edger?, grain: Grain) -> List<Board> {
   if piece.is_slab(grain) { [] } else { [piece] }
 }
 
+// Most logs have fewer pieces than this.
+const least_batch = 16
+
+// What each piece gives. Those nearest the pith are taken first, since they give the most.
+fn rows_from<E>(
+  pieces: [Board],
+  edger: Edger?,
+  grain: Grain,
+  check: fn([Board]) fails E,
+) -> List<List<Board>> {
+  claim if succeeds {
+    result.size == pieces.size
+      and every i in 0..pieces.size { gives(pieces[i], result[i], edger, grain) }
+  }
+
+  order =
+    List.filled_by(pieces.size, index => index).sorted_by(index => pieces[index].block.from_pith())
+  var rows = List.filled<List<Board>?>(pieces.size, none), done = 0
+  while done < pieces.size {
+    invariant are_rows_from(rows, pieces, edger, grain)
+
+    batch = order[done..].first_items(max(done / 4, least_batch))
+    for at, row in parallel.map(batch, index => boards_from(pieces[index], edger, grain)) {
+      invariant are_rows_from(rows, pieces, edger, grain)
+
+      rows[batch[at]] = row
+    }
+
+    done += batch.size
+    check(rows.flat_map(row => row else []))
+  }
+
+  rows.map(row => row else panic("every piece was in a batch"))
+}
+
+spec fn gives(piece: Board, row: [Board], edger: Edger?, grain: Grain) -> Bool {
+  boards_from(piece, edger, grain) returns _ and identical(row, boards_from(piece, edger, grain))
+}
+
+// Whether each row that's known is what its piece gives.
+spec fn are_rows_from(rows: [List<Board>?], pieces: [Board], edger: Edger?, grain: Grain) -> Bool {
+  rows.size == pieces.size and every i in 0..rows.size {
+    if rows[i] is some(row) { gives(pieces[i], row, edger, grain) }
+  }
+}
+
 fn collect_boards(
+  by_piece: [List<Board>],
   mill: Mill,
   carriage: Carriage,
   edger: Edger?,
@@ -159,10 +214,13 @@ fn collect_boards(
   grain: Grain,
 ) -> Sawing {
   proved require if edger is some(given) { given.stock.kerf == mill.kerf }
+  spec sawn = sawn_pieces(mill, carriage)
+  proved require by_piece.size == sawn.size
+  proved require every i in 0..sawn.size { gives(sawn[i], by_piece[i], edger, grain) }
 
   // The boards are just what each sawn piece gives, in turn, and one that gives none is a slab.
   // They may be turned on their sides.
-  spec given_by = sawn_pieces(mill, carriage).map(piece => boards_from(piece, edger, grain))
+  spec given_by = sawn.map(piece => boards_from(piece, edger, grain))
   claim fails == every row in given_by { row.size == 0 }
   claim if succeeds {
     result.kerf == mill.kerf
@@ -208,8 +266,6 @@ fn collect_boards(
     }
   }
 
-  sawn = sawn_pieces(mill, carriage)
-  by_piece = parallel.map(sawn, piece => boards_from(piece, edger, grain))
   as_sawn = by_piece.flat_map(row => row)
   boards = as_sawn.map(board => board.broad_side_up(carriage))
   prove every i in 0..sawn.size { is_row_from(by_piece[i], sawn[i], mill.kerf) }

@@ -284,3 +284,17 @@ test "a cuts file makes the same boards and refusals as a plain model" (
 
   expect sawn(text).boards.map(cells_of) == model.boards
 }
+
+test "a check only sees boards that the cuts give, as they'll lie, and at last sees them all" (
+  side: Side,
+  thickness: WholeKerf,
+  is_edged: Bool,
+) {
+  grain = grown("length 100\nrings 50 50")
+  edging = if is_edged { "edge 20" } else { "" }
+  text = "kerf 0\n{edging}\nsaw {side.name} 25 x 2\nsaw {side.name} {2 + thickness} x all"
+  var seen = List<List<Board>>()
+  sawing = saw(text, grain, (_, so_far) => seen.push(so_far))
+  expect seen.last() == sawing.boards
+  expect seen.all(so_far => so_far == sawing.boards.filter(board => so_far.has(board)))
+}

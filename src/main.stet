@@ -39,12 +39,12 @@ table Trouble     | exit_code: u8 {
 
 data Failure { trouble: Trouble, message: Text }
 
-fn load<T: Owned>(file: cli.File, parse: fn(Str) -> T fails Mistake) -> T {
+fn load<T: Owned>(file: cli.File, parse: fn(Str) -> T fails Mistake | Failure) -> T {
   text = io.read_text(file.path()) catch e {
     fail Failure { trouble: :bad_command, message: e.unquoted() }
   }
 
-  parse(text) catch mistake {
+  parse(text) catch Mistake(mistake) {
     place = if mistake.line is some(line) { "{file.text()}:{line}" } else { copy file.text() }
     fail Failure { trouble: :bad_description, message: "{place}: {mistake.message}" }
   }
@@ -60,16 +60,21 @@ fn refuse_to_overwrite(input: cli.File, picture: cli.File) {
   }
 }
 
+fn refuse_if_too_large(megapixels: F64) {
+  if megapixels > F64(sheet.max_megapixels) {
+    problem = "the picture could be over {sheet.max_megapixels} megapixels"
+    fail Failure { trouble: :bad_command, message: "{problem}: lower --scale, or saw fewer boards" }
+  }
+}
+
 fn run(options: Options) {
   refuse_to_overwrite(options.tree, options.picture)
   refuse_to_overwrite(options.cuts, options.picture)
 
   grain = Grain(load(options.tree, tree.parse))
-  sawing = load(options.cuts, text => cuts.saw(text, grain))
-  if sheet.megapixels(grain, sawing, options.scale) > F64(sheet.max_megapixels) {
-    problem = "the picture could be over {sheet.max_megapixels} megapixels"
-    fail Failure { trouble: :bad_command, message: "{problem}: lower --scale, or saw fewer boards" }
-  }
+  sawing = load(options.cuts, text => cuts.saw(text, grain, (carriage, so_far) => {
+    refuse_if_too_large(sheet.megapixels(grain, carriage, so_far, options.scale))
+  }))
 
   boards = grade.grade_all(sawing.boards, grain, sawing.pins)
   picture = sheet.draw(Painter(grain), sawing, boards, options.scale)

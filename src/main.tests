@@ -750,3 +750,13 @@ test "too large a picture is soon refused, however many pieces there are to edge
     }
   })
 }
+
+test "a turned board counts toward the picture's size as it's drawn" with scenarios {
+  with_tool(() => {
+    // By their narrow sides, these boards would take under 200 megapixels.
+    write_file("tree", "length 300\nrings 50 50 50 50")
+    write_file("cuts", "edge 20\ncut top at 100\nsaw top 200")
+    refused = run_command("tree cuts out.ppm --scale 20")
+    expect refused.exit_code == 2 and refused.stderr.contains("megapixels")
+  })
+}

@@ -35,6 +35,9 @@ pub fn Block.thickness(self, side: Side) -> Mm { @face(side) + @face(opposite(si
 // Whether the saw has left nothing of it. It may still have a thickness in the other direction.
 pub fn Block.is_empty(self) -> Bool { @thickness(:top) <= 0 or @thickness(:left) <= 0 }
 
+// How far the pith at the base is beyond its farthest face. It's below 0 if the pith is inside.
+pub fn Block.from_pith(self) -> Mm { -min(min(@top, @bottom), min(@left, @right)) }
+
 fn Block.with_face(self, side: Side, distance: Mm) -> Block {
   match side {
     :top => Block { ..self, top: distance }

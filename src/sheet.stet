@@ -1,6 +1,8 @@
 // Lays out the picture that the command saves.
 import ./base
+import ./board { Board }
 import ./card
+import ./carriage { Carriage }
 import ./core
 import ./cuts { Sawing }
 import ./grade { Graded }
@@ -18,12 +20,13 @@ const margin = 40
 // Putting a picture of this size together takes a few gigabytes.
 pub const max_megapixels = 250
 
-// A generous estimate of the picture's size, made before any of the work of drawing it.
-pub fn megapixels(grain: Grain, sawing: Sawing, scale: F64) -> F64 {
+// A generous estimate of the picture's size, made before any of the work of drawing it. More boards
+// never make it less.
+pub fn megapixels(grain: Grain, carriage: Carriage, boards: [Board], scale: F64) -> F64 {
   tree = grain.tree
-  base_size = F64(base.fit(grain, sawing.carriage, scale).pixels)
+  base_size = F64(base.fit(grain, carriage, scale).pixels)
   var width = max(base_size + F64(4 * margin), 2500), thickest = Mm(0)
-  for board in sawing.boards {
+  for board in boards {
     width += 2 * units.to_float(board.block.thickness(:left)) * scale + 250
     thickest = max(thickest, board.thickness())
   }
@@ -31,7 +34,7 @@ pub fn megapixels(grain: Grain, sawing: Sawing, scale: F64) -> F64 {
   core_height = F64(tree.rings.years()) / 3
   log_height = 1500 + base_size - F64(base.usual_pixels)
   boards_height = max(units.to_float(tree.length + thickest) * scale, log_height)
-  lettering_height = if sawing.is_edged { 720.0 } else { 600.0 }
+  lettering_height = if boards.any(board => board.trimmed_to is not none) { 720.0 } else { 600.0 }
   width * (core_height + boards_height + lettering_height) / 1_000_000
 }
 
