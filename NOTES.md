@@ -1,9 +1,9 @@
 # Notes
 
 ## Open questions
-- Should a clear length run on through a pin? The ticket only takes pins out of the counts and the
-  marks, and rule 5 allows no knot in a clear length, so a pin still ends one. A board can thus have
-  0 sound and 0 loose knots, and not be clear from end to end.
+- Should a number in the pattern of cuts move onto its board's section even if it covers no other?
+  It's at the middle of the board's whole length, so in a thin log that bows far to one side, it can
+  be beside the wood that's shown. The ticket says that none moves where none overlap, so it stays.
 
 ## Rules that must always hold
 1. The base of the log shows exactly one ring for each year. Each can be counted in its picture,

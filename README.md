@@ -21,7 +21,8 @@ the longest clear length: the longest stretch with no knot in it, `between` two 
 
 Boards keep their bark unless they're edged (see below). An unedged piece is only a board if it has
 wood on both faces along one unbroken stretch of at least 300 mm, or half the log's length if that's
-less. Any other piece is a slab, and is only counted.
+less. Any other piece is a slab, and is only counted. An unedged board from the inside of a bow can
+be two sticks with air between them, and they're graded as one.
 
 The PPM picture has a core for counting the rings, the base of the log, the pattern of cuts, and the
 boards in that same order. Each board shows both faces, base downward, and its end grain. A strip
@@ -58,11 +59,15 @@ the top of the log, as it lies with its base toward you. Only `length` and some 
     branch at 1400 facing 10 diameter 40
     whorl 4 at 500 facing 45 diameter 18 rise 15 born 2 died 12 shed 20
 
-A whorl is several like branches, evenly spaced. Any of a branch's last four parts can be left out.
-`rise` is how many degrees it points upward (20 by default). It's `born` when the tree reaches that
-height, unless you give a later year. `died` is its last living year, and `shed` is the last year
-before the trunk healed over its stub. A branch that was pruned alive, as in `died 15 shed 15`,
-leaves a knot that's sound all the way to its tip.
+A whorl is several like branches, evenly spaced. Any of a branch's last four parts can be left out,
+except that `shed` needs `died`. `rise` is how many degrees it points upward (20 by default). It's
+`born` when the tree reaches that height, unless you give a later year. `died` is its last living
+year, and `shed` is the last year before the trunk healed over its stub. A branch that was pruned
+alive, as in `died 15 shed 15`, leaves a knot that's sound all the way to its tip.
+
+A branch's height has to be more than half of its diameter, divided by the cosine of its `rise`. So
+a 120 mm branch has to be above 60 mm with `rise 0`, and above 120 mm with `rise 60`. A lower one is
+refused for cutting through the base, even if it climbs fast enough to miss it.
 
 Branches may pass through each other, and each is tallied by its own years. But a face shows only
 one knot at any place, so a dead twig inside a living limb is tallied as loose and never drawn.
@@ -142,8 +147,8 @@ within that board. `pins 6` takes board 6 of the first example from 10 sound kno
 ## What's proved, and what's only tested
 The proofs start from the wood and the knots that the program finds in the log. **Finding them is
 only tested:** the shapes of the rings and knots, where a piece has wood, which knots are in a
-board, and which heights each of them covers. So are reading the two files, drawing the picture and
-printing the tally.
+board, and which heights each of them covers. So are reading the two files, drawing the picture with
+each board's end, printing the tally, and how soon a log is graded or its picture refused.
 
 - **One ring for each year.** It's proved that the tree gets one ring for each of its years, in
   order, with none empty and none overlapping. That the wavy, off-center base shows each ring once
