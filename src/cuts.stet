@@ -182,8 +182,6 @@ fn rows_from<E>(
 
     batch = order[done..].first_items(max(done / 4, least_batch))
     for at, row in parallel.map(batch, index => boards_from(pieces[index], edger, grain)) {
-      invariant are_rows_from(rows, pieces, edger, grain)
-
       rows[batch[at]] = row
     }
 

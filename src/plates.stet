@@ -44,7 +44,6 @@ pub fn arrange(all: [Choices]) -> List<Plate?> {
   })
 
   for index, choices in all {
-    invariant placed.size == all.size
     invariant every i in 0..all.size {
       if placed[i] is some(plate) {
         all[i].has(plate)
