@@ -36,7 +36,8 @@ wood. For most boards that's the base, but one from the outside of a bow begins 
 pattern of cuts shows that section too.
 
 Where numbers would cover each other in the pattern of cuts, they move along their own boards. One
-that has no room there is left out, and the pattern's label says how many are.
+that has no room there is left out, and the pattern's label says how many are. A number that covers
+no other stays where it is, even if that's beside its board's section.
 
 The view of the base grows with the tree, until its thinnest ring is about 3 pixels wide where it's
 narrowest. It stops at 4,000 pixels times `--scale`, but is never under 760. If that leaves some
