@@ -159,10 +159,10 @@ test "so does a base that has to grow for its lean years" with scenarios {
   })
 }
 
-fn tally_of(tree_text: Str, cuts_text: Str) -> Text {
+fn tally_of(tree_text: Str, cuts_text: Str, scale: Str = "0.2") -> Text {
   write_file("tree", tree_text)
   write_file("cuts", cuts_text)
-  ran = run_command("tree cuts out.ppm --scale 0.2")
+  ran = run_command("tree cuts out.ppm --scale {scale}")
   expect ran.exit_code == 0
   ran.stdout
 }
@@ -758,5 +758,182 @@ test "a turned board counts toward the picture's size as it's drawn" with scenar
     write_file("cuts", "edge 20\ncut top at 100\nsaw top 200")
     refused = run_command("tree cuts out.ppm --scale 20")
     expect refused.exit_code == 2 and refused.stderr.contains("megapixels")
+  })
+}
+
+test "a turned log's pieces are set aside, loaded and sawn from either side" with scenarios {
+  with_tool(() => {
+    log = """
+      length 1000
+      taper 0
+      {even_rings}
+      branch at 300 facing 270 diameter 20 rise 0 died 10
+      """
+    cuts_text = """
+      kerf 4
+      turn 90
+      cut left at 30
+      cut right at 30
+      cut top at 0 as upper
+      cut bottom at 40
+      saw top rest
+      load upper
+      cut top at 100
+      saw top 25
+      cut top at 30
+      saw bottom rest
+      """
+    expect tally_of(log, cuts_text, "0.1") == """
+      pine, 30 years, 1000 mm long: 3 boards and 0 slabs with a 4 mm kerf
+      board  thick  angle  sawn   clear   between  sound  loose
+          1     40     40  mixed   1000    0-1000      0      0
+          3     26     40  mixed    693  307-1000      1      0
+          2     25     10  flat     690  310-1000      0      1
+
+      """
+  })
+}
+
+test "a late branch leaves no knot in a board from inside its first ring" with scenarios {
+  with_tool(() => {
+    log = """
+      species cherry
+      length 1000
+      taper 0
+      {even_rings}
+      branch at 600 facing 0 diameter 20 rise 0 born 15 died 20
+      """
+    cuts_text = """
+      cut left at 25
+      cut right at 25
+      cut top at 135
+      saw top 20
+      cut top at 60
+      saw top 20
+      """
+    expect tally_of(log, cuts_text, "0.1") == """
+      cherry, 30 years, 1000 mm long: 2 boards and 0 slabs with a 3 mm kerf
+      board  thick  angle  sawn  clear  between  sound  loose
+          2     20     15  flat   1000   0-1000      0      0
+          1     20      5  flat    590    0-590      0      1
+
+      """
+  })
+}
+
+test "a cant that's sawn right through is listed from its middle outward" with scenarios {
+  with_tool(() => {
+    log = "length 1000\ntaper 0\n{even_rings}"
+    cuts_text = "kerf 0\nedge 100\ncut left at 50\ncut right at 50\ncut top at 99\nsaw top 11 x 18"
+    expect tally_of(log, cuts_text, "0.1") == """
+      pine, 30 years, 1000 mm long: 18 boards and 0 slabs with a 0 mm kerf
+      board  thick  wide  long  from  angle  sawn     clear  between  sound  loose
+          9     11   100  1000     0     70  quarter   1000   0-1000      0      0
+         10     11   100  1000     0     70  quarter   1000   0-1000      0      0
+          8     11   100  1000     0     50  mixed     1000   0-1000      0      0
+         11     11   100  1000     0     50  mixed     1000   0-1000      0      0
+          7     11   100  1000     0     40  mixed     1000   0-1000      0      0
+         12     11   100  1000     0     40  mixed     1000   0-1000      0      0
+          6     11   100  1000     0     30  mixed     1000   0-1000      0      0
+         13     11   100  1000     0     30  mixed     1000   0-1000      0      0
+          5     11   100  1000     0     25  flat      1000   0-1000      0      0
+         14     11   100  1000     0     25  flat      1000   0-1000      0      0
+          3     11   100  1000     0     20  flat      1000   0-1000      0      0
+          4     11   100  1000     0     20  flat      1000   0-1000      0      0
+         15     11   100  1000     0     20  flat      1000   0-1000      0      0
+         16     11   100  1000     0     20  flat      1000   0-1000      0      0
+          1     11   100  1000     0     15  flat      1000   0-1000      0      0
+          2     11   100  1000     0     15  flat      1000   0-1000      0      0
+         17     11   100  1000     0     15  flat      1000   0-1000      0      0
+         18     11   100  1000     0     15  flat      1000   0-1000      0      0
+      log: 300 mm at the base and 300 at the top, 70.7 liters
+      boards: 19.8 liters, 28% of the log
+      clear: 19.8 liters, 28% of the log
+
+      """
+  })
+}
+
+test "all five settings may be given together, in any order" with scenarios {
+  with_tool(() => {
+    log = """
+      length 1000
+      taper 0
+      {even_rings}
+      branch at 400 facing 0 diameter 30 rise 0 died 10
+      branch at 700 facing 0 diameter 5 rise 0
+      """
+    cuts_text = """
+      pins 6
+      trim 300
+      edge 40
+      turn 0
+      kerf 2
+      cut left at 20
+      cut right at 20
+      cut top at 130
+      saw top 60
+      """
+    expect tally_of(log, cuts_text, "0.1") == """
+      pine, 30 years, 1000 mm long: 1 board and 0 slabs with a 2 mm kerf
+      board  thick  wide  long  from  angle  sawn     clear  between  sound  loose
+          1     40    60   900     0     85  quarter    385    0-385      0      1
+      log: 300 mm at the base and 300 at the top, 70.7 liters
+      boards: 2.2 liters, 3% of the log
+      clear: 0.9 liters, 1% of the log
+
+      """
+  })
+}
+
+// Runs a command that should fail, and expects it to print no tally and to change no file.
+fn refusal_of(tree_text: Str, cuts_text: Str, arguments: Str) -> (Int, Text) {
+  write_file("tree", tree_text)
+  write_file("cuts", cuts_text)
+  ran = run_command("tree cuts {arguments}")
+  expect ran.stdout == "" and read_file_bytes("out.ppm") is none
+  expect read_file("tree") == tree_text and read_file("cuts") == cuts_text
+  (ran.exit_code, ran.stderr)
+}
+
+test "a cut that can't be made is refused ahead of a trim that has no edge" with scenarios {
+  with_tool(() => {
+    cuts_text = "trim 300\ncut top at 100\ncut bottom at 100\nsaw top 250"
+    expect refusal_of("length 1000\ntaper 0\n{even_rings}", cuts_text, "out.ppm --scale 0.1")
+      == (1, "grain: cuts:4: a 250 mm board won't fit in the 200 mm that's left\n")
+  })
+}
+
+test "a setting that comes after the first cut is refused" with scenarios {
+  with_tool(() => {
+    cuts_text = "edge 100\ncut top at 100\nkerf 2\nsaw top 25"
+    expect refusal_of("length 1000\ntaper 0\n{even_rings}", cuts_text, "out.ppm --scale 0.1")
+      == (1, "grain: cuts:3: kerf and turn are given once, before the first cut\n")
+  })
+}
+
+test "a branch that's shed without having died is refused" with scenarios {
+  with_tool(() => {
+    log = "length 1000\ntaper 0\n{even_rings}\nbranch at 500 facing 0 diameter 20 shed 20"
+    expect refusal_of(log, "cut top at 100\nsaw top 25", "out.ppm --scale 0.1")
+      == (1, "grain: tree:4: the branch can't be shed before it has died\n")
+  })
+}
+
+test "the picture doesn't replace the cuts file under another spelling of its name" with scenarios {
+  with_tool(() => {
+    expect refusal_of("length 1000\ntaper 0\n{even_rings}", "cut top at 100\nsaw top 25", "./cuts")
+      == (2, "grain: the picture would overwrite cuts\n")
+  })
+}
+
+test "the lines about recovery don't count toward the picture's size until there's a board"
+    with scenarios {
+  with_tool(() => {
+    // At the first scale, those lines would take the base over the limit.
+    (log, no_boards) = ("length 100\nrings 50 50 50 0.05", "edge 2000\nsaw top 20")
+    expect refusal_of(log, no_boards, "out.ppm --scale 3.76")
+      == (1, "grain: cuts: these cuts make no boards\n")
+    expect refusal_of(log, no_boards, "out.ppm --scale 3.77").0 == 2
   })
 }
