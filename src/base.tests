@@ -1,23 +1,25 @@
 import random
-import ./cuts
+import ./cuts { Sawing }
 import ./eye
 import ./forest
 import ./mill { Side }
 import ./rings { RingWidth }
-import ./samples { LeanDegrees, grown }
+import ./samples { Job, LeanDegrees, grown, job_for, sawing_of }
 import ./script { Bearing }
 import ./space { vec2 }
+import ./spans
 import ./species { Species }
 import ./tree { Seed }
-import ./spans
 
 test "the pattern lights up the wood that's in a board, on the side that it was sawn from" {
-  painter = Painter(grown("length 300\nrings 20 20 20 20"))
-  sawing =
-    cuts.saw("turn {each(0, 130)}\ncut right at 60\ncut top at 10\nsaw right 40", painter.grain)
+  Job { painter, sawing, boards } = job_for(
+    "length 300\nrings 20 20 20 20",
+    "turn {each(0, 130)}\ncut right at 60\ncut top at 10\nsaw right 40",
+  )
+
   view = view_of(sawing.carriage, 100)
   whole = painter.picture(view)
-  pattern = with_cuts(whole, view, grade.grade_all(sawing.boards, painter.grain), painter)
+  pattern = with_cuts(whole, view, boards, painter)
 
   expect pattern.at(72, 50) == whole.at(72, 50)
   expect pattern.at(28, 50) == dimmed(whole.at(28, 50)) and whole.at(28, 50) != backdrop
@@ -26,11 +28,12 @@ test "the pattern lights up the wood that's in a board, on the side that it was 
 }
 
 test "it lights up edged boards, and not the edgings or the kerf between them" {
-  painter = Painter(grown("length 300\ntaper 0\nrings 50 50"))
-  sawing = cuts.saw("kerf 10\nedge 60\ncut top at 20\nsaw top 40", painter.grain)
+  Job { painter, sawing, boards } =
+    job_for("length 300\ntaper 0\nrings 50 50", "kerf 10\nedge 60\ncut top at 20\nsaw top 40")
+
   view = view_of(sawing.carriage, 200)
   whole = painter.picture(view)
-  pattern = with_cuts(whole, view, grade.grade_all(sawing.boards, painter.grain), painter)
+  pattern = with_cuts(whole, view, boards, painter)
   for (across, is_lit) in [(-80, false), (-55, true), (0, false), (55, true), (80, false)] {
     (x, y) = pixel_of(vec3(F64(across), 0, 0), view)
     expect whole.at(x, y) != backdrop
@@ -39,11 +42,14 @@ test "it lights up edged boards, and not the edgings or the kerf between them" {
 }
 
 test "it shows a board from the bow of a log, though there's no wood at that place in the base" {
-  painter = Painter(grown("length 3000\ntaper 0\nlean 45 toward 0\nrings 30 30"))
-  sawing = cuts.saw("edge 60\ncut top at 170\nsaw top 30", painter.grain)
+  Job { painter, sawing, boards } = job_for(
+    "length 3000\ntaper 0\nlean 45 toward 0\nrings 30 30",
+    "edge 60\ncut top at 170\nsaw top 30",
+  )
+
   view = view_of(sawing.carriage, 400)
   whole = painter.picture(view)
-  pattern = with_cuts(whole, view, grade.grade_all(sawing.boards, painter.grain), painter)
+  pattern = with_cuts(whole, view, boards, painter)
 
   board = sawing.boards[0]
   (x, y) = pixel_of(board.place_in_log(board.low_corner() + vec2(3, 3), 0), view)
@@ -242,7 +248,7 @@ fn numbered(boards: [Board]) -> List<Graded> {
 }
 
 // The pattern of cuts, and the label over it.
-fn pattern_and_label(painter: Painter, sawing: cuts.Sawing) -> (Picture, Picture) {
+fn pattern_and_label(painter: Painter, sawing: Sawing) -> (Picture, Picture) {
   both = draw(painter, sawing.carriage, numbered(sawing.boards), 0.1)
   (
     both.crop(0, both.height - 760, 760, 760),
@@ -253,7 +259,7 @@ fn pattern_and_label(painter: Painter, sawing: cuts.Sawing) -> (Picture, Picture
 test "all 70 numbers of an oak's thin boards can be read" {
   set_time_limit(120s)
   painter = Painter(grown("species oak\nlength 600\nyears 150 fair"))
-  sawing = cuts.saw("saw top 10 x all", painter.grain)
+  sawing = sawing_of("saw top 10 x all", painter.grain)
   (pattern, heading) = pattern_and_label(painter, sawing)
   expect eye.plates_in(pattern, 70).count(place => place is not none) == 70
   expect heading == label("where each board comes from")
@@ -264,7 +270,7 @@ test "the label says how many numbers have no room on their boards" {
   (count, ending) = each((2, "1 number left out"), (3, "2 numbers left out"))
   painter = Painter(grown("length 100\nrings 50 50 50 50"))
   cuts_text = "kerf 0\ncut left at 5\ncut right at 5\ncut top at 20\nsaw top 2 x {count}"
-  (pattern, heading) = pattern_and_label(painter, cuts.saw(cuts_text, painter.grain))
+  (pattern, heading) = pattern_and_label(painter, sawing_of(cuts_text, painter.grain))
   expect eye.plates_in(pattern, count).count(place => place is not none) == 1
   expect heading == label("where each board comes from: {ending}")
 }
@@ -290,7 +296,7 @@ test "each number is legible on its own board or said to be left out, and moves 
     cuts_text += "\nsaw {side.name} {thickness} x {20 / (thickness + kerf)}"
   }
 
-  sawing = cuts.saw(cuts_text, grain)
+  sawing = sawing_of(cuts_text, grain)
   (boards, view) = (sawing.boards, view_of(sawing.carriage, 760))
   var pattern = Picture.blank(760, 760, 0)
   left_out = add_numbers(edit pattern, view, numbered(boards), grain)

@@ -1,5 +1,6 @@
 import random
 import ./forest
+import ./samples { board_on }
 import ./tree { Seed }
 
 test "wood is found on faces that are only just inside it, at any height" (seed: Seed) {
@@ -13,14 +14,8 @@ test "wood is found on faces that are only just inside it, at any height" (seed:
     edge = space.crossing(out => grain.at(Vec3.of(pith + up * out, height)).year() is none)
     if edge < 0.1 { continue }
 
-    top = Mm.units(((pith.dot(up) + edge) * 100).floor().to_int_clamped() - 1)
-    board = Board {
-      block: Block { top, right: 10_000, bottom: 0.01 - top, left: 10_000 },
-      upper_side: :top,
-      across: space.toward(F64(knot.branch.facing + 90)),
-      up,
-    }
-
+    just_inside = Vec3.of(pith + up * (edge - 0.02), height)
+    board = board_on(just_inside, knot.branch.facing, 10_000, 10_000, 0.01)
     expect board.has_both_faces_at(height, grain)
   }
 }

@@ -1,8 +1,7 @@
-import ./cuts
 import ./eye { places_of }
 import ./forest
 import ./mill { Kerf, Side }
-import ./samples { SampleTree, grown, sawn_pieces }
+import ./samples { SampleTree, boards_of, grades_of, grown, sawn_pieces, trimmed }
 import ./script { Bearing }
 import ./tree { Seed }
 import ./units { Mm }
@@ -82,10 +81,10 @@ test "a card has both faces over their sides' names, and the board's own grade" 
     branch at 120 facing 0 diameter 10 rise 0
     """))
 
-  boards = cuts.saw("cut top at 50\nsaw top 12", painter.grain).boards
-  card = draw(grade.grade_all(boards, painter.grain)[0], painter, 0.25)
+  graded = grades_of("cut top at 50\nsaw top 12", painter.grain)[0]
+  card = draw(graded, painter, 0.25)
   for (face, side) in [(Face.upper, "top"), (Face.lower, "bottom")] {
-    surface = face_picture(painter, boards[0], face).trim_sides(backdrop)
+    surface = face_picture(painter, graded.board, face).trim_sides(backdrop)
     expect places_of(column([surface, label(side)], 8), card).size == 1
   }
 
@@ -106,7 +105,7 @@ test "a knot is drawn where its branch was, with a black rim only if it's loose"
     """))
 
   cuts_text = "cut left at 30\ncut right at 50\ncut top at 80\nsaw top 20"
-  board = cuts.saw(cuts_text, painter.grain).boards[0]
+  board = boards_of(cuts_text, painter.grain)[0]
   face = painter.picture(face_view(board, :upper, painter.grain, 1))
   expect face.width == 80 and face.height == 400
   expect brightness(face.at(34, 300)) < 400 and brightness(face.at(34, 100)) > 400
@@ -120,7 +119,7 @@ test "a knot is drawn where its branch was, with a black rim only if it's loose"
 
 test "the gauge marks the knots and the clear length, with the base at the bottom" {
   grain = grown("length 400\nrings 40 40\nbranch at 100 facing 0 diameter 20 rise 0 died 1")
-  graded = grade.grade_all(cuts.saw("cut top at 70\nsaw top 10", grain).boards, grain)[0]
+  graded = grades_of("cut top at 70\nsaw top 10", grain)[0]
   strip = gauge(graded, grain, 0.5)
   expect strip.at(0, 0) == style.clear_color and strip.at(0, 144) == style.clear_color
   expect strip.at(0, 145) == style.knot_color(:loose) and strip.at(0, 199) != style.clear_color
@@ -136,7 +135,7 @@ test "the tip of a branch that was pruned alive has no black rim" {
 
   // These faces are a millimeter apart, from inside the knot to beyond its tip.
   cuts_text = "kerf 0\ncut left at 30\ncut right at 30\ncut top at 98\nsaw top 1 x 14"
-  has_rim = cuts.saw(cuts_text, painter.grain).boards.any(board => {
+  has_rim = boards_of(cuts_text, painter.grain).any(board => {
     face = painter.picture(face_view(board, :upper, painter.grain, 1))
     face.pixels.any(color => brightness(color) < 70)
   })
@@ -146,7 +145,7 @@ test "the tip of a branch that was pruned alive has no black rim" {
 
 test "the gauge still marks a loose knot that's smaller than a pixel" {
   grain = grown("length 400\nrings 40 40\nbranch at 100 facing 0 diameter 8 rise 0 died 1")
-  graded = grade.grade_all(cuts.saw("cut top at 70\nsaw top 10", grain).boards, grain)[0]
+  graded = grades_of("cut top at 70\nsaw top 10", grain)[0]
   expect gauge(graded, grain, 0.1).pixels.has(style.knot_color(:loose))
 }
 
@@ -160,7 +159,7 @@ test "at any scale, the gauge marks a knot of any size, within a pixel of where 
   percent: ScalePercent,
 ) {
   grain = grown("length 400\nrings 40 40")
-  var graded = copy grade.grade_all(cuts.saw("cut top at 70\nsaw top 10", grain).boards, grain)[0]
+  var graded = copy grades_of("cut top at 70\nsaw top 10", grain)[0]
   span = Span { from, to: min(from + size, 400) }
   graded.knots = [grade.KnotMark { span, condition, is_pin: false }]
 
@@ -190,8 +189,8 @@ test "an edged board's card has its size, its faces at their true heights and it
     """))
 
   grain = painter.grain
-  boards = cuts.saw("edge 75\ntrim 300\ncut top at 100\nsaw top 25", grain).boards
-  (board, graded) = (boards[0], grade.grade_all(boards, grain)[0])
+  graded = grades_of("edge 75\ntrim 300\ncut top at 100\nsaw top 25", grain)[0]
+  board = graded.board
   stretch = board.trimmed_to else panic("an edged board is trimmed")
   expect 0 < stretch.from and stretch.length() == 600
 
@@ -209,7 +208,7 @@ test "an edged board's card has its size, its faces at their true heights and it
   }
 
   // This board's place is partly air at the base of the log.
-  at_base = end_view(Board { ..board, trimmed_to: Span { from: 0, to: 1000 } }, grain, 1)
+  at_base = end_view(trimmed(board, 0, 1000), grain, 1)
   end = painter.picture(View {
     ..at_base,
     top_left: at_base.top_left + vec3(0, 0, F64(stretch.from)),
@@ -233,7 +232,7 @@ test "at any scale, a trimmed face shows just its own stretch, within a pixel of
 ) {
   grain = grown("length 900\nrings 40 40")
   stretch = Span { from, to: from + size + 50 }
-  board = Board { ..cuts.saw("cut top at 10\nsaw top 10", grain).boards[0], trimmed_to: stretch }
+  board = Board { ..boards_of("cut top at 10\nsaw top 10", grain)[0], trimmed_to: stretch }
   scale = F64(percent) / 100
   view = face_view(board, :upper, grain, scale)
   expect view.place(0, 0).z == F64(stretch.to)
@@ -256,8 +255,8 @@ test "a pin is left out of the caption and the gauge, but its faces still show i
     """))
 
   grain = painter.grain
-  boards = cuts.saw("cut top at 50\nsaw top 12", grain).boards
-  (strict, lenient) = (grade.grade_all(boards, grain)[0], grade.grade_all(boards, grain, 6)[0])
+  cuts_text = "cut top at 50\nsaw top 12"
+  (strict, lenient) = (grades_of(cuts_text, grain)[0], grades_of("pins 6\n{cuts_text}", grain)[0])
   (before, after) = (gauge(strict, grain, 1), gauge(lenient, grain, 1))
   expect before.at(0, 300 - 60) == style.knot_color(:loose)
   expect before.at(0, 300 - 120) == style.knot_color(:sound)
@@ -272,7 +271,7 @@ test "a pin is left out of the caption and the gauge, but its faces still show i
   expect places_of(label("1 sound", style.knot_color(:sound)), card).size == 1
   expect places_of(label("0 loose", style.faint_ink), card).size == 1
   for face in Face.all {
-    expect places_of(face_picture(painter, boards[0], face).trim_sides(backdrop), card).size == 1
+    expect places_of(face_picture(painter, strict.board, face).trim_sides(backdrop), card).size == 1
   }
 }
 
@@ -308,7 +307,7 @@ test "an edged stick that isn't square has one grade and one card, whichever sid
 
   listed = Side.all.map(side => {
     width = if side is :top | :bottom { broad } else { tall }
-    grade.grade_all(cuts.saw("edge {width}\n{stick}\nsaw {side.name} rest", grain).boards, grain)[0]
+    grades_of("edge {width}\n{stick}\nsaw {side.name} rest", grain)[0]
   })
 
   for side in Side.all {

@@ -1,7 +1,9 @@
-import ./samples { grown }
+import ./samples { grown, sawing_of }
 import ./space { vec2, vec3 }
 
-fn sawn(text: Str) -> Sawing { saw(text, grown("length 500\ntaper 0\nrings 25 25 25 25")) }
+fn sawn(text: Str) -> Sawing {
+  sawing_of(text, grown("length 500\ntaper 0\nrings 25 25 25 25"))
+}
 
 // Each board's upper side, and the levels of its two faces.
 fn levels(sawing: Sawing) -> List<(Side, F64, F64)> {
@@ -28,7 +30,7 @@ test "a piece with a long enough stretch of wood is a board, wherever that stret
   grain = grown("length 6000\ntaper 0\nrings 50 50 50\n{limb}")
 
   // The first piece's top face only has wood in the limb's swelling.
-  sawing = saw("cut top at 165\nsaw top 25 x 2", grain)
+  sawing = sawing_of("cut top at 165\nsaw top 25 x 2", grain)
   expect (sawing.boards.size, sawing.slabs) == if diameter == 200 { (2, 0) } else { (1, 1) }
 }
 
@@ -81,7 +83,7 @@ test "edge and trim go before the first cut, in any order with kerf and turn" {
 }
 
 test "lengths are multiples of 100 unless the file says otherwise" {
-  sawing = saw("edge 50\ncut top at 10\nsaw top 20", grown("length 799\nrings 40"))
+  sawing = sawing_of("edge 50\ncut top at 10\nsaw top 20", grown("length 799\nrings 40"))
   expect sawing.boards.map(board => board.trimmed_to?.to) == [700]
 }
 

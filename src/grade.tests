@@ -1,18 +1,19 @@
 import random
-import ./cuts
 import ./forest
-import ./mill { Block, Side }
-import ./samples { SampleTree, grown, is_near, place_in, sawn_pieces }
+import ./mill { Side }
+import ./samples {
+  SampleTree, board_on, boards_of, grades_of, grown, is_near, place_in, sawing_of, sawn_pieces,
+  trimmed,
+}
 import ./script { Bearing }
 import ./space { Vec3, vec2 }
 import ./tree { Seed }
 import ./units { Mm }
 
-const even_tree = "length 1000\ntaper 0\nrings {"5 ".repeat(20)}"
+const twenty_ring_log = "length 1000\ntaper 0\nrings {"5 ".repeat(20)}"
 
 fn graded(branches: Str, cuts_text: Str) -> List<Graded> {
-  grain = grown("{even_tree}\n{branches}")
-  grade_all(cuts.saw(cuts_text, grain).boards, grain)
+  grades_of(cuts_text, grown("{twenty_ring_log}\n{branches}"))
 }
 
 test "the ring angle is the angle at which the rings meet the face" {
@@ -48,7 +49,7 @@ test "the ring angle is the average all through a piece of any shape" (seed: See
   piece = graded("", "{edges}\ncut bottom at {-bottom}\nsaw bottom {thickness}")[0]
 
   average = total / F64(width * thickness)
-  expect mean(ring_angles(piece.board, grown(even_tree))).is_near(average, 0.5)
+  expect mean(ring_angles(piece.board, grown(twenty_ring_log))).is_near(average, 0.5)
   expect F64(piece.ring_angle).is_near(average, 3)
 }
 
@@ -113,7 +114,7 @@ test "a board's angle and its flat part are judged over all of its wood, in a tr
   face = Mm.units(rng.between(-radius / 4, radius / 2))
   thickness = max(Mm.units(radius / rng.between(1, 20)), 1)
   cuts_text = "turn {turn}\ncut {side.name} at {face}\nsaw {side.name} {thickness} x all"
-  sawing = cuts.saw(cuts_text, grain) catch e {
+  sawing = sawing_of(cuts_text, grain) catch e {
     expect e.message == "these cuts make no boards"
     return
   }
@@ -130,7 +131,7 @@ test "they are where a pole bows across a board or out of it, and where a board 
   )
 
   grain = grown("length 30000\n{shape}")
-  expect_judged_over_all_its_wood(cuts.saw(cuts_text, grain).boards[0], grain)
+  expect_judged_over_all_its_wood(boards_of(cuts_text, grain)[0], grain)
 }
 
 test "they are in bowed trees whose wood lines up with places that are a fixed step apart" {
@@ -139,7 +140,7 @@ test "they are in bowed trees whose wood lines up with places that are a fixed s
   grain = forest.grown(seed)
   var rng = random.new(seed)
   thickness = max(Mm.units(grain.tree.rings.radius().units / rng.between(1, 60)), 1)
-  boards = cuts.saw("kerf 0\nturn {rng.below(360)}\nsaw top {thickness} x all", grain).boards
+  boards = boards_of("kerf 0\nturn {rng.below(360)}\nsaw top {thickness} x all", grain)
   expect_judged_over_all_its_wood(boards[rng.below(boards.size)], grain)
 }
 
@@ -189,7 +190,7 @@ test "a board that tapers away is only clear as far as it has wood on both faces
 
 test "a board through the pith of a thin, bowed pole is clear from end to end" {
   grain = grown("length 30000\ntaper 0\nlean 45 toward 90\nrings 5 4")
-  board = grade_all(cuts.saw("cut top at 2\nsaw top 4", grain).boards, grain)[0]
+  board = grades_of("cut top at 2\nsaw top 4", grain)[0]
   expect board.clear == Span { from: 0, to: 30_000 }
 }
 
@@ -198,7 +199,7 @@ test "no board from the outside of a tree with no branches is a scrap" (seed: Se
   grain = Grain(tree.Tree { ..tree.parse(forest.description(seed)), branches: [] })
   thickness = max(Mm.units(grain.tree.rings.radius().units / 12), 1)
   cuts_text = "kerf 0\nturn {turn}\ncut top at 0\nsaw top {thickness} x all"
-  sawing = cuts.saw(cuts_text, grain) catch e {
+  sawing = sawing_of(cuts_text, grain) catch e {
     // A thin tree may bow right away from these cuts.
     expect e.message == "these cuts make no boards"
     return
@@ -285,7 +286,7 @@ test "a stub is loose even if it only stood dead for one very thin ring" {
     branch at 200 facing 0 diameter {each(1, 2, 30)} rise {each(0, 45)} died 2 shed 3
     """)
 
-  board = grade_all(cuts.saw("cut left at 10\nsaw left 20", grain).boards, grain)[0]
+  board = grades_of("cut left at 10\nsaw left 20", grain)[0]
   expect board.count(:sound) == 0 and board.count(:loose) == 1
 }
 
@@ -296,7 +297,7 @@ test "so is a branch that was never shed" {
     branch at 200 facing 0 diameter {each(1, 2, 30)} rise {each(0, 45)} died 2
     """)
 
-  board = grade_all(cuts.saw("cut left at 10\nsaw left 20", grain).boards, grain)[0]
+  board = grades_of("cut left at 10\nsaw left 20", grain)[0]
   expect board.count(:sound) == 0 and board.count(:loose) == 1
 }
 
@@ -304,21 +305,6 @@ test "a stub that leaves the top of the log while it's alive is sound" {
   branch = "branch at 980 facing 0 diameter 10 rise 45 died 12 shed 16"
   board = graded(branch, "cut left at 10\nsaw left 20")[0]
   expect board.count(:sound) == 1 and board.count(:loose) == 0
-}
-
-// A board that has a place just inside its lower face. It reaches `left` and `right` from there.
-fn board_on(place: Vec3, up: Bearing, left: Mm, right: Mm, thickness: Mm) -> Board {
-  across = space.toward(F64(up + 90))
-  [x, y] = [across, space.toward(F64(up))].map(direction => {
-    Mm.units((place.xy().dot(direction) * 100).floor().to_int() else panic("a place is finite"))
-  }) else panic("a section has two directions")
-
-  Board {
-    block: Block { top: y + thickness, right: x + right, bottom: -y, left: left - x },
-    upper_side: :top,
-    across,
-    up: space.toward(F64(up)),
-  }
 }
 
 // Follows a line out through a knot, and returns the last place on it that's in that knot.
@@ -460,7 +446,7 @@ test "one that leaves it a hair sooner is sound" {
     whorl 4 at 1592 facing 288 diameter 8 rise 41 died 19 shed 27
     """)
 
-  board = grade_all(cuts.saw("cut left at -30\ncut top at 0\nsaw top 30", grain).boards, grain)[0]
+  board = grades_of("cut left at -30\ncut top at 0\nsaw top 30", grain)[0]
   expect board.count(:sound) == 1 and board.count(:loose) == 0
 }
 
@@ -648,13 +634,9 @@ test "no clear length has a knot in it, in the boards of a tree of any shape" (
   }
 }
 
-fn trimmed(board: Board, from: Size, to: Size) -> Board {
-  Board { ..board, trimmed_to: Span { from, to } }
-}
-
 test "a knot that was trimmed away doesn't count, even if it touches the board's end" {
-  grain = grown("{even_tree}\nbranch at 500 facing 0 diameter 20 rise 0 died 5")
-  piece = cuts.saw("cut top at 80\nsaw top 20", grain).boards[0]
+  grain = grown("{twenty_ring_log}\nbranch at 500 facing 0 diameter 20 rise 0 died 5")
+  piece = boards_of("cut top at 80\nsaw top 20", grain)[0]
   (from, to, knots, clear) = each(
     (100, 490, 0, Span { from: 100, to: 490 }),
     (510, 900, 0, Span { from: 510, to: 900 }),
@@ -667,8 +649,8 @@ test "a knot that was trimmed away doesn't count, even if it touches the board's
 }
 
 test "a knot whose loose part was trimmed away is sound" {
-  grain = grown("{even_tree}\nbranch at 500 facing 0 diameter 10 rise 45 died 12")
-  piece = cuts.saw("cut left at 10\nsaw left 20", grain).boards[0]
+  grain = grown("{twenty_ring_log}\nbranch at 500 facing 0 diameter 10 rise 45 died 12")
+  piece = boards_of("cut left at 10\nsaw left 20", grain)[0]
   expect grade(1, trimmed(piece, 0, 540), grain).knots.map(mark => mark.condition) == [:sound]
   expect grade(1, trimmed(piece, 0, 600), grain).knots.map(mark => mark.condition) == [:loose]
   expect grade(1, trimmed(piece, 590, 900), grain).knots.map(mark => mark.condition) == [:loose]
@@ -676,7 +658,7 @@ test "a knot whose loose part was trimmed away is sound" {
 
 test "a trimmed board's angle is that of its own stretch of a bowed log" {
   grain = grown("length 6000\ntaper 0\nlean 10 toward 90\nrings 50 50 50")
-  piece = cuts.saw("cut left at 0\ncut right at 40\ncut top at 60\nsaw top 20", grain).boards[0]
+  piece = boards_of("cut left at 0\ncut right at 40\ncut top at 60\nsaw top 20", grain)[0]
   (by_the_base, in_the_bow) = (trimmed(piece, 0, 300), trimmed(piece, 2800, 3200))
   expect grade(1, in_the_bow, grain).ring_angle > grade(1, by_the_base, grain).ring_angle + 20
   expect_judged_over_all_its_wood(each(by_the_base, in_the_bow), grain)
@@ -722,7 +704,7 @@ test "an edged board's clear length is between its ends, and has no knot in it" 
   set_time_limit(120s)
   grain = sample.grain()
   cuts_text = "edge 20 30\ntrim 70\nturn {turn}\ncut top at 12\nsaw top 6 x 2"
-  sawing = cuts.saw(cuts_text, grain) catch e {
+  sawing = sawing_of(cuts_text, grain) catch e {
     expect e.message == "these cuts make no boards"
     return
   }
@@ -745,21 +727,22 @@ fn counts(board: Board, grain: Grain, pins: PinLimit?) -> (Int, Int) {
 
 test "a knot of exactly the limit is a pin, and one that's a hundredth thicker isn't" {
   (limit, extra) = (PinLimit(each(Mm(1), 5.55, 20)), each(Mm(0), 0.01))
-  grain =
-    grown("{even_tree}\nbranch at 500 facing 0 diameter {limit + extra} rise {each(0, 70)} died 5")
-  board = cuts.saw("cut top at 80\nsaw top 20", grain).boards[0]
+  grain = grown(
+    "{twenty_ring_log}\nbranch at 500 facing 0 diameter {limit + extra} rise {each(0, 70)} died 5"
+  )
+  board = boards_of("cut top at 80\nsaw top 20", grain)[0]
   expect counts(board, grain, limit) == if extra == 0 { (0, 0) } else { (0, 1) }
 }
 
 test "a pin still ends a clear length" {
-  grain = grown("{even_tree}\nbranch at 300 facing 0 diameter 6 rise 0 died 5")
-  listed = grade_all(cuts.saw("cut top at 80\nsaw top 20", grain).boards, grain, 6)[0]
+  grain = grown("{twenty_ring_log}\nbranch at 300 facing 0 diameter 6 rise 0 died 5")
+  listed = grades_of("pins 6\ncut top at 80\nsaw top 20", grain)[0]
   expect listed.count(:loose) == 0 and listed.clear == Span { from: 303, to: 1000 }
 }
 
 test "trimming can leave only a pin" {
-  grain = grown("{even_tree}\nbranch at 500 facing 0 diameter 10 rise 45 died 12")
-  piece = cuts.saw("cut left at 10\nsaw left 20", grain).boards[0]
+  grain = grown("{twenty_ring_log}\nbranch at 500 facing 0 diameter 10 rise 45 died 12")
+  piece = boards_of("cut left at 10\nsaw left 20", grain)[0]
   expect counts(trimmed(piece, 0, 510), grain, none) == (1, 0)
   expect [510, 540, 600].map(top => counts(trimmed(piece, 0, top), grain, 6))
     == [(0, 0), (1, 0), (0, 1)]

@@ -168,7 +168,10 @@ fn tally_of(tree_text: Str, cuts_text: Str, scale: Str = "0.2") -> Text {
 }
 
 const even_rings = "rings {"5 ".repeat(30)}"
-const even_tree = "length 1000\ntaper 0\n{even_rings}\nbranch at 300 facing 0 diameter 40 rise 0"
+
+const log_with_a_limb =
+  "length 1000\ntaper 0\n{even_rings}\nbranch at 300 facing 0 diameter 40 rise 0"
+
 const through_the_pith = "cut left at 10\nsaw left 20"
 const from_the_top = "cut top at 145\nsaw top 25\nsaw top 50\nsaw top 30"
 
@@ -182,7 +185,7 @@ test "a branch that was pruned alive leaves a sound knot" with scenarios {
 
       """
 
-    expect tally_of("{even_tree} died 15 shed 15", from_the_top) == """
+    expect tally_of("{log_with_a_limb} died 15 shed 15", from_the_top) == """
       pine, 30 years, 1000 mm long: 3 boards and 0 slabs with a 3 mm kerf
       board  thick  angle  sawn   clear   between  sound  loose
           3     30     50  mixed    683  317-1000      1      0
@@ -191,7 +194,7 @@ test "a branch that was pruned alive leaves a sound knot" with scenarios {
 
       """
 
-    expect tally_of("{even_tree} died 30 shed 30", through_the_pith) == """
+    expect tally_of("{log_with_a_limb} died 30 shed 30", through_the_pith) == """
       pine, 30 years, 1000 mm long: 1 board and 0 slabs with a 3 mm kerf
       board  thick  angle  sawn     clear   between  sound  loose
           1     20     80  quarter    680  320-1000      1      0
@@ -225,7 +228,7 @@ test "so does a rising whorl on a leaning tree" with scenarios {
 
 test "a stub that stood dead for a year or more leaves a loose knot" with scenarios {
   with_tool(() => {
-    expect tally_of("{even_tree} died 14 shed 15", from_the_top) == """
+    expect tally_of("{log_with_a_limb} died 14 shed 15", from_the_top) == """
       pine, 30 years, 1000 mm long: 3 boards and 0 slabs with a 3 mm kerf
       board  thick  angle  sawn   clear   between  sound  loose
           3     30     50  mixed    683  317-1000      1      0
@@ -235,7 +238,7 @@ test "a stub that stood dead for a year or more leaves a loose knot" with scenar
       """
 
     never_shed = "branch at 500 facing 180 diameter 20 rise 0 died 15"
-    expect tally_of("{even_tree} died 15 shed 15\n{never_shed}", through_the_pith) == """
+    expect tally_of("{log_with_a_limb} died 15 shed 15\n{never_shed}", through_the_pith) == """
       pine, 30 years, 1000 mm long: 1 board and 0 slabs with a 3 mm kerf
       board  thick  angle  sawn     clear   between  sound  loose
           1     20     80  quarter    490  510-1000      1      1

@@ -1,22 +1,8 @@
 import random
 import ./forest
-import ./mill { Block }
-import ./samples { place_in }
+import ./samples { board_on, place_in }
 import ./space { Vec3 }
 import ./tree { Seed }
-import ./units { Mm }
-
-// A board that's wider than any knot, with a place just inside its lower face.
-fn board_over(place: Vec3, up: Int) -> Board {
-  (across, upward) = (space.toward(F64(up + 90)), space.toward(F64(up)))
-  level = Mm.from_float(place.xy().dot(upward), :floor) else panic("a place is finite")
-  Board {
-    block: Block { top: level + 20, right: 20_000, bottom: -level, left: 20_000 },
-    upper_side: :top,
-    across,
-    up: upward,
-  }
-}
 
 // Places all over a slice, and its rim, that are in a board and at some depths.
 fn places_within(depths: Depths, reach: F64, knot: Knot, board: Board, grain: Grain) -> List<Vec3> {
@@ -39,7 +25,8 @@ test "a slice's heights are soon found, wherever the edge of a ring crosses it o
     effort += 5 + knot.branch.half_height()  // A tall slice takes longer, so there are fewer.
     reach = mix(knot.start, knot.end, rng.float())
     around = if rng.chance(0.7) { 90 * rng.below(4) } else { rng.below(360) }
-    board = board_over(place_in(knot, reach, around, rng.float()), rng.below(360))
+    inside = place_in(knot, reach, around, rng.float())
+    board = board_on(inside, rng.below(360), 20_000, 20_000, 20)  // It's wider than any knot.
     slice = at(reach, knot, board) else panic("the board has a place in the slice")
     upright = slice.uprights()[rng.below(5)]
     height = mix(upright.low, upright.high, rng.float())

@@ -1,9 +1,8 @@
-import ./cuts
-import ./samples { grown }
+import ./samples { grades_of, grown }
 
 fn lines_for(tree_text: Str, cuts_text: Str) -> List<Text> {
   grain = grown(tree_text)
-  lines(grain.tree, grade.grade_all(cuts.saw(cuts_text, grain).boards, grain))
+  lines(grain.tree, grades_of(cuts_text, grain))
 }
 
 const cant = "cut left at 50\ncut right at 50\ncut top at 10"

@@ -1,16 +1,20 @@
-// Generated trees for the tests of other modules.
+// What the tests of several modules share: small trees, and the ways to grow, saw and grade them.
 import random
 import ./board { Board, Face }
 import ./branch { Rise }
-import ./cuts
+import ./cuts { Sawing }
+import ./grade { Graded }
 import ./grain { Grain }
 import ./knot { Knot }
+import ./mill { Block }
+import ./paint { Painter }
 import ./rings { RingWidth }
 import ./script { Bearing }
 import ./space { Vec3, vec2 }
+import ./spans { Span }
 import ./species { Species }
 import ./tree { Seed }
-import ./units
+import ./units { Mm }
 
 pub type LeanDegrees = Int where 0 <= it <= 45
 pub type SampleYear = Int where 1 <= it <= 12
@@ -79,6 +83,27 @@ pub fn grown(description: Str) -> Grain {
   Grain(tree.parse(description) catch e { panic("{e.message}") })
 }
 
+pub fn sawing_of(cuts_text: Str, grain: Grain) -> Sawing { cuts.saw(cuts_text, grain) }
+
+// In the order that they were sawn.
+pub fn boards_of(cuts_text: Str, grain: Grain) -> List<Board> { sawing_of(cuts_text, grain).boards }
+
+// With the best first.
+pub fn grades_of(cuts_text: Str, grain: Grain) -> List<Graded> {
+  sawing = sawing_of(cuts_text, grain)
+  grade.grade_all(sawing.boards, grain, sawing.pins)
+}
+
+// A log that has been grown, sawn and graded, and is ready to be drawn.
+pub data Job { painter: Painter, sawing: Sawing, boards: List<Graded> }
+
+pub fn job_for(tree_text: Str, cuts_text: Str) -> Job {
+  grain = grown(tree_text)
+  sawing = sawing_of(cuts_text, grain)
+  boards = grade.grade_all(sawing.boards, grain, sawing.pins)
+  Job { painter: Painter(grain), sawing, boards }
+}
+
 // The sawn pieces that have any wood on each face. Those of a thin, bowed tree may all be slabs,
 // but their knots and faces are as worth testing as a board's.
 pub fn sawn_pieces(cuts_text: Str, grain: Grain) -> List<Board> {
@@ -88,6 +113,25 @@ pub fn sawn_pieces(cuts_text: Str, grain: Grain) -> List<Board> {
     .filter(
       piece => Face.all.all(face => piece.wood_on_level(piece.level_of(face), grain).size > 0)
     )
+}
+
+// A board that has a place just inside its lower face. It reaches `left` and `right` from there.
+pub fn board_on(place: Vec3, up: Int, left: Mm, right: Mm, thickness: Mm) -> Board {
+  across = space.toward(F64(up + 90))
+  [x, y] = [across, space.toward(F64(up))].map(direction => {
+    Mm.units((place.xy().dot(direction) * 100).floor().to_int() else panic("a place is finite"))
+  }) else panic("a section has two directions")
+
+  Board {
+    block: Block { top: y + thickness, right: x + right, bottom: -y, left: left - x },
+    upper_side: :top,
+    across,
+    up: space.toward(F64(up)),
+  }
+}
+
+pub fn trimmed(board: Board, from: Size, to: Size) -> Board {
+  Board { ..board, trimmed_to: Span { from, to } }
 }
 
 // A place in a branch's shape, a share of the way from its axis to its edge.
@@ -108,7 +152,7 @@ pub fn is_near(knot: Knot, place: Vec3, margin: F64) -> Bool {
 }
 
 // The boards of a small log that may bow right out of some of them, in any direction.
-pub fn bowed_sawing(seed: Seed, is_edged: Bool) -> (Grain, cuts.Sawing) {
+pub fn bowed_sawing(seed: Seed, is_edged: Bool) -> (Grain, Sawing) {
   var rng = random.new(seed)
   grain = grown("""
     seed {seed}
@@ -119,7 +163,7 @@ pub fn bowed_sawing(seed: Seed, is_edged: Bool) -> (Grain, cuts.Sawing) {
 
   side = ["top", "right", "bottom", "left"][rng.below(4)]
   cuts_text = "turn {rng.below(360)}\nsaw {side} {rng.between(8, 45)} x all"
-  (grain, cuts.saw(if is_edged { "edge 30\n{cuts_text}" } else { cuts_text }, grain))
+  (grain, sawing_of(if is_edged { "edge 30\n{cuts_text}" } else { cuts_text }, grain))
 }
 
 // A plain model of the height at which a board's end is shown.

@@ -1,10 +1,12 @@
 import ./eye { places_of }
-import ./samples { grown }
+import ./samples { Job, job_for }
 
 test "every board is on the sheet once, side by side and in order" {
-  painter = Painter(grown("length 400\nyears 20 fair\nwhorl 3 at 150 facing 0 diameter 14 died 9"))
-  sawing = cuts.saw("saw top 18 x all", painter.grain)
-  boards = grade.grade_all(sawing.boards, painter.grain)
+  Job { painter, sawing, boards } = job_for(
+    "length 400\nyears 20 fair\nwhorl 3 at 150 facing 0 diameter 14 died 9",
+    "saw top 18 x all",
+  )
+
   expect boards.map(graded => graded.number).sorted() == [1, 2, 3, 4, 5]
 
   page = draw(painter, sawing, boards, 1)
@@ -23,9 +25,9 @@ test "a larger base has its label, overlaps nothing, and counts toward the megap
     (1.0, 1041, "the base of the log"),
   )
 
-  painter = Painter(grown("length 100\nrings 20 0.32 20"))
-  sawing = cuts.saw("cut top at 10\nsaw top 20", painter.grain)
-  boards = grade.grade_all(sawing.boards, painter.grain)
+  Job { painter, sawing, boards } =
+    job_for("length 100\nrings 20 0.32 20", "cut top at 10\nsaw top 20")
+
   log = base.draw(painter, sawing.carriage, boards, scale)
   expect (log.width, log.height) == (pixels, pixels + 760 + 92)
   expect log.crop(0, 0, pixels, 14).trim_sides(backdrop) == style.label(title)
@@ -39,9 +41,9 @@ test "a larger base has its label, overlaps nothing, and counts toward the megap
 
 test "edged boards are level on the sheet, and what they recover is under the title" {
   set_time_limit(120s)
-  painter = Painter(grown("length 700\ntaper 60\nrings 30 30"))
-  sawing = cuts.saw("edge 30 45\ncut top at 45\nsaw top 20 x 2", painter.grain)
-  boards = grade.grade_all(sawing.boards, painter.grain)
+  Job { painter, sawing, boards } =
+    job_for("length 700\ntaper 60\nrings 30 30", "edge 30 45\ncut top at 45\nsaw top 20 x 2")
+
   expect Set.of(sawing.boards.map(board => board.trimmed_length())).size > 1
 
   page = draw(painter, sawing, boards, 0.2)

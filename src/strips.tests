@@ -1,21 +1,20 @@
 import random
 import ./forest
-import ./mill { Block }
-import ./samples { grown, sawn_pieces }
+import ./samples { board_on, grown, sawn_pieces }
 import ./space { Vec3 }
 import ./tree { Seed }
 
-const even_tree = "length 1000\ntaper 0\nrings 50 50 50"
+const three_ring_log = "length 1000\ntaper 0\nrings 50 50 50"
 
 test "a piece that's all wood is one strip, exactly as wide as it was sawn" {
-  grain = grown(even_tree)
+  grain = grown(three_ring_log)
   piece = sawn_pieces("cut left at 50\ncut right at 49.99\ncut top at 60\nsaw top 25", grain)[0]
   expect across(piece, each(0, 1000), grain) == [Strip { left: -50, right: 49.99 }]
 }
 
 test "bark between two swellings parts the wood, though the knots in them don't" {
   grain = grown("""
-    {even_tree}
+    {three_ring_log}
     branch at 500 facing 30 diameter 80 rise 0
     branch at 500 facing -30 diameter 80 rise 0 died 1
     """)
@@ -28,7 +27,7 @@ test "bark between two swellings parts the wood, though the knots in them don't"
 
 test "bark that's only between the faces is left out too" {
   grain = grown("""
-    {even_tree}
+    {three_ring_log}
     branch at 500 facing 55 diameter 120 rise 0
     branch at 500 facing 125 diameter 120 rise 0
     """)
@@ -88,14 +87,10 @@ test "the strips are those of a plain model, by the bark of a tree of any shape"
 
     // The piece's faces run along the bark there, or square to it, or at any other angle.
     turn = bearing + [0, 90, rng.below(360)][rng.below(3)]
-    (up, right) = (space.toward(F64(turn)), space.toward(F64(turn + 90)))
-    [x, y] = [right, up].map(direction => {
-      Mm.from_float((pith + outward * out).dot(direction), :floor) else panic("a place is finite")
-    }) else panic("a section has two directions")
-
-    top = y + Mm.units(rng.between(-500, 500))
+    top = Mm.units(rng.between(-500, 500))
     thickness = Mm.units(rng.between(1, 4000))
-    block = Block { top, right: x + 100, bottom: thickness - top, left: 100 - x }
-    expect_like_the_plain_model(Board { block, upper_side: :top, across: right, up }, height, grain)
+    lower_face = pith + outward * out + space.toward(F64(turn)) * units.to_float(top - thickness)
+    piece = board_on(Vec3.of(lower_face, height), turn, 100, 100, thickness)
+    expect_like_the_plain_model(piece, height, grain)
   }
 }
