@@ -27,7 +27,7 @@ test "the pattern lights up the wood that's in a board, on the side that it was 
   expect pattern.at(0, 0) == backdrop
 }
 
-test "it lights up edged boards, and not the edgings or the kerf between them" {
+test "the pattern lights up edged boards, and not the edgings or the kerf between them" {
   Job { painter, sawing, boards } =
     job_for("length 300\ntaper 0\nrings 50 50", "kerf 10\nedge 60\ncut top at 20\nsaw top 40")
 
@@ -41,7 +41,7 @@ test "it lights up edged boards, and not the edgings or the kerf between them" {
   }
 }
 
-test "it shows a board from the bow of a log, though there's no wood at that place in the base" {
+test "the pattern shows a board from a log's bow, though the base has no wood at that place" {
   Job { painter, sawing, boards } = job_for(
     "length 3000\ntaper 0\nlean 45 toward 0\nrings 30 30",
     "edge 60\ncut top at 170\nsaw top 30",

@@ -47,7 +47,7 @@ fn expect_within_bounds(grain: Grain, turn: Bearing, seed: Seed) {
   }
 }
 
-test "nor does the wood of a tree of any shape" (seed: Seed, turn: Bearing) {
+test "no wood sticks out of the bounds in a tree of any shape" (seed: Seed, turn: Bearing) {
   expect_within_bounds(forest.grown(seed), turn, seed)
 }
 

@@ -82,7 +82,7 @@ test "edge and trim go before the first cut, in any order with kerf and turn" {
     == "2: trim needs stock widths, such as 'edge 100 150'"
 }
 
-test "lengths are multiples of 100 unless the file says otherwise" {
+test "edged lengths are multiples of 100 unless the file says otherwise" {
   sawing = sawing_of("edge 50\ncut top at 10\nsaw top 20", grown("length 799\nrings 40"))
   expect sawing.boards.map(board => board.trimmed_to?.to) == [700]
 }

@@ -81,7 +81,9 @@ fn plain_choice(cells: [List<Bool>], edger: Edger, log_length: Mm) -> (Int, Span
   choices.max_by(((area, stretch)) => (area, stretch.length(), -stretch.from))
 }
 
-test "the choice is that of a plain model, however the bark comes and goes" (seed: Seed) {
+test "the stretch that's chosen is that of a plain model, however the bark comes and goes" (
+  seed: Seed,
+) {
   var rng = random.new(seed)
   log_length = Mm.units(rng.between(10_000, 70_000))
   var cells = List.filled(log_length.to_int(:floor) / 10 + 1, List.filled(100, true))

@@ -122,7 +122,7 @@ test "a board's angle and its flat part are judged over all of its wood, in a tr
   expect_judged_over_all_its_wood(sawing.boards[rng.below(sawing.boards.size)], grain)
 }
 
-test "they are where a pole bows across a board or out of it, and where a board tapers away" {
+test "angles are judged over all the wood where a pole bows across or out of it, or tapers away" {
   set_time_limit(120s)
   (shape, cuts_text) = each(
     ("taper 0\nlean 45 toward 90\nrings 5 4", "cut top at 6\nsaw top 4"),
@@ -134,7 +134,7 @@ test "they are where a pole bows across a board or out of it, and where a board 
   expect_judged_over_all_its_wood(boards_of(cuts_text, grain)[0], grain)
 }
 
-test "they are in bowed trees whose wood lines up with places that are a fixed step apart" {
+test "angles are judged over all the wood, even if it lines up with places a fixed step apart" {
   set_time_limit(120s)
   seed = each(246, 304, 334)
   grain = forest.grown(seed)
@@ -169,7 +169,7 @@ test "a board that passes just beside a dead branch has no knot, loose or sound"
   expect board.knots == [] and board.clear.length() == 1000
 }
 
-test "nor does the half of a log that's split at the pith, away from its branch" {
+test "the half of a log that's split at the pith, away from its branch, has no knot" {
   board = graded("branch at 500 facing 0 diameter 30", "cut top at 0\nsaw top 25")[0]
   expect board.knots == [] and board.clear.length() == 1000
 }
@@ -290,7 +290,7 @@ test "a stub is loose even if it only stood dead for one very thin ring" {
   expect board.count(:sound) == 0 and board.count(:loose) == 1
 }
 
-test "so is a branch that was never shed" {
+test "a branch that was never shed is loose even if it only stood dead for one very thin ring" {
   grain = grown("""
     length 400
     rings 20 20 0.05
@@ -427,7 +427,7 @@ test "a board that only grazes any knot, at its end or its side, still has it" (
   expect_grazed_knots_marked(seed)
 }
 
-test "it does so where the last ring only ripples into the edge of a very thick knot" {
+test "a board has a very thick knot even if the last ring only ripples into that knot's edge" {
   expect_grazed_knots_marked(287_686_477)
 }
 
@@ -435,7 +435,7 @@ test "a knot that turns loose just as it leaves the top of the log is loose" {
   expect_grazed_knots_marked(5900)
 }
 
-test "one that leaves it a hair sooner is sound" {
+test "a knot that leaves the top of the log a hair before it turns loose is sound" {
   grain = grown("""
     seed 39
     length 1659
@@ -497,7 +497,7 @@ test "a board that only just reaches the loose part of a knot has a loose knot" 
   }
 }
 
-test "it does so where the dead ring only bulges into its face" {
+test "a board has a loose knot even if the dead ring only bulges into its face" {
   expect_marked_up_to(each(118, 464, 758, 814, 898, 2523), (knot, _) => knot.death_depth + 0.1)
 }
 
@@ -514,7 +514,7 @@ test "a board that only just reaches a knot's first ring has that knot" (seed: S
   expect_first_ring_marked(seed)
 }
 
-test "it does so where a steep knot enters that ring between two slices" {
+test "a board has a steep knot that enters its first ring between two slices" {
   expect_first_ring_marked(each(1987, 3573, 6304, 10_561))
 }
 
@@ -560,7 +560,7 @@ test "a board that holds just the sound part of a dead branch's knot has a sound
   expect_sound_short_of_dead_ring(seed)
 }
 
-test "it has no loose knot where a limb's swelling leaves it short of the sound part too" {
+test "a board has no loose knot where a limb's swelling leaves it short of even the sound part" {
   expect_sound_short_of_dead_ring(616_439_221)
 }
 

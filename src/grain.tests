@@ -24,7 +24,10 @@ test "the base shows exactly one ring for each year" (sample: SampleTree, bearin
   }
 }
 
-test "so does the base of a tree of any age and shape" (seed: Seed, bearing: Bearing) {
+test "the base of a tree of any age and shape shows exactly one ring for each year" (
+  seed: Seed,
+  bearing: Bearing,
+) {
   grain = forest.grown(seed)
   lowest = grain.tree.branches.min_by(
     branch => units.to_float(branch.height) - branch.half_height()
@@ -176,7 +179,7 @@ test "in a tree of any shape, no part of a knot stops short of its last ring" (s
   expect_knots_reach_last_ring(seed)
 }
 
-test "nor does the tall end of a steep knot in a crowded whorl" {
+test "the tall end of a steep knot in a crowded whorl doesn't stop short of its last ring" {
   expect_knots_reach_last_ring(910_085_513)
 }
 

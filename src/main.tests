@@ -48,7 +48,8 @@ test "a mistake names its file and line, and nothing is saved" with scenarios {
   })
 }
 
-test "files that can't be read or written" with scenarios {
+test "a file that can't be read or written is named, and each has its own exit code"
+    with scenarios {
   with_tool(() => {
     expect run_command("x cuts out.ppm")
       == CommandResult { exit_code: 2, stderr: "grain: x: no such file or folder\n" }
@@ -98,7 +99,7 @@ test "a scale that's out of range, or makes too large a picture, is refused" wit
   })
 }
 
-test "so is one that only makes the base too large" with scenarios {
+test "a scale that only makes the base too large is refused" with scenarios {
   with_tool(() => {
     write_file("tree", "length 100\nrings 50 50 50 0.05\n")
     write_file("cuts", "{narrow_cant}\ncut top at 10\nsaw top 20")
@@ -142,7 +143,7 @@ test "the base in the saved picture has a ring for each year that the file descr
   })
 }
 
-test "so does a base that has to grow for its lean years" with scenarios {
+test "a base that has to grow for its lean years has a ring for each year" with scenarios {
   set_time_limit(120s)
   with_tool(() => {
     write_file("tree", "length 300\nrings 20 {"0.2 ".repeat(10)} 20\n")
@@ -203,7 +204,7 @@ test "a branch that was pruned alive leaves a sound knot" with scenarios {
   })
 }
 
-test "so does a rising whorl on a leaning tree" with scenarios {
+test "a rising whorl that was pruned alive leaves sound knots in a leaning tree" with scenarios {
   with_tool(() => {
     oak = """
       species oak
@@ -278,7 +279,7 @@ test "300 mm of wood makes a board, and any less doesn't" with scenarios {
   })
 }
 
-test "in a short log, half of its length is enough" with scenarios {
+test "in a short log, wood along half of its length makes a board" with scenarios {
   with_tool(() => {
     short = "length 200\ntaper 100\n{even_rings}"
     expect tally_of(short, "kerf 0\n{narrow_cant}\ncut top at 153\nsaw top 5 x 2") == """

@@ -12,7 +12,7 @@ test "a row needs a kerf between its boards, and none at its edges" {
   expect row_of([20], 20, 0) == []
 }
 
-test "in a tie it has the fewest boards, then the widest, and then the next widest" {
+test "in a tie the row has the fewest boards, then the widest, and then the next widest" {
   expect row_of([50, 100, 150], 0, 200) == [150, 50]
   expect row_of([20, 60, 80], 0, 120) == [60, 60]
   expect row_of([40, 50, 60, 200, 200], 0, 300) == [200, 60, 40]
