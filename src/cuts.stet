@@ -5,16 +5,12 @@ import parallel
 import ./board { Board }
 import ./branch { PinLimit }
 import ./carriage { Carriage }
-import ./edging { Edger, Trim, is_part_of, is_row_from }
+import ./edging { Edger, is_part_of, is_row_from }
 import ./grain { Grain }
 import ./mill { Kerf, Mill, Side, are_apart, is_behind, is_solid }
-import ./script { Bearing, Statement }
-import ./stock { Stock, Width }
+import ./script { Statement, one_of }
+import ./setup { Setting, Setup, setting_in }
 import ./units { Mm }
-
-const usual_kerf: Kerf = 3
-const usual_trim: Trim = 100
-const max_widths = 12
 
 // This is more than the width of any log that a tree file can describe.
 const max_distance: Mm = 20_000
@@ -40,13 +36,22 @@ pub type Sawing {
     }
   }
 
+// A log once all of the cuts are made, and what the file says to do with its pieces.
+pub type SawnLog {
+  pub readonly mill: Mill,
+  pub readonly carriage: Carriage,
+  pub readonly edger: Edger?,
+  pub readonly pins: PinLimit?,
+}
+  claim if @edger is some(edger) { edger.stock.kerf == @mill.kerf }
+
 // The mill, and the names that the file has given to its pieces.
 type Sawyer { mill: Mill, pieces_by_name: Map<Text, Size> }
 
 // Edging many pieces takes long, so `check` is shown the boards so far from time to time, and at
 // last all of them. It can stop the work by failing.
 pub fn saw<E>(text: Str, grain: Grain, check: fn(Carriage, [Board]) fails E = allow) -> Sawing {
-  (mill, carriage, edger, pins) = carry_out(text, grain)
+  SawnLog { mill, carriage, edger, pins } = carry_out(text, grain)
   by_piece = rows_from(sawn_pieces(mill, carriage), edger, grain, so_far => {
     check(carriage, so_far.map(board => board.broad_side_up(carriage)))
   })
@@ -57,74 +62,18 @@ pub fn saw<E>(text: Str, grain: Grain, check: fn(Carriage, [Board]) fails E = al
 pub fn allow(_carriage: Carriage, _boards: [Board]) {}
 
 // Makes the cuts, without judging or edging the pieces.
-pub fn carry_out(text: Str, grain: Grain) -> (Mill, Carriage, Edger?, PinLimit?) {
-  claim if succeeds and result.2 is some(edger) { edger.stock.kerf == result.0.kerf }
-
+pub fn carry_out(text: Str, grain: Grain) -> SawnLog {
   var statements = script.statements(text)
-  var kerf: Kerf? = none
-  var turn: Bearing? = none
-  var widths: List<Width>? = none
-  var trim: (Trim, Int)? = none  // With its line.
-  var pins: PinLimit? = none
-  var setup_lines = 0
-  for edit statement in statements {
-    if kerf is none and statement.accept("kerf") {
-      kerf = Kerf(statement.length("a kerf", 0, 20))
-    } else if turn is none and statement.accept("turn") {
-      turn = statement.bearing()
-    } else if widths is none and statement.accept("edge") {
-      widths = read_widths(edit statement)
-    } else if trim is none and statement.accept("trim") {
-      trim = (read_trim(edit statement), statement.line)
-    } else if pins is none and statement.accept("pins") {
-      pins = read_pin_limit(edit statement)
-    } else {
-      break
-    }
-
-    statement.finish()
-    setup_lines += 1
-  }
-
-  carriage = Carriage(grain, turn else 0)
+  first_action = statements.find_where(each => setting_in(each) is none) else statements.size
+  setup = Setup(edit statements[..first_action])
+  carriage = Carriage(grain, setup.turn)
   var sawyer = Sawyer {
-    mill: Mill(carriage.bounds, kerf else usual_kerf),
+    mill: Mill(carriage.bounds, setup.kerf),
     pieces_by_name: Map.of_pairs([("log", 0)]),
   }
 
-  for edit statement in statements[setup_lines..] { sawyer.obey(edit statement) }
-  if widths is none and trim is some((_, line)) {
-    fail script.Mistake { line, message: "trim needs stock widths, such as 'edge 100 150'" }
-  }
-
-  edger = widths.map(given => Edger {
-    stock: Stock(given, sawyer.mill.kerf, carriage.breadth()),
-    trim: trim?.0 else usual_trim,
-  })
-
-  (sawyer.mill, carriage, edger, pins)
-}
-
-// edge WIDTH...
-fn read_widths(edit statement: Statement) -> List<Width> {
-  var widths = List<Width>()
-  loop {
-    widths.push(statement.whole_number("a width in whole millimeters", 20, 2000))
-    if statement.is_finished() { return widths }
-    if widths.size == max_widths {
-      fail statement.mistake("edge takes at most {max_widths} widths")
-    }
-  }
-}
-
-fn read_trim(edit statement: Statement) -> Trim {
-  statement.read("a multiple of 10 from 10 to 30000", word => Trim.of(try word.to_int()))
-}
-
-// Unlike other lengths, one that's too exact is refused with its range too.
-fn read_pin_limit(edit statement: Statement) -> PinLimit {
-  what = "a diameter from 1 to 20 mm with at most two decimal places"
-  statement.read(what, word => PinLimit.of(try Mm.read(word)))
+  for edit statement in statements[first_action..] { sawyer.obey(edit statement) }
+  SawnLog { mill: sawyer.mill, carriage, edger: setup.edger(carriage), pins: setup.pins }
 }
 
 fn sawn_pieces(mill: Mill, carriage: Carriage) -> List<Board> {
@@ -299,10 +248,16 @@ spec fn have_own_wood(boards: [Board], carriage: Carriage, kerf: Kerf) -> Bool {
     }
 }
 
-type Keyword = cut | saw | load | kerf | turn | edge | trim | pins
+// What a statement may do, once the settings are over.
+type Action = cut | saw | load
+
+const any_keyword: Text =
+  one_of(Setting.all.map(each => each.name) + Action.all.map(each => each.name))
 
 fn Sawyer.obey(edit self, edit statement: Statement) {
-  match statement.read("one of kerf, turn, edge, trim, pins, cut, saw, load", Keyword.from_name) {
+  if setting_in(statement) is some(setting) { fail statement.mistake(setting.if_misplaced) }
+
+  match statement.read(any_keyword, Action.from_name) {
     :cut => @cut(edit statement)
     :saw => @saw(read_side(edit statement), edit statement)
     :load => {
@@ -310,9 +265,6 @@ fn Sawyer.obey(edit self, edit statement: Statement) {
       piece = statement.read("a piece's name ({names})", name => @pieces_by_name.get(name))
       @mill.load(piece)
     }
-    :kerf | :turn => fail statement.mistake("kerf and turn are given once, before the first cut")
-    :edge | :trim => fail statement.mistake("edge and trim are given once, before the first cut")
-    :pins => fail statement.mistake("pins is given once, before the first cut")
   }
 
   statement.finish()

@@ -107,9 +107,9 @@ pub fn job_for(tree_text: Str, cuts_text: Str) -> Job {
 // The sawn pieces that have any wood on each face. Those of a thin, bowed tree may all be slabs,
 // but their knots and faces are as worth testing as a board's.
 pub fn sawn_pieces(cuts_text: Str, grain: Grain) -> List<Board> {
-  (mill, carriage, _, _) = cuts.carry_out(cuts_text, grain)
-  mill.pieces
-    .filter_map(piece => Board(piece.block, try piece.board_from, carriage))
+  log = cuts.carry_out(cuts_text, grain)
+  log.mill.pieces
+    .filter_map(piece => Board(piece.block, try piece.board_from, log.carriage))
     .filter(
       piece => Face.all.all(face => piece.wood_on_level(piece.level_of(face), grain).size > 0)
     )

@@ -27,6 +27,11 @@ pub fn Statement.expected(self, what: Str) -> Mistake {
   @mistake("expected {what}, but the line ended")
 }
 
+pub fn one_of(names: [Str]) -> Text { "one of {names.join(", ")}" }
+
+// Looks at the next word without reading it.
+pub fn Statement.next_word(self) -> Str? { @words.get(@position) }
+
 pub fn Statement.is_finished(self) -> Bool { @position >= @words.size }
 
 pub fn Statement.finish(self) {

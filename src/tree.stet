@@ -2,7 +2,7 @@
 import random
 import ./branch { Branch }
 import ./rings { RingWidth, Rings, Year }
-import ./script { Bearing, Mistake, Statement }
+import ./script { Bearing, Mistake, Statement, one_of }
 import ./species { Species }
 import ./units { Mm }
 
@@ -98,8 +98,6 @@ pub fn parse(text: Str) -> Tree {
 
   description.grow()
 }
-
-fn one_of(names: [Str]) -> Text { "one of {names.join(", ")}" }
 
 fn Description.read(edit self, keyword: Keyword, edit statement: Statement) {
   match keyword {
