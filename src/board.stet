@@ -21,6 +21,7 @@ pub data Board {
 pub fn Board.new(block: Block, sawn_from: Side, carriage: Carriage) -> Board {
   claim result.thickness() == block.thickness(sawn_from)
   claim result.is_square_to(carriage) and result.on_carriage() == block
+  claim result.trimmed_to is none
 
   match sawn_from {
     :top | :bottom => Board {

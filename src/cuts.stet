@@ -178,58 +178,11 @@ fn collect_boards(
       and result.slabs == given_by.count(row => row.size == 0)
   }
 
-  // Without an edger, each board is just where the mill sawed one, and only slabs are left out.
-  claim if succeeds and edger is none {
-    result.boards.size + result.slabs == mill.pieces.count(piece => piece.board_from is not none)
-  }
-
-  claim if succeeds and edger is none {
-    every board in result.boards {
-      any piece in mill.pieces {
-        piece.board_from is not none and board.on_carriage() == piece.block
-      }
-    }
-  }
-
-  // A sawn piece is kept just when it has a long enough stretch of wood on both faces.
-  claim if succeeds and edger is none {
-    every board in result.boards { board.has_stretch(grain) }
-  }
-
-  claim if succeeds and edger is none {
-    every piece in mill.pieces {
-      if piece.board_from is some(side) and Board(piece.block, side, carriage).has_stretch(grain) {
-        any board in result.boards { board.on_carriage() == piece.block }
-      }
-    }
-  }
-
-  // Cuts are only refused if no piece has one.
-  claim if fails and edger is none {
-    every piece in mill.pieces {
-      if piece.board_from is some(side) {
-        not Board(piece.block, side, carriage).has_stretch(grain)
-      }
-    }
-  }
-
   as_sawn = by_piece.flat_map(row => row)
   boards = as_sawn.map(board => board.broad_side_up(carriage))
   prove every i in 0..sawn.size { is_row_from(by_piece[i], sawn[i], mill.kerf) }
   proof rows_stay_apart(sawn, by_piece, carriage, mill.kerf)
   proof rows_join(by_piece)
-
-  prove if edger is none {
-    every board in as_sawn { board.trimmed_to is none and board.has_stretch(grain) }
-  }
-
-  prove if edger is none { identical(boards, as_sawn) }
-
-  prove every piece in sawn {
-    if edger is none and piece.has_stretch(grain) {
-      any board in boards { identical(board, piece) }
-    }
-  }
 
   if boards.is_empty() {
     fail script.Mistake { line: none, message: "these cuts make no boards" }

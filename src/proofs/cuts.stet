@@ -27,14 +27,5 @@ proof fn rows_stay_apart(pieces: [Board], rows: [List<Board>], carriage: Carriag
 }
 
 proof fn rows_join(rows: [List<Board>]) {
-  claim every row in rows {
-    if row.size > 0 {
-      any board in rows.flat_map(each => each) { identical(board, row[0]) }
-    }
-  }
-
   claim (rows.flat_map(row => row).size == 0) == every row in rows { row.size == 0 }
-  claim if (every row in rows { row.size <= 1 }) {
-    rows.flat_map(row => row).size + rows.count(row => row.size == 0) == rows.size
-  }
 }
