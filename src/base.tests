@@ -1,10 +1,10 @@
 import random
-import ./cuts { Sawing }
 import ./eye
 import ./forest
 import ./mill { Side }
 import ./rings { RingWidth }
 import ./samples { Job, LeanDegrees, grown, job_for, sawing_of }
+import ./sawing { Sawing }
 import ./script { Bearing }
 import ./space { vec2 }
 import ./spans

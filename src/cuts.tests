@@ -1,4 +1,6 @@
+import ./board { Board }
 import ./samples { grown, sawing_of }
+import ./sawing { Sawing }
 import ./space { vec2, vec3 }
 
 pub fn sawn(text: Str) -> Sawing {
@@ -22,16 +24,6 @@ test "sawing right through leaves a slab at the far side" {
   sawing = sawn("kerf 2.5\ncut top at 80\nsaw top 60 x all")
   expect levels(sawing) == [(:top, 80, 20), (:top, 17.5, -42.5)]
   expect sawing.slabs == 1
-}
-
-test "a piece with a long enough stretch of wood is a board, wherever that stretch is" {
-  diameter = each(100, 200)
-  limb = "branch at {each(3000, 3250)} facing 0 diameter {diameter} rise 0"
-  grain = grown("length 6000\ntaper 0\nrings 50 50 50\n{limb}")
-
-  // The first piece's top face only has wood in the limb's swelling.
-  sawing = sawing_of("cut top at 165\nsaw top 25 x 2", grain)
-  expect (sawing.boards.size, sawing.slabs) == if diameter == 200 { (2, 0) } else { (1, 1) }
 }
 
 test "pieces are set aside by name, and sawn from any side" {
@@ -72,11 +64,6 @@ test "cuts that can't be made are refused" {
 test "a word that begins no statement is refused with all of those that do" {
   expect complaint("{each("kerf 2", "cut top at 0")}\nrip 20")
     == "2: expected one of kerf, turn, edge, trim, pins, cut, saw, load, but found 'rip'"
-}
-
-test "a piece that gives no edged board is one slab, and one that gives several is none" {
-  sawing = sawn("edge 80\ncut top at 99\nsaw top 20\ncut top at 10\nsaw top 20")
-  expect (sawing.boards.size, sawing.slabs) == (2, 1)
 }
 
 test "a piece that the saw has used up gives no boards from its other sides" {
@@ -227,18 +214,4 @@ test "a cuts file makes the same boards and refusals as a plain model" (
   }
 
   expect sawn(text).boards.map(cells_of) == model.boards
-}
-
-test "a check only sees boards that the cuts give, as they'll lie, and at last sees them all" (
-  side: Side,
-  thickness: WholeKerf,
-  is_edged: Bool,
-) {
-  grain = grown("length 100\nrings 50 50")
-  edging = if is_edged { "edge 20" } else { "" }
-  text = "kerf 0\n{edging}\nsaw {side.name} 25 x 2\nsaw {side.name} {2 + thickness} x all"
-  var seen = List<List<Board>>()
-  sawing = saw(text, grain, (_, so_far) => seen.push(so_far))
-  expect seen.last() == sawing.boards
-  expect seen.all(so_far => so_far == sawing.boards.filter(board => so_far.has(board)))
 }

@@ -2,11 +2,13 @@
 import cli
 import io
 import system
+import ./batches { Batches }
 import ./cuts
 import ./grade
 import ./grain { Grain }
 import ./paint { Painter }
 import ./report
+import ./sawing { Sawing }
 import ./script { Mistake }
 import ./sheet
 import ./tree
@@ -67,15 +69,22 @@ fn refuse_if_too_large(megapixels: F64) {
   }
 }
 
+// Stops as soon as the boards so far would make too large a picture.
+fn saw(cuts_text: Str, grain: Grain, scale: Scale) -> Sawing {
+  var batches = Batches(cuts.carry_out(cuts_text, grain), grain)
+  while batches.do_next() {
+    refuse_if_too_large(sheet.megapixels(grain, batches.so_far(), scale))
+  }
+
+  batches.finish()
+}
+
 fn run(options: Options) {
   refuse_to_overwrite(options.tree, options.picture)
   refuse_to_overwrite(options.cuts, options.picture)
 
   grain = Grain(load(options.tree, tree.parse))
-  sawing = load(options.cuts, text => cuts.saw(text, grain, (carriage, so_far) => {
-    refuse_if_too_large(sheet.megapixels(grain, carriage, so_far, options.scale))
-  }))
-
+  sawing = load(options.cuts, text => saw(text, grain, options.scale))
   boards = grade.grade_all(sawing.boards, grain, sawing.pins)
   picture = sheet.draw(Painter(grain), sawing, boards, options.scale)
   {

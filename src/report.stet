@@ -1,8 +1,8 @@
 // The tally that the command prints.
 import unicode
-import ./cuts { Sawing }
 import ./grade { Graded }
 import ./recovery
+import ./sawing { Sawing }
 import ./tree { Tree }
 import ./units
 

@@ -1,14 +1,16 @@
 // What the tests of several modules share: small trees, and the ways to grow, saw and grade them.
 import random
+import ./batches { Batches }
 import ./board { Board, Face }
 import ./branch { Rise }
-import ./cuts { Sawing }
+import ./cuts
 import ./grade { Graded }
 import ./grain { Grain }
 import ./knot { Knot }
 import ./mill { Block }
 import ./paint { Painter }
 import ./rings { RingWidth }
+import ./sawing { Sawing }
 import ./script { Bearing }
 import ./space { Vec3, vec2 }
 import ./spans { Span }
@@ -83,7 +85,9 @@ pub fn grown(description: Str) -> Grain {
   Grain(tree.parse(description) catch e { panic("{e.message}") })
 }
 
-pub fn sawing_of(cuts_text: Str, grain: Grain) -> Sawing { cuts.saw(cuts_text, grain) }
+pub fn sawing_of(cuts_text: Str, grain: Grain) -> Sawing {
+  Batches(cuts.carry_out(cuts_text, grain), grain).finish()
+}
 
 // In the order that they were sawn.
 pub fn boards_of(cuts_text: Str, grain: Grain) -> List<Board> { sawing_of(cuts_text, grain).boards }

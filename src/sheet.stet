@@ -1,16 +1,14 @@
 // Lays out the picture that the command saves.
 import ./base
-import ./board { Board }
 import ./card
-import ./carriage { Carriage }
 import ./core
-import ./cuts { Sawing }
 import ./grade { Graded }
 import ./grain { Grain }
 import ./paint { Painter, backdrop }
 import ./picture { Picture }
 import ./recovery
 import ./report
+import ./sawing { Sawing }
 import ./style { column, heading, label, row }
 import ./tree { Tree }
 import ./units { Mm }
@@ -22,9 +20,9 @@ pub const max_megapixels = 250
 
 // A generous estimate of the picture's size, made before any of the work of drawing it. More boards
 // never make it less.
-pub fn megapixels(grain: Grain, carriage: Carriage, boards: [Board], scale: F64) -> F64 {
-  tree = grain.tree
-  base_size = F64(base.fit(grain, carriage, scale).pixels)
+pub fn megapixels(grain: Grain, sawing: Sawing, scale: F64) -> F64 {
+  (tree, boards) = (grain.tree, sawing.boards)
+  base_size = F64(base.fit(grain, sawing.carriage, scale).pixels)
   var width = max(base_size + F64(4 * margin), 2500), thickest = Mm(0)
   for board in boards {
     width += 2 * units.to_float(board.block.thickness(:left)) * scale + 250

@@ -13,8 +13,7 @@ test "every board is on the sheet once, side by side and in order" {
   places = boards.map(graded => places_of(card.draw(graded, painter, 1), page))
   expect places.all(found => found.size == 1 and found[0].1 == places[0][0].1)
   expect places.is_sorted()
-  expect F64(page.width * page.height)
-    <= megapixels(painter.grain, sawing.carriage, sawing.boards, 1) * 1_000_000
+  expect F64(page.width * page.height) <= megapixels(painter.grain, sawing, 1) * 1_000_000
 }
 
 test "a larger base has its label, overlaps nothing, and counts toward the megapixels" {
@@ -35,8 +34,7 @@ test "a larger base has its label, overlaps nothing, and counts toward the megap
   page = draw(painter, sawing, boards, scale)
   expect page.crop(40, 248, log.width, log.height) == log
   expect places_of(card.draw(boards[0], painter, scale), page) == [(40 + pixels + 80, 248)]
-  expect F64(page.width * page.height)
-    <= megapixels(painter.grain, sawing.carriage, sawing.boards, scale) * 1_000_000
+  expect F64(page.width * page.height) <= megapixels(painter.grain, sawing, scale) * 1_000_000
 }
 
 test "edged boards are level on the sheet, and what they recover is under the title" {
@@ -49,8 +47,7 @@ test "edged boards are level on the sheet, and what they recover is under the ti
   page = draw(painter, sawing, boards, 0.2)
   places = boards.map(graded => places_of(card.draw(graded, painter, 0.2), page))
   expect places.all(found => found.size == 1 and found[0].1 == places[0][0].1)
-  expect F64(page.width * page.height)
-    <= megapixels(painter.grain, sawing.carriage, sawing.boards, 0.2) * 1_000_000
+  expect F64(page.width * page.height) <= megapixels(painter.grain, sawing, 0.2) * 1_000_000
 
   top = page.crop(0, 0, page.width, 150)
   expect recovery.lines(painter.grain.tree, boards)

@@ -1,5 +1,5 @@
 // What carries over from each piece's row of boards to the list of them all.
-part of cuts
+part of sawing
 
 // Boards from one piece have a kerf between them, and so do those from pieces that had one.
 proof fn rows_stay_apart(pieces: [Board], rows: [List<Board>], carriage: Carriage, kerf: Kerf) {
