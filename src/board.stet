@@ -21,7 +21,7 @@ pub data Board {
 pub fn Board.new(block: Block, sawn_from: Side, carriage: Carriage) -> Board {
   claim result.thickness() == block.thickness(sawn_from)
   claim result.is_square_to(carriage) and result.on_carriage() == block
-  claim result.trimmed_to is none
+  claim not result.is_edged()
 
   match sawn_from {
     :top | :bottom => Board {
@@ -44,13 +44,13 @@ pub fn Board.new(block: Block, sawn_from: Side, carriage: Carriage) -> Board {
 pub fn Board.broad_side_up(self, carriage: Carriage) -> Board {
   claim result.on_carriage() == @on_carriage() and result.trimmed_to == @trimmed_to
   claim if @is_square_to(carriage) { result.is_square_to(carriage) }
-  claim if @trimmed_to is not none and @thickness() > @width() {
+  claim if @is_edged() and @thickness() > @width() {
     result.thickness() == @width() and result.width() == @thickness()
   } else {
     identical(result, self)
   }
 
-  if @trimmed_to is none or @thickness() <= @width() { return self }
+  if not @is_edged() or @thickness() <= @width() { return self }
 
   turned = if @upper_side == :top {
     Board(@block, :left, carriage)
@@ -79,9 +79,10 @@ pub fn Board.thickness(self) -> Mm { @block.thickness(:top) }
 
 pub fn Board.width(self) -> Mm { @block.thickness(:left) }
 
-pub fn Board.trimmed_length(self) -> Int {
-  @trimmed_to?.length() else panic("only an edged board is asked")
-}
+pub fn Board.is_edged(self) -> Bool { @trimmed_to is not none }
+
+// The part of the log's length that an edged board was trimmed to.
+pub fn Board.stretch(self) -> Span { @trimmed_to else panic("only an edged board is asked") }
 
 // The heights of a board's two ends.
 pub data Ends { low: F64, high: F64 }

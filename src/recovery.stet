@@ -15,7 +15,7 @@ pub fn lines(tree: Tree, boards: [Graded]) -> List<Text> {
   base = Diameter.units(2 * tree.rings.radius().units * 100_000)
   top = base - Diameter.units(tree.taper.units * tree.length.units)
   log = liters_in_cone(base, top, to_float(tree.length))
-  sawn = boards.sum(graded => liters_in(graded.board, graded.board.trimmed_length()))
+  sawn = boards.sum(graded => liters_in(graded.board, graded.board.stretch().length()))
   clear = boards.sum(graded => liters_in(graded.board, graded.clear.length()))
   ends = "{base.to_int(:half_up)} mm at the base and {top.to_int(:half_up)} at the top"
   [

@@ -7,8 +7,8 @@ import ./tree { Tree }
 import ./units
 
 pub fn whole(tree: Tree, sawing: Sawing, boards: [Graded]) -> Text {
-  var text = "{headline(tree, sawing)}\n{tally(boards, sawing.is_edged)}"
-  if sawing.is_edged {
+  var text = "{headline(tree, sawing)}\n{tally(boards, sawing.is_edged())}"
+  if sawing.is_edged() {
     for line in recovery.lines(tree, boards) { text += "{line}\n" }
   }
 
@@ -23,29 +23,42 @@ pub fn headline(tree: Tree, sawing: Sawing) -> Text {
   "{log}: {boards} and {slabs} with a {units.show(sawing.kerf)} mm kerf"
 }
 
-pub fn tally(boards: [Graded], is_edged: Bool) -> Text {
-  var headings: List<Text> = ["board", "thick"]
-  if is_edged { headings += ["wide", "long", "from"] }
-  headings += ["angle", "sawn", "clear", "between", "sound", "loose"]
-
-  alignments: List<unicode.Align> =
-    headings.map(name => if name == "sawn" { :left } else { :right })
-  unicode.format_table([headings] + boards.map(row_of), alignments)
+// Each column's name is its heading.
+table Column | is_only_if_edged: Bool {
+  board      | false
+  thick      | false
+  wide       | true
+  long       | true
+  from       | true
+  angle      | false
+  sawn       | false
+  clear      | false
+  between    | false
+  sound      | false
+  loose      | false
 }
 
-fn row_of(graded: Graded) -> List<Text> {
-  board = graded.board
-  var row: List<Text> = ["{graded.number}", units.show(board.thickness())]
-  if board.trimmed_to is some(stretch) {
-    row += [units.show(board.width()), "{stretch.length()}", "{stretch.from}"]
-  }
+pub fn tally(boards: [Graded], is_edged: Bool) -> Text {
+  columns = Column.all.filter(column => is_edged or not column.is_only_if_edged)
+  headings: List<Text> = columns.map(column => column.name)
+  rows = boards.map(graded => columns.map(column => cell(column, graded)))
+  alignments: List<unicode.Align> =
+    columns.map(column => if column == :sawn { :left } else { :right })
+  unicode.format_table([headings] + rows, alignments)
+}
 
-  row + [
-    "{graded.ring_angle}",
-    graded.figure.name,
-    "{graded.clear.length()}",
-    "{graded.clear.from}-{graded.clear.to}",
-    "{graded.count(:sound)}",
-    "{graded.count(:loose)}",
-  ]
+fn cell(column: Column, graded: Graded) -> Text {
+  match column {
+    :board => "{graded.number}"
+    :thick => units.show(graded.board.thickness())
+    :wide => units.show(graded.board.width())
+    :long => "{graded.board.stretch().length()}"
+    :from => "{graded.board.stretch().from}"
+    :angle => "{graded.ring_angle}"
+    :sawn => graded.figure.name
+    :clear => "{graded.clear.length()}"
+    :between => "{graded.clear.from}-{graded.clear.to}"
+    :sound => "{graded.count(:sound)}"
+    :loose => "{graded.count(:loose)}"
+  }
 }

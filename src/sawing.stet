@@ -12,23 +12,24 @@ import ./mill { Kerf, Mill, are_apart, is_solid }
 pub type Sawing {
   pub readonly carriage: Carriage,
   pub readonly kerf: Kerf,
-  pub readonly is_edged: Bool,
   pub readonly pins: PinLimit?,
   pub readonly boards: List<Board>,  // In the order that they were sawn, and then from the left.
   // How many pieces were sawn as boards, but have given none.
   pub readonly slabs: Size,
 }
   claim every board in @boards { board.is_square_to(@carriage) and is_solid(board.block) }
+  // The boards are all edged, or none of them is.
+  claim every board in @boards { board.is_edged() == @boards[0].is_edged() }
   // An edged board's faces are its broad sides.
-  claim every board in @boards {
-    board.trimmed_to is none or board.thickness() <= board.width()
-  }
+  claim every board in @boards { not board.is_edged() or board.thickness() <= board.width() }
   // No wood is in two boards: there's always room for the saw between them.
   claim every i in 0..@boards.size {
     every j in 0..i {
       are_apart(@boards[i].on_carriage(), @boards[j].on_carriage(), @kerf)
     }
   }
+
+pub fn Sawing.is_edged(self) -> Bool { @boards.first()?.is_edged() == true }
 
 pub fn sawn_pieces(mill: Mill, carriage: Carriage) -> List<Board> {
   claim have_own_wood(result, carriage, mill.kerf)
@@ -67,6 +68,10 @@ pub fn collect_boards(rows: [List<Board>], log: SawnLog) -> Sawing {
   spec pieces = sawn_pieces(log.mill, log.carriage)
   proved require rows.size == pieces.size
   proved require every i in 0..rows.size { is_row_from(rows[i], pieces[i], log.mill.kerf) }
+  proved require every row in rows {
+    every board in row { board.is_edged() == (log.edger is not none) }
+  }
+
   claim result.kerf == log.mill.kerf and result.slabs == rows.count(row => row.size == 0)
   claim identical(
     result.boards,
@@ -80,7 +85,6 @@ pub fn collect_boards(rows: [List<Board>], log: SawnLog) -> Sawing {
   Sawing {
     carriage: log.carriage,
     kerf: log.mill.kerf,
-    is_edged: log.edger is not none,
     pins: log.pins,
     boards: rows.flat_map(row => row).map(board => board.broad_side_up(log.carriage)),
     slabs: rows.count(row => row.is_empty()),

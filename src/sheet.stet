@@ -21,10 +21,10 @@ pub const max_megapixels = 250
 // A generous estimate of the picture's size, made before any of the work of drawing it. More boards
 // never make it less.
 pub fn megapixels(grain: Grain, sawing: Sawing, scale: F64) -> F64 {
-  (tree, boards) = (grain.tree, sawing.boards)
+  tree = grain.tree
   base_size = F64(base.fit(grain, sawing.carriage, scale).pixels)
   var width = max(base_size + F64(4 * margin), 2500), thickest = Mm(0)
-  for board in boards {
+  for board in sawing.boards {
     width += 2 * units.to_float(board.block.thickness(:left)) * scale + 250
     thickest = max(thickest, board.thickness())
   }
@@ -32,7 +32,7 @@ pub fn megapixels(grain: Grain, sawing: Sawing, scale: F64) -> F64 {
   core_height = F64(tree.rings.years()) / 3
   log_height = 1500 + base_size - F64(base.usual_pixels)
   boards_height = max(units.to_float(tree.length + thickest) * scale, log_height)
-  lettering_height = if boards.any(board => board.trimmed_to is not none) { 720.0 } else { 600.0 }
+  lettering_height = if sawing.is_edged() { 720.0 } else { 600.0 }
   width * (core_height + boards_height + lettering_height) / 1_000_000
 }
 
@@ -47,6 +47,6 @@ pub fn draw(painter: Painter, sawing: Sawing, boards: [Graded], scale: F64) -> P
 
 fn title_of(tree: Tree, sawing: Sawing, boards: [Graded]) -> Picture {
   headline = heading(report.headline(tree, sawing))
-  if not sawing.is_edged { return headline }
+  if not sawing.is_edged() { return headline }
   column([headline] + recovery.lines(tree, boards).map(line => label(line, style.ink)), 10)
 }

@@ -42,7 +42,7 @@ test "edged boards are level on the sheet, and what they recover is under the ti
   Job { painter, sawing, boards } =
     job_for("length 700\ntaper 60\nrings 30 30", "edge 30 45\ncut top at 45\nsaw top 20 x 2")
 
-  expect Set.of(sawing.boards.map(board => board.trimmed_length())).size > 1
+  expect Set.of(sawing.boards.map(board => board.stretch().length())).size > 1
 
   page = draw(painter, sawing, boards, 0.2)
   places = boards.map(graded => places_of(card.draw(graded, painter, 0.2), page))
