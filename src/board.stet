@@ -3,7 +3,7 @@ import ./carriage { Carriage }
 import ./grain { Grain }
 import ./mill { Block, Side }
 import ./space { Vec2, Vec3, mix, vec2 }
-import ./spans { Span }
+import ./spans { Heights, Span }
 import ./units { Mm }
 
 // A board lies with its top or its left face up, so that neighbors are seen from the same side.
@@ -84,18 +84,12 @@ pub fn Board.is_edged(self) -> Bool { @trimmed_to is not none }
 // The part of the log's length that an edged board was trimmed to.
 pub fn Board.stretch(self) -> Span { @trimmed_to else panic("only an edged board is asked") }
 
-// The heights of a board's two ends.
-pub data Ends { low: F64, high: F64 }
-
-pub fn Board.ends(self, grain: Grain) -> Ends {
-  stretch = @trimmed_to else return Ends { low: 0, high: grain.trunk.length }
-  Ends { low: F64(stretch.from), high: F64(stretch.to) }
+pub fn Board.ends(self, grain: Grain) -> Heights {
+  @trimmed_to?.heights() else Heights { low: 0, high: grain.trunk.length }
 }
 
-pub fn Ends.holds(self, height: F64) -> Bool { @low <= height <= @high }
-
-// The height that's a share of the way up.
-fn Ends.at(self, share: F64) -> F64 { mix(@low, @high, share) }
+// Its ends in whole millimeters. An unedged board may go on for a fraction more.
+pub fn Board.span(self, grain: Grain) -> Span { @ends(grain).span_within(@ends(grain)) }
 
 pub fn Board.side_of(self, face: Face) -> Side {
   match face {

@@ -1,12 +1,12 @@
 // One board's part of the picture: its grade, its two faces with the base downward, and its end.
-import ./board { Board, Ends, Face }
+import ./board { Board, Face }
 import ./branch { Condition }
 import ./grade { Graded }
 import ./grain { Grain }
 import ./paint { Painter, View, backdrop }
 import ./picture { Color, Picture }
 import ./space { Vec3, vec2, vec3 }
-import ./spans { Span }
+import ./spans { Heights, Span }
 import ./style { column, heading, label, row }
 import ./units
 
@@ -61,12 +61,12 @@ fn pixels_for(length: F64, scale: F64) -> Size {
 // Rows of pixels, of those that the whole log would take. They're counted down from its top.
 data Rows { top: Size, height: Size }
 
-// There's at least one, however close the ends are.
-fn rows_between(ends: Ends, grain: Grain, scale: F64) -> Rows {
+// There's at least one, however close the two heights are.
+fn rows_between(heights: Heights, grain: Grain, scale: F64) -> Rows {
   length = grain.trunk.length
   rows = pixels_for(length, scale)
-  top = ((1 - ends.high / length) * F64(rows)).round().to_int_clamped(0, rows - 1)
-  bottom = ((1 - ends.low / length) * F64(rows)).round().to_int_clamped(top + 1, rows)
+  top = ((1 - heights.high / length) * F64(rows)).round().to_int_clamped(0, rows - 1)
+  bottom = ((1 - heights.low / length) * F64(rows)).round().to_int_clamped(top + 1, rows)
   Rows { top, height: bottom - top }
 }
 
@@ -129,6 +129,6 @@ fn gauge(graded: Graded, grain: Grain, scale: F64) -> Picture {
 }
 
 fn mark(edit strip: Picture, span: Span, color: Color, grain: Grain, scale: F64) {
-  rows = rows_between(Ends { low: F64(span.from), high: F64(span.to) }, grain, scale)
+  rows = rows_between(span.heights(), grain, scale)
   strip.paste(Picture.blank(strip.width, rows.height, color), 0, rows.top)
 }

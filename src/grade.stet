@@ -1,6 +1,6 @@
 // Judges each board by its ring angle and its knots, and puts the boards in order.
 import parallel
-import ./board { Board, Ends, Spot, search_step }
+import ./board { Board, Spot, search_step }
 import ./branch { Condition, PinLimit }
 import ./grain { Grain }
 import ./knot { Knot }
@@ -146,19 +146,13 @@ fn grade(number: Int, board: Board, grain: Grain, pins: PinLimit? = none) -> Gra
   }
 
   knots = grain.knots.filter_map(knot => mark_of(knot, board, grain, pins))
-  ends = board.ends(grain)
-  whole = Span { from: whole_mm(ends.low, ends), to: whole_mm(ends.high, ends) }
+  whole = board.span(grain)
   clear = spans.longest_clear(whole, knots.map(mark => mark.span) + run_outs(board, whole, grain))
   angles = ring_angles(board, grain)
   average = angles.sum() / F64(angles.size)
   ring_angle = 5 * ((average / 5).round().to_int(0, 18) else panic("a board has some wood"))
   is_partly_flat = angles.count(angle => angle < 15) * 16 > angles.size
   Graded { number, board, ring_angle, figure: figure(ring_angle, is_partly_flat), knots, clear }
-}
-
-// Rounds a height down, and keeps it between a board's ends.
-fn whole_mm(height: F64, ends: Ends) -> Size {
-  height.clamp(ends.low, ends.high).floor().to_int(0) else panic("a height is a finite number")
 }
 
 // The stretches where a board runs out of a tapered or bowed log, so that a face has no wood.
@@ -204,9 +198,9 @@ fn mark_of(knot: Knot, board: Board, grain: Grain, pins: PinLimit? = none) -> Kn
   ends = board.ends(grain)
   in_board = try overlap.of(knot, board, ends)
   known = try in_board.spot_within(depths, grain)
-  extent = patch.extent_of(knot, board, depths, known.height, grain)
+  heights = patch.heights_of(knot, board, depths, known.height, grain)
   KnotMark {
-    span: Span { from: whole_mm(extent.low, ends), to: whole_mm(extent.high, ends) },
+    span: heights.span_within(ends),
     condition: if dead_spot(in_board, knot, board, grain) is none { :sound } else { :loose },
     is_pin: pins is some(limit) and not is_thicker_than(limit, in_board, knot, depths, grain),
   }

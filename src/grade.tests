@@ -7,6 +7,7 @@ import ./samples {
 }
 import ./script { Bearing }
 import ./space { Vec3, vec2 }
+import ./spans { Heights }
 import ./tree { Seed }
 import ./units { Mm }
 
@@ -391,8 +392,9 @@ test "a stub is only marked at heights where the board has a ring that's old eno
 fn is_marked(place: Vec3, index: Size, board: Board, grain: Grain) -> Bool {
   mark = mark_of(grain.knots[index], board, grain) else return false
   is_loose = grain.at(place) is :knot(found) and found.condition == :loose
-  mark.span.from <= whole_mm(place.z, board.ends(grain))
-    and whole_mm(place.z.ceil(), board.ends(grain)) <= mark.span.to
+  around = Heights { low: place.z, high: place.z.ceil() }.span_within(board.ends(grain))
+  mark.span.from <= around.from
+    and around.to <= mark.span.to
     and (mark.condition == :loose or not is_loose)
 }
 

@@ -5,6 +5,7 @@ import ./knot { Influence, Knot }
 import ./noise { Noise }
 import ./rings { Season, Year }
 import ./space { Vec3 }
+import ./spans { Heights }
 import ./tree { Tree }
 import ./trunk { Trunk }
 import ./units
@@ -81,7 +82,7 @@ fn Grain.shortfall_of(self, knot: Knot) -> F64 {
 fn by_band(knots: [Knot], trunk: Trunk) -> List<List<Size>> {
   var bands = List.filled(band_of(trunk.length) + 1, List<Size>())
   for index, knot in knots {
-    (low, high) = knot.heights()
+    Heights { low, high } = knot.heights()
     for band in band_of(max(low, 0))..=band_of(min(high, trunk.length)) { bands[band].push(index) }
   }
 

@@ -8,6 +8,7 @@
 import ./branch { Branch, Diameter }
 import ./rings { Rings }
 import ./space { Vec2, Vec3, ease, mix, vec2 }
+import ./spans { Heights }
 import ./trunk { Trunk }
 import ./units
 
@@ -120,10 +121,10 @@ fn Knot.swelling_on_axis(self, reach: F64, radius: F64) -> F64 {
 }
 
 // The heights between which the knot lies, or can bend a ring.
-pub fn Knot.heights(self) -> (F64, F64) {
+pub fn Knot.heights(self) -> Heights {
   spread = (1 + bend_along) * @full_radius * @stretch
   farthest = max(@end, @fades_from + bend_past_end * @full_radius)
-  (@origin.z - spread, @axis_at(farthest).z + spread)
+  Heights { low: @origin.z - spread, high: @axis_at(farthest).z + spread }
 }
 
 // What a knot does to a place that's in it or near it.

@@ -1,24 +1,24 @@
 // The part of a knot's outline that's in a board. Unlike a patch it's never too large, so a board
 // that only touches a knot has none.
-import ./board { Board, Ends, Spot }
+import ./board { Board, Spot }
 import ./grain { Grain }
 import ./knot { Knot }
 import ./rings { Depths }
 import ./space { Vec3, mix, vec3 }
+import ./spans { Heights }
 
 // The overlap keeps this far inside every surface, so that rounding can't put a spot outside.
 const hair = 0.000001
 
-// It lies between the reaches `near` and `far`, and between the heights `bottom` and `top`.
-pub type Overlap { knot: Knot, board: Board, bottom: F64, top: F64, near: F64, far: F64 }
+// It lies between the reaches `near` and `far`, and between the board's ends.
+pub type Overlap { knot: Knot, board: Board, ends: Heights, near: F64, far: F64 }
 
-pub fn of(knot: Knot, board: Board, ends: Ends) -> Overlap? {
+pub fn of(knot: Knot, board: Board, ends: Heights) -> Overlap? {
   (nearest, farthest) = board.shadow_on(knot.origin.xy(), knot.outward, -hair)
   whole = Overlap {
     knot,
     board,
-    bottom: ends.low + hair,
-    top: ends.high - hair,
+    ends: Heights { low: ends.low + hair, high: ends.high - hair },
     near: max(knot.start, nearest),
     far: min(knot.end, farthest),
   }
@@ -70,7 +70,7 @@ fn Overlap.radius_at(self, reach: F64) -> F64 { @knot.radius_at(reach) - hair }
 // How far the axis is above or below the board, in the same measure as the knot's radius.
 fn Overlap.past_the_ends(self, reach: F64) -> F64 {
   height = @knot.axis_at(reach).z
-  (height - height.clamp(@bottom, @top)).abs() / @knot.stretch
+  (height - height.clamp(@ends.low, @ends.high)).abs() / @knot.stretch
 }
 
 // How far it runs to each side of the axis. They're the wrong way round where it misses the board.
@@ -93,7 +93,11 @@ fn Overlap.spot_at(self, shares: Vec3) -> Spot {
   half_height = other_leg(@radius_at(reach), beside) * @knot.stretch
   Spot {
     point: @board.in_section(axis.xy() + @knot.outward.perpendicular() * beside),
-    height: mix(max(axis.z - half_height, @bottom), min(axis.z + half_height, @top), shares.z),
+    height: mix(
+      max(axis.z - half_height, @ends.low),
+      min(axis.z + half_height, @ends.high),
+      shares.z,
+    ),
   }
 }
 

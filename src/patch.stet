@@ -1,10 +1,11 @@
 // The heights at which a knot passes through a board, found one thin slice at a time. They err on
 // the wide side, so that a clear length errs on the short side.
-import ./board { Board, Ends }
+import ./board { Board }
 import ./grain { Grain }
 import ./knot { Knot }
 import ./rings { Depths }
 import ./space { Vec2, mix }
+import ./spans { Heights, no_heights }
 
 // Knots are followed outward in slices this thick. Each slice is taken to be a little larger than
 // it is, so that none of a knot can slip between two.
@@ -27,19 +28,19 @@ type Patch {
 
 // The heights at which a knot's outline is in a board and at these depths, given one such height.
 // They're rounded outward to whole millimeters.
-pub fn extent_of(knot: Knot, board: Board, depths: Depths, known: F64, grain: Grain) -> Extent {
+pub fn heights_of(knot: Knot, board: Board, depths: Depths, known: F64, grain: Grain) -> Heights {
   slices = along(knot, board)
-  var extent = Extent {}
-  extent.add_rounded(known, known)
+  var found = no_heights
+  found.add(Heights { low: known, high: known }.rounded_outward())
 
-  // A few slices find most of the extent, and then most of the others have nothing to add.
+  // A few slices find most of the heights, and then most of the others have nothing to add.
   for stride in [256, 16, 1] {
     for index in 0..slices.size by stride {
-      slices[index].add_heights_within(depths, grain, edit extent)
+      slices[index].add_heights_within(depths, grain, edit found)
     }
   }
 
-  extent
+  found
 }
 
 // The patches of all of a knot's slices that meet a board, from the pith outward.
@@ -79,7 +80,7 @@ fn Patch.half_height_at(self, offset: F64) -> F64 {
 }
 
 // A line through a knot along the log, at one point of a board's section.
-data Upright { point: Vec2, low: F64, high: F64 }
+data Upright { point: Vec2, heights: Heights }
 
 // Lines through the patch, including the tallest.
 fn Patch.uprights(self) -> List<Upright> {
@@ -95,8 +96,7 @@ fn Patch.uprights(self) -> List<Upright> {
     (low, high) = (@height - half_height, @height + @climb + half_height)
     Upright {
       point: (@center + @sideways * offset).max(@board.low_corner()).min(@board.high_corner()),
-      low: mix(low, high, @below),
-      high: mix(high, low, @above),
+      heights: Heights { low: mix(low, high, @below), high: mix(high, low, @above) },
     }
   })
 }
@@ -109,7 +109,8 @@ fn Patch.survey(self, grain: Grain) -> Survey {
   ends = @board.ends(grain)
   var seen = Survey {}
   for upright in @uprights() {
-    for height in [upright.low, (upright.low + upright.high) / 2, upright.high] {
+    Heights { low, high } = upright.heights
+    for height in [low, (low + high) / 2, high] {
       depth = grain.depth_at(@board.place_in_log(upright.point, height.clamp(ends.low, ends.high)))
       seen.least = min(seen.least, depth)
       seen.greatest = max(seen.greatest, depth)
@@ -120,27 +121,14 @@ fn Patch.survey(self, grain: Grain) -> Survey {
 }
 
 // The heights of the uprights that reach between a board's ends.
-fn Patch.extent_between(self, ends: Ends) -> Extent {
-  var extent = Extent {}
+fn Patch.heights_between(self, ends: Heights) -> Heights {
+  var found = no_heights
   for upright in @uprights() {
-    if upright.low <= ends.high and ends.low <= upright.high {
-      extent.add(upright.low, upright.high)
-    }
+    if ends.meets(upright.heights) { found.add(upright.heights) }
   }
 
-  extent
+  found
 }
-
-// A stretch of heights, which is empty until something is added to it.
-pub data Extent { low: F64 = F64.infinity(), high: F64 = 0 }
-
-fn Extent.add(edit self, low: F64, high: F64) {
-  @low = min(@low, low)
-  @high = max(@high, high)
-}
-
-// A mark is in whole millimeters, so a patch that wouldn't add one isn't worth a look.
-fn Extent.add_rounded(edit self, low: F64, high: F64) { @add(low.floor(), high.ceil()) }
 
 // Rings are smooth, so between the places that were seen they're taken to stray no more than those
 // differ, and then by this share of their distance, for a ripple that leaves them the same.
@@ -159,22 +147,23 @@ const least_span = 0.01
 
 // Adds the heights at which the patch is in some of the rings. A ring's edge may cross it, or dip
 // into it between the places that are looked at, and then each part gets a closer look.
-fn Patch.add_heights_within(self, depths: Depths, grain: Grain, edit found: Extent) {
-  own = @extent_between(@board.ends(grain))
-  if found.low <= own.low and own.high <= found.high { return }
+fn Patch.add_heights_within(self, depths: Depths, grain: Grain, edit found: Heights) {
+  own = @heights_between(@board.ends(grain))
+  if found.holds_all(own) { return }
 
   seen = @survey(grain)
-  slack = seen.greatest - seen.least + unseen_slope * (own.high - own.low)
+  slack = seen.greatest - seen.least + unseen_slope * own.length()
   (from, to) = (depths.from - depth_of_slice, depths.to + ring_margin)
   if seen.least - slack >= depths.to or seen.greatest + slack < from { return }
 
   is_all_in = from < seen.least and seen.greatest < to
   is_partly_in = from < seen.greatest and seen.least < to
-  if is_all_in or (is_partly_in and own.high - own.low <= slice_thickness) {
-    return found.add_rounded(own.low, own.high)
+  if is_all_in or (is_partly_in and own.length() <= slice_thickness) {
+    // A mark is in whole millimeters, so a patch that wouldn't add one isn't worth a look.
+    return found.add(own.rounded_outward())
   }
 
-  if own.high - own.low <= least_span { return }
+  if own.length() <= least_span { return }
   for part in @parts() { part.add_heights_within(depths, grain, edit found) }
 }
 

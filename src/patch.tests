@@ -29,7 +29,7 @@ test "a slice's heights are soon found, wherever the edge of a ring crosses it o
     board = board_on(inside, rng.below(360), 20_000, 20_000, 20)  // It's wider than any knot.
     slice = at(reach, knot, board) else panic("the board has a place in the slice")
     upright = slice.uprights()[rng.below(5)]
-    height = mix(upright.low, upright.high, rng.float())
+    height = upright.heights.at(rng.float())
     if not board.ends(grain).holds(height) { continue }
 
     edge = grain.depth_at(board.place_in_log(upright.point, height))
@@ -38,7 +38,7 @@ test "a slice's heights are soon found, wherever the edge of a ring crosses it o
       Depths { from: edge, to: edge + 0.05 },
       Depths { from: 0, to: edge - ring_margin },
     ] {
-      var found = Extent {}
+      var found = no_heights
       slice.add_heights_within(depths, grain, edit found)
       for place in places_within(depths, reach, knot, board, grain) {
         expect found.low <= place.z <= found.high

@@ -1,8 +1,47 @@
-// Stretches of a board's length, in whole millimeters above the base.
+// Stretches of the log's length, as millimeters above its base. The shape of the wood gives
+// Heights, which are floats. What's sawn, tallied or proved is a Span, which is whole and so is
+// exact.
+import ./space
+
+pub data Heights { low: F64, high: F64 }
+
+// Where a search starts from, before it adds what it finds.
+pub const no_heights = Heights { low: F64.infinity(), high: 0 }
+
+pub fn Heights.length(self) -> F64 { @high - @low }
+
+pub fn Heights.holds(self, height: F64) -> Bool { @low <= height <= @high }
+
+pub fn Heights.holds_all(self, other: Heights) -> Bool { @low <= other.low and other.high <= @high }
+
+pub fn Heights.meets(self, other: Heights) -> Bool { other.low <= @high and @low <= other.high }
+
+// The height that's a share of the way up.
+pub fn Heights.at(self, share: F64) -> F64 { space.mix(@low, @high, share) }
+
+pub fn Heights.add(edit self, other: Heights) {
+  @low = min(@low, other.low)
+  @high = max(@high, other.high)
+}
+
+pub fn Heights.rounded_outward(self) -> Heights {
+  Heights { low: @low.floor(), high: @high.ceil() }
+}
+
+// Keeps both heights between some ends, and rounds them down.
+pub fn Heights.span_within(self, ends: Heights) -> Span {
+  Span { from: whole_mm(@low, ends), to: whole_mm(@high, ends) }
+}
+
+fn whole_mm(height: F64, ends: Heights) -> Size {
+  height.clamp(ends.low, ends.high).floor().to_int(0) else panic("a height is a finite number")
+}
 
 pub data Span { from: Size, to: Size } where from <= to
 
 pub fn Span.length(self) -> Int { @to - @from }
+
+pub fn Span.heights(self) -> Heights { Heights { low: F64(@from), high: F64(@to) } }
 
 spec fn is_clear(from: Int, to: Int, flaws: [Span]) -> Bool {
   every flaw in flaws { flaw.to <= from or to <= flaw.from }
