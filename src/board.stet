@@ -159,32 +159,6 @@ pub fn Board.shadow_on(self, origin: Vec2, direction: Vec2, margin: F64) -> (F64
   (middle - half, middle + half)
 }
 
-// Returns places that are spread evenly through all of a board's wood. One that's mostly air takes
-// more tries. If they all miss, a face still gives some.
-pub fn Board.wood_throughout(self, grain: Grain) -> List<Vec3> {
-  (low, high) = (@low_corner(), @high_corner())
-
-  // A bowed pole's board is far wider than its wood, so only a strip along the pith is tried. That
-  // has the same width at every height, or some wood would count for more.
-  width = min(2 * grain.farthest_wood(), high.x - low.x)
-  var found = List<Vec3>()
-  for index in 0..most_tries {
-    part = space.scattered(index)
-    height = @ends(grain).at(part.z)
-    pith = @in_section(grain.trunk.pith_at(height))
-    left = max(min(pith.x - width / 2, high.x - width), low.x)
-    place = @place_in_log(vec2(left + width * part.x, mix(low.y, high.y, part.y)), height)
-    if is_wood(place, grain) { found.push(place) }
-    if found.size == enough_places { break }
-  }
-
-  if found.is_empty() { @wood_on_level(@level_of(:upper), grain) } else { found }
-}
-
-// This many give an average ring angle to about a tenth of a degree.
-const enough_places = 6000
-const most_tries = 1_000_000
-
 // Returns places that are spread evenly over the wood on a level of the board. Wood that's too
 // small for the grid still gives one.
 pub fn Board.wood_on_level(self, level: F64, grain: Grain) -> List<Vec3> {
@@ -193,7 +167,7 @@ pub fn Board.wood_on_level(self, level: F64, grain: Grain) -> List<Vec3> {
     height = @ends(grain).at(F64(row) / F64(probe_rows))
     for column in 0..probe_columns {
       place = @probe(column, level, height)
-      if is_wood(place, grain) { found.push(place) }
+      if grain.has_wood_at(place) { found.push(place) }
     }
   }
 
@@ -212,10 +186,8 @@ fn Board.probe(self, column: Int, level: F64, height: F64) -> Vec3 {
   @place_in_log(vec2(x, level), height)
 }
 
-fn is_wood(place: Vec3, grain: Grain) -> Bool { grain.at(place) is :wood(_) | :knot(_) }
-
 pub fn Board.has_wood_at(self, place: Vec3, grain: Grain) -> Bool {
-  @holds(@in_section(place.xy())) and is_wood(place, grain)
+  @holds(@in_section(place.xy())) and grain.has_wood_at(place)
 }
 
 fn Board.find_wood(self, level: F64, grain: Grain) -> Vec3? {
@@ -233,11 +205,11 @@ fn Board.find_wood(self, level: F64, grain: Grain) -> Vec3? {
 fn Board.find_wood_across(self, level: F64, height: F64, grain: Grain) -> Vec3? {
   by_pith = vec2(@in_section(grain.trunk.pith_at(height)).x, level)
   likeliest = @place_in_log(by_pith, height)
-  if @holds(by_pith) and is_wood(likeliest, grain) { return likeliest }
+  if @holds(by_pith) and grain.has_wood_at(likeliest) { return likeliest }
 
   for column in 0..probe_columns {
     place = @probe(column, level, height)
-    if is_wood(place, grain) { return place }
+    if grain.has_wood_at(place) { return place }
   }
 
   none

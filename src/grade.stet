@@ -1,5 +1,6 @@
 // Judges each board by its ring angle and its knots, and puts the boards in order.
 import parallel
+import ./angle { Figure }
 import ./board { Board, Spot, search_step }
 import ./branch { Condition, PinLimit }
 import ./grain { Grain }
@@ -8,7 +9,6 @@ import ./overlap { Overlap }
 import ./patch
 import ./rings { Depths, Year }
 import ./spans { Span }
-import ./space
 
 // Where a knot passes through a board. It's loose if it's loose anywhere in that board. A pin
 // isn't counted, but it ends a clear length like any other knot.
@@ -22,17 +22,6 @@ pub data Graded {
   knots: List<KnotMark>,
   // The longest length that has wood on both faces, and no knot anywhere in its width or thickness.
   clear: Span,
-}
-
-// What a sawyer would call a board. A wide one may be flat in the middle and quartered at its
-// edges, which averages out like a rift-sawn board but looks nothing like one.
-pub type Figure = flat | mixed | rift | quarter
-
-table figure(ring_angle: Int, is_partly_flat: Bool) -> Figure {
-  0..=29  | _     => :flat
-  30..=59 | true  => :mixed
-  30..=59 | false => :rift
-  _       | _     => :quarter
 }
 
 pub fn KnotMark.counts_as(self, condition: Condition) -> Bool {
@@ -148,11 +137,8 @@ fn grade(number: Int, board: Board, grain: Grain, pins: PinLimit? = none) -> Gra
   knots = grain.knots.filter_map(knot => mark_of(knot, board, grain, pins))
   whole = board.span(grain)
   clear = spans.longest_clear(whole, knots.map(mark => mark.span) + run_outs(board, whole, grain))
-  angles = ring_angles(board, grain)
-  average = angles.sum() / F64(angles.size)
-  ring_angle = 5 * ((average / 5).round().to_int(0, 18) else panic("a board has some wood"))
-  is_partly_flat = angles.count(angle => angle < 15) * 16 > angles.size
-  Graded { number, board, ring_angle, figure: figure(ring_angle, is_partly_flat), knots, clear }
+  (ring_angle, figure) = angle.measure(board, grain)
+  Graded { number, board, ring_angle, figure, knots, clear }
 }
 
 // The stretches where a board runs out of a tapered or bowed log, so that a face has no wood.
@@ -166,14 +152,6 @@ fn run_outs(board: Board, whole: Span, grain: Grain) -> List<Span> {
   }
 
   found
-}
-
-// The angle between the rings and the faces all through a board, leaving out the swirls at knots.
-fn ring_angles(board: Board, grain: Grain) -> List<F64> {
-  board.wood_throughout(grain).map(place => {
-    growth = board.in_section(grain.trunk.growth_direction(place)).abs()
-    growth.x.atan2(growth.y).to_degrees()
-  })
 }
 
 fn mark_of(knot: Knot, board: Board, grain: Grain, pins: PinLimit? = none) -> KnotMark? {

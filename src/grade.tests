@@ -1,9 +1,8 @@
 import random
 import ./forest
-import ./mill { Side }
 import ./samples {
-  SampleTree, board_on, boards_of, grades_of, grown, is_near, place_in, sawing_of, sawn_pieces,
-  trimmed,
+  SampleTree, board_on, boards_of, grades_of, grown, is_near, place_in, plain_log, sawing_of,
+  sawn_pieces, trimmed,
 }
 import ./script { Bearing }
 import ./space { Vec3, vec2 }
@@ -11,152 +10,20 @@ import ./spans { Heights }
 import ./tree { Seed }
 import ./units { Mm }
 
-const twenty_ring_log = "length 1000\ntaper 0\nrings {"5 ".repeat(20)}"
-
-fn graded(branches: Str, cuts_text: Str) -> List<Graded> {
-  grades_of(cuts_text, grown("{twenty_ring_log}\n{branches}"))
-}
-
-test "the ring angle is the angle at which the rings meet the face" {
-  narrow_board = "cut right at 70\ncut left at -50\ncut top at {each(5, 40, 65)}\nsaw top 10"
-  board = graded("", narrow_board)[0]
-  middle = (board.board.low_corner() + board.board.high_corner()) / 2
-  expect F64(board.ring_angle).is_near(middle.x.atan2(middle.y).to_degrees(), 5)
-  expect graded("", "cut right at 5\ncut left at 5\ncut top at 80\nsaw top 10")[0].ring_angle == 0
-  expect graded("", "cut top at 90\ncut bottom at -60\ncut left at 4\nsaw left 8")[0].ring_angle
-    == 90
-}
-
-test "a thick piece's ring angle isn't swayed by a middle that's level with the pith" {
-  expect graded("", "cut top at 95\nsaw top 190")[0].ring_angle == 45
-  expect graded("", "cut left at 25\ncut right at 25\ncut top at 75\nsaw top 150")[0].ring_angle
-    == 25
-}
-
-test "the ring angle is the average all through a piece of any shape" (seed: Seed) {
-  var rng = random.new(seed)
-  (width, thickness) = (rng.between(1, 120), rng.between(1, 120))
-  (left, bottom) = (rng.between(-60, 60 - width), rng.between(-60, 60 - thickness))
-
-  // An upright tree's rings are around the pith, and this piece is all wood.
-  var total = 0.0
-  for x in left..left + width {
-    for y in bottom..bottom + thickness {
-      total += (F64(x) + 0.5).abs().atan2((F64(y) + 0.5).abs()).to_degrees()
-    }
-  }
-
-  edges = "cut left at {-left}\ncut right at {left + width}"
-  piece = graded("", "{edges}\ncut bottom at {-bottom}\nsaw bottom {thickness}")[0]
-
-  average = total / F64(width * thickness)
-  expect mean(ring_angles(piece.board, grown(twenty_ring_log))).is_near(average, 0.5)
-  expect F64(piece.ring_angle).is_near(average, 3)
-}
-
-fn mean(angles: [F64]) -> F64 { angles.sum() / F64(angles.size) }
-
-fn flat_share(angles: [F64]) -> F64 { F64(angles.count(angle => angle < 15)) / F64(angles.size) }
-
-// A plain model. It divides the space around the pith into equal cells, and takes the angle at a
-// random place in each, if that's in the board's wood.
-fn angles_by_cell(board: Board, grain: Grain, slices: Int) -> List<F64> {
-  (columns, layers) = (200, 4)
-  radius = units.to_float(grain.tree.rings.radius())
-  (low, high, ends) = (board.low_corner(), board.high_corner(), board.ends(grain))
-  var rng = random.new(0), angles = List<F64>()
-  for slice in 0..slices {
-    for cell in 0..columns * layers {
-      height = ends.low + (ends.high - ends.low) * (F64(slice) + rng.float()) / F64(slices)
-      pith = board.in_section(grain.trunk.pith_at(height)).x
-      (left, right) = if high.x - low.x < 8 * radius {
-        (low.x, high.x)
-      } else {
-        (pith - 4 * radius, pith + 4 * radius)
-      }
-
-      point = vec2(
-        space.mix(left, right, (F64(cell % columns) + rng.float()) / F64(columns)),
-        space.mix(low.y, high.y, (F64(cell / columns) + rng.float()) / F64(layers)),
-      )
-
-      place = board.place_in_log(point, height)
-      if board.holds(point) and grain.at(place).year() is not none {
-        steepness = grain.trunk.growth_direction(place).dot(board.up).abs()
-        angles.push(min(steepness, 1).acos().to_degrees())
-      }
-    }
-  }
-
-  angles
-}
-
-fn expect_judged_over_all_its_wood(board: Board, grain: Grain) {
-  var slices = 50, model = List<F64>()
-  while model.size < 5000 {
-    model = angles_by_cell(board, grain, slices)
-    slices *= 3
-  }
-
-  angles = ring_angles(board, grain)
-  expect mean(angles).is_near(mean(model), 1)
-  expect flat_share(angles).is_near(flat_share(model), 0.02)
-}
-
-test "a board's angle and its flat part are judged over all of its wood, in a tree of any shape" (
-  seed: Seed,
-  turn: Bearing,
-  side: Side,
-) {
-  set_time_limit(120s)
-  grain = forest.grown(seed)
-  var rng = random.new(seed)
-  radius = grain.tree.rings.radius().units
-  face = Mm.units(rng.between(-radius / 4, radius / 2))
-  thickness = max(Mm.units(radius / rng.between(1, 20)), 1)
-  cuts_text = "turn {turn}\ncut {side.name} at {face}\nsaw {side.name} {thickness} x all"
-  sawing = sawing_of(cuts_text, grain) catch e {
-    expect e.message == "these cuts make no boards"
-    return
-  }
-
-  expect_judged_over_all_its_wood(sawing.boards[rng.below(sawing.boards.size)], grain)
-}
-
-test "angles are judged over all the wood where a pole bows across or out of it, or tapers away" {
-  set_time_limit(120s)
-  (shape, cuts_text) = each(
-    ("taper 0\nlean 45 toward 90\nrings 5 4", "cut top at 6\nsaw top 4"),
-    ("taper 0\nlean 10 toward 0\nrings 30 30", "cut top at 20\nsaw top 25"),
-    ("taper 60\nrings {"50 ".repeat(20)}", "cut left at -500\ncut top at 790\nsaw top 100"),
-  )
-
-  grain = grown("length 30000\n{shape}")
-  expect_judged_over_all_its_wood(boards_of(cuts_text, grain)[0], grain)
-}
-
-test "angles are judged over all the wood, even if it lines up with places a fixed step apart" {
-  set_time_limit(120s)
-  seed = each(246, 304, 334)
-  grain = forest.grown(seed)
-  var rng = random.new(seed)
-  thickness = max(Mm.units(grain.tree.rings.radius().units / rng.between(1, 60)), 1)
-  boards = boards_of("kerf 0\nturn {rng.below(360)}\nsaw top {thickness} x all", grain)
-  expect_judged_over_all_its_wood(boards[rng.below(boards.size)], grain)
-}
-
-test "a board is only called rift if its rings slant all the way across" {
-  expect graded("", "cut top at 55\nsaw top 20")[0].figure == :mixed
-  expect graded("", "cut left at -30\ncut top at 55\nsaw top 20")[0].figure == :rift
-  expect graded("", "cut top at 10\nsaw top 20")[0].figure == :quarter
-  expect graded("", "cut top at 92\nsaw top 10")[0].figure == :flat
-}
-
 test "from the outside in, one knot is healed over, loose, sound and then missed" {
-  boards = graded(
-    "branch at 300 facing 0 diameter 20 rise 0 died 10 shed 13",
-    "cut top at 95\nsaw top 12\ncut top at 75\nsaw top 12\ncut top at 35\nsaw top 12\ncut top at -5\nsaw top 12",
-  ).sorted_by(board => board.number)
+  grain = plain_log("branch at 300 facing 0 diameter 20 rise 0 died 10 shed 13")
+  cuts_text = """
+    cut top at 95
+    saw top 12
+    cut top at 75
+    saw top 12
+    cut top at 35
+    saw top 12
+    cut top at -5
+    saw top 12
+    """
+
+  boards = grades_of(cuts_text, grain).sorted_by(board => board.number)
 
   expect boards.map(board => (board.count(:sound), board.count(:loose)))
     == [(0, 0), (0, 1), (1, 0), (0, 0)]
@@ -166,17 +33,20 @@ test "from the outside in, one knot is healed over, loose, sound and then missed
 
 test "a board that passes just beside a dead branch has no knot, loose or sound" {
   beside = "cut right at {each("-10", "-10.2")}\nsaw right 25"
-  board = graded("branch at 500 facing 0 diameter 20 died 5", beside)[0]
+  board = grades_of(beside, plain_log("branch at 500 facing 0 diameter 20 died 5"))[0]
   expect board.knots == [] and board.clear.length() == 1000
 }
 
 test "the half of a log that's split at the pith, away from its branch, has no knot" {
-  board = graded("branch at 500 facing 0 diameter 30", "cut top at 0\nsaw top 25")[0]
+  board = grades_of("cut top at 0\nsaw top 25", plain_log("branch at 500 facing 0 diameter 30"))[0]
   expect board.knots == [] and board.clear.length() == 1000
 }
 
 test "a knot that's buried between the faces still counts" {
-  board = graded("branch at 800 facing 90 diameter 10 rise 0", "cut top at 20\nsaw top 40")[0]
+  board = grades_of(
+    "cut top at 20\nsaw top 40",
+    plain_log("branch at 800 facing 90 diameter 10 rise 0"),
+  )[0]
   expect board.clear == Span { from: 0, to: 795 } and board.count(:sound) == 1
 }
 
@@ -211,10 +81,20 @@ test "no board from the outside of a tree with no branches is a scrap" (seed: Se
 }
 
 test "the steepest rings come first, and then the longest clear length" {
-  boards = graded(
-    "branch at 500 facing 0 diameter 20",
-    "kerf 0\ncut right at 5\ncut left at 5\ncut top at 80\nsaw top 20\ncut top at 3\nsaw top 6\ncut top at -60\nsaw top 20",
-  )
+  grain = plain_log("branch at 500 facing 0 diameter 20")
+  cuts_text = """
+    kerf 0
+    cut right at 5
+    cut left at 5
+    cut top at 80
+    saw top 20
+    cut top at 3
+    saw top 6
+    cut top at -60
+    saw top 20
+    """
+
+  boards = grades_of(cuts_text, grain)
 
   expect boards.map(board => board.number) == [2, 3, 1]
 }
@@ -304,7 +184,7 @@ test "a branch that was never shed is loose even if it only stood dead for one v
 
 test "a stub that leaves the top of the log while it's alive is sound" {
   branch = "branch at 980 facing 0 diameter 10 rise 45 died 12 shed 16"
-  board = graded(branch, "cut left at 10\nsaw left 20")[0]
+  board = grades_of("cut left at 10\nsaw left 20", plain_log(branch))[0]
   expect board.count(:sound) == 1 and board.count(:loose) == 0
 }
 
@@ -637,7 +517,7 @@ test "no clear length has a knot in it, in the boards of a tree of any shape" (
 }
 
 test "a knot that was trimmed away doesn't count, even if it touches the board's end" {
-  grain = grown("{twenty_ring_log}\nbranch at 500 facing 0 diameter 20 rise 0 died 5")
+  grain = plain_log("branch at 500 facing 0 diameter 20 rise 0 died 5")
   piece = boards_of("cut top at 80\nsaw top 20", grain)[0]
   (from, to, knots, clear) = each(
     (100, 490, 0, Span { from: 100, to: 490 }),
@@ -651,19 +531,11 @@ test "a knot that was trimmed away doesn't count, even if it touches the board's
 }
 
 test "a knot whose loose part was trimmed away is sound" {
-  grain = grown("{twenty_ring_log}\nbranch at 500 facing 0 diameter 10 rise 45 died 12")
+  grain = plain_log("branch at 500 facing 0 diameter 10 rise 45 died 12")
   piece = boards_of("cut left at 10\nsaw left 20", grain)[0]
   expect grade(1, trimmed(piece, 0, 540), grain).knots.map(mark => mark.condition) == [:sound]
   expect grade(1, trimmed(piece, 0, 600), grain).knots.map(mark => mark.condition) == [:loose]
   expect grade(1, trimmed(piece, 590, 900), grain).knots.map(mark => mark.condition) == [:loose]
-}
-
-test "a trimmed board's angle is that of its own stretch of a bowed log" {
-  grain = grown("length 6000\ntaper 0\nlean 10 toward 90\nrings 50 50 50")
-  piece = boards_of("cut left at 0\ncut right at 40\ncut top at 60\nsaw top 20", grain)[0]
-  (by_the_base, in_the_bow) = (trimmed(piece, 0, 300), trimmed(piece, 2800, 3200))
-  expect grade(1, in_the_bow, grain).ring_angle > grade(1, by_the_base, grain).ring_angle + 20
-  expect_judged_over_all_its_wood(each(by_the_base, in_the_bow), grain)
 }
 
 test "a board that's trimmed through any knot has what's left of it, and no more" (seed: Seed) {
@@ -695,7 +567,7 @@ test "a board that's trimmed through any knot has what's left of it, and no more
 }
 
 test "boards that are alike are listed by number" {
-  boards = graded("", "cut right at 5\ncut left at 5\ncut top at 90\nsaw top 2 x 4")
+  boards = grades_of("cut right at 5\ncut left at 5\ncut top at 90\nsaw top 2 x 4", plain_log())
   expect boards.map(board => (board.number, board.ring_angle)) == [(1, 0), (2, 0), (3, 0), (4, 0)]
 }
 
@@ -729,21 +601,19 @@ fn counts(board: Board, grain: Grain, pins: PinLimit?) -> (Int, Int) {
 
 test "a knot of exactly the limit is a pin, and one that's a hundredth thicker isn't" {
   (limit, extra) = (PinLimit(each(Mm(1), 5.55, 20)), each(Mm(0), 0.01))
-  grain = grown(
-    "{twenty_ring_log}\nbranch at 500 facing 0 diameter {limit + extra} rise {each(0, 70)} died 5"
-  )
+  grain = plain_log("branch at 500 facing 0 diameter {limit + extra} rise {each(0, 70)} died 5")
   board = boards_of("cut top at 80\nsaw top 20", grain)[0]
   expect counts(board, grain, limit) == if extra == 0 { (0, 0) } else { (0, 1) }
 }
 
 test "a pin still ends a clear length" {
-  grain = grown("{twenty_ring_log}\nbranch at 300 facing 0 diameter 6 rise 0 died 5")
+  grain = plain_log("branch at 300 facing 0 diameter 6 rise 0 died 5")
   listed = grades_of("pins 6\ncut top at 80\nsaw top 20", grain)[0]
   expect listed.count(:loose) == 0 and listed.clear == Span { from: 303, to: 1000 }
 }
 
 test "trimming can leave only a pin" {
-  grain = grown("{twenty_ring_log}\nbranch at 500 facing 0 diameter 10 rise 45 died 12")
+  grain = plain_log("branch at 500 facing 0 diameter 10 rise 45 died 12")
   piece = boards_of("cut left at 10\nsaw left 20", grain)[0]
   expect counts(trimmed(piece, 0, 510), grain, none) == (1, 0)
   expect [510, 540, 600].map(top => counts(trimmed(piece, 0, top), grain, 6))

@@ -130,6 +130,9 @@ pub fn Grain.at(self, place: Vec3) -> Material {
   })
 }
 
+// Knots count as wood, sound or loose.
+pub fn Grain.has_wood_at(self, place: Vec3) -> Bool { @at(place) is :wood(_) | :knot(_) }
+
 // A place's depth in the ring record, once the knots have bent the rings.
 pub fn Grain.depth_at(self, place: Vec3) -> F64 {
   require 0 <= place.z <= @trunk.length

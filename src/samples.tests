@@ -98,6 +98,11 @@ pub fn grades_of(cuts_text: Str, grain: Grain) -> List<Graded> {
   grade.grade_all(sawing.boards, grain, sawing.pins)
 }
 
+// A meter of straight log that's 200 mm across, in 20 even rings, with these lines about branches.
+pub fn plain_log(branches: Str = "") -> Grain {
+  grown("length 1000\ntaper 0\nrings {"5 ".repeat(20)}\n{branches}")
+}
+
 // A log that has been grown, sawn and graded, and is ready to be drawn.
 pub data Job { painter: Painter, sawing: Sawing, boards: List<Graded> }
 
