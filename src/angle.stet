@@ -1,5 +1,6 @@
 // The angle at which a board's rings meet its faces, and what a sawyer calls a board for that.
 import ./board { Board }
+import ./faces
 import ./grain { Grain }
 import ./space { Vec3, mix, vec2 }
 
@@ -50,7 +51,7 @@ fn wood_throughout(board: Board, grain: Grain) -> List<Vec3> {
     if found.size == enough_places { break }
   }
 
-  if found.is_empty() { board.wood_on_level(board.level_of(:upper), grain) } else { found }
+  if found.is_empty() { faces.wood_on(board, :upper, grain) } else { found }
 }
 
 // This many give an average ring angle to about a tenth of a degree.

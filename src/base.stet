@@ -1,6 +1,7 @@
 // Two views of the base of the log as it lies on the carriage: whole, and with the cuts laid out.
-import ./board { Board }
+import ./board { Board, Face }
 import ./carriage { Carriage }
+import ./faces
 import ./grade { Graded }
 import ./grain { Grain }
 import ./paint { Painter, View, backdrop }
@@ -92,7 +93,7 @@ fn with_cuts(whole: Picture, view: View, boards: [Graded], painter: Painter) -> 
     (width, height) = ((x1 - x2).abs(), (y1 - y2).abs())
 
     // A board that begins higher up shows its own end, since a bowed log's base may miss it.
-    raised = vec3(0, 0, board.end_height(grain))
+    raised = vec3(0, 0, faces.end_height(board, grain))
     end = if raised.z == 0 {
       whole.crop(left, top, width, height)
     } else {
@@ -134,7 +135,7 @@ fn plate_of(number: Int) -> Picture {
 // A number may slide from the middle of its board, as far as the wood that's shown goes.
 fn choices_for(graded: Graded, view: View, grain: Grain) -> Choices {
   (board, size) = (graded.board, plate_of(graded.number))
-  middle = Vec3.of(middle_of_wood(board, grain).xy(), board.end_height(grain))
+  middle = Vec3.of(middle_of_wood(board, grain).xy(), faces.end_height(board, grain))
   (x, y) = pixel_of(middle, view)
   usual = Plate {
     left: x - size.width / 2,
@@ -149,7 +150,7 @@ fn choices_for(graded: Graded, view: View, grain: Grain) -> Choices {
       step = view.right * F64(right) + view.down * F64(down)
       half = (if down == 0 { size.width } else { size.height }) / 2
       if [-half, 0, half].all(
-        part => board.has_wood_at(middle + step * F64(distance + part), grain)
+        part => is_on_wood(middle + step * F64(distance + part), board, grain)
       ) {
         others.push(Plate {
           ..usual,
@@ -161,6 +162,10 @@ fn choices_for(graded: Graded, view: View, grain: Grain) -> Choices {
   }
 
   Choices { number: graded.number, usual, others }
+}
+
+fn is_on_wood(place: Vec3, board: Board, grain: Grain) -> Bool {
+  board.holds(board.in_section(place.xy())) and grain.has_wood_at(place)
 }
 
 // Moves a color three quarters of the way to the backdrop.
@@ -185,8 +190,8 @@ fn pixel_of(place: Vec3, view: View) -> (Int, Int) {
 // A board's own middle may be air, if it still has the round of the log on one edge.
 fn middle_of_wood(board: Board, grain: Grain) -> Vec3 {
   var middle = Vec3.zero()
-  for face in [board.level_of(:upper), board.level_of(:lower)] {
-    places = board.wood_on_level(face, grain)
+  for face in Face.all {
+    places = faces.wood_on(board, face, grain)
     for place in places { middle += place / F64(2 * places.size) }
   }
 

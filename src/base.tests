@@ -312,7 +312,7 @@ test "each number is legible on its own board or said to be left out, and moves 
     } else if center is some((x, y)) and (x, y) != middles[index] {
       (left, top, width, height) = place_of(board, view)
       expect left <= x <= left + width and top <= y <= top + height
-      place = view.place(F64(x), F64(y)) + vec3(0, 0, board.end_height(grain))
+      place = view.place(F64(x), F64(y)) + vec3(0, 0, faces.end_height(board, grain))
 
       // It has been rounded to a pixel.
       expect grain.leeway_at(place) > -view.right.length()

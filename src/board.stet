@@ -1,8 +1,8 @@
-// A board, laid flat, and where its wood was in the log.
+// A board, laid flat, and the room that it took in the log. faces.stet finds the wood in it.
 import ./carriage { Carriage }
 import ./grain { Grain }
 import ./mill { Block, Side }
-import ./space { Vec2, Vec3, mix, vec2 }
+import ./space { Vec2, Vec3, vec2 }
 import ./spans { Heights, Span }
 import ./units { Mm }
 
@@ -157,143 +157,4 @@ pub fn Board.shadow_on(self, origin: Vec2, direction: Vec2, margin: F64) -> (F64
   middle = ((@low_corner() + @high_corner()) / 2 - @in_section(origin)).dot(paces)
   half = ((@high_corner() - @low_corner()) / 2 + vec2(margin, margin)).dot(paces.abs())
   (middle - half, middle + half)
-}
-
-// Returns places that are spread evenly over the wood on a level of the board. Wood that's too
-// small for the grid still gives one.
-pub fn Board.wood_on_level(self, level: F64, grain: Grain) -> List<Vec3> {
-  var found = List<Vec3>()
-  for row in 0..=probe_rows {
-    height = @ends(grain).at(F64(row) / F64(probe_rows))
-    for column in 0..probe_columns {
-      place = @probe(column, level, height)
-      if grain.has_wood_at(place) { found.push(place) }
-    }
-  }
-
-  if found.is_empty() and @find_wood(level, grain) is some(place) { found.push(place) }
-  found
-}
-
-const probe_rows = 12
-const probe_columns = 64
-
-// How far apart the heights are at which a face is searched for wood.
-pub const search_step = 10
-
-fn Board.probe(self, column: Int, level: F64, height: F64) -> Vec3 {
-  x = mix(@low_corner().x, @high_corner().x, (F64(column) + 0.5) / F64(probe_columns))
-  @place_in_log(vec2(x, level), height)
-}
-
-pub fn Board.has_wood_at(self, place: Vec3, grain: Grain) -> Bool {
-  @holds(@in_section(place.xy())) and grain.has_wood_at(place)
-}
-
-fn Board.find_wood(self, level: F64, grain: Grain) -> Vec3? {
-  ends = @ends(grain)
-  var height = ends.low
-  while height <= ends.high {
-    if @find_wood_across(level, height, grain) is some(place) { return place }
-    height += F64(search_step)
-  }
-
-  none
-}
-
-// Wood is likeliest opposite the pith, so that's tried first, however narrow it may be there.
-fn Board.find_wood_across(self, level: F64, height: F64, grain: Grain) -> Vec3? {
-  by_pith = vec2(@in_section(grain.trunk.pith_at(height)).x, level)
-  likeliest = @place_in_log(by_pith, height)
-  if @holds(by_pith) and grain.has_wood_at(likeliest) { return likeliest }
-
-  for column in 0..probe_columns {
-    place = @probe(column, level, height)
-    if grain.has_wood_at(place) { return place }
-  }
-
-  none
-}
-
-pub fn Board.has_both_faces_at(self, height: F64, grain: Grain) -> Bool {
-  Face.all.all(face => @find_wood_across(@level_of(face), height, grain) is not none)
-}
-
-// Where its end grain is shown. A board from the outside of a bow has no wood at the base, so this
-// is the lowest judged height at which both faces have some.
-pub fn Board.end_height(self, grain: Grain) -> F64 {
-  if @trimmed_to is some(stretch) { return F64(stretch.from) }
-
-  for height in 0..=grain.tree.length.to_int(:floor) by search_step {
-    if @has_both_faces_at(F64(height), grain) { return F64(height) }
-  }
-
-  panic("a board has a stretch of wood on both faces")
-}
-
-// A board needs wood on both faces for this long without a break, or else for half of the log.
-const least_stretch: Mm = 300
-
-pub fn is_long_enough(stretch: Mm, log_length: Mm) -> Bool {
-  stretch >= least_stretch or stretch * 2 >= log_length
-}
-
-expect is_long_enough(100, 200) and not is_long_enough(100, 200.01)
-
-pub fn Board.is_slab(self, grain: Grain) -> Bool {
-  claim result == not @has_stretch(grain)
-
-  length = grain.tree.length
-  top = Size(length.units / 100)
-  var start: Size = 0  // Where the wood began again, after its last break.
-  for step in 0..top.ceil_div(search_step) + 1 {
-    // There's wood from `start` up to here, and none just before it. No stretch has ended yet.
-    invariant start <= step * search_step and start % search_step == 0
-    invariant start == 0 or not @has_both_faces_at(F64(min(start - search_step, top)), grain)
-    invariant every passed in start..step * search_step {
-      if passed <= top and passed % search_step == 0 { @has_both_faces_at(F64(passed), grain) }
-    }
-
-    invariant every from: Size {
-      every to: Size {
-        if to <= (step - 1) * search_step { not @is_stretch(from, to, grain) }
-      }
-    }
-
-    height = min(step * search_step, top)
-    if not @has_both_faces_at(F64(height), grain) {
-      start = (step + 1) * search_step
-    } else if is_long_enough(Mm.units(100 * (height - start)), length) {
-      prove @is_stretch(start, height, grain)
-      return false
-    }
-  }
-
-  true
-}
-
-// Whether it has the wood that a board needs.
-pub spec fn Board.has_stretch(self, grain: Grain) -> Bool {
-  any from: Size {
-    any to: Size { @is_stretch(from, to, grain) }
-  }
-}
-
-// Whether both faces have wood all the way between two heights, and those are at least 300 mm or
-// half of the log apart.
-spec fn Board.is_stretch(self, from: Size, to: Size, grain: Grain) -> Bool {
-  length = grain.tree.length
-  is_judged(from, length)
-    and is_judged(to, length)
-    and (to - from >= 300 or 2 * 100 * (to - from) >= length.units)
-    and from <= to
-    and every height in from..=to {
-      if is_judged(height, length) { @has_both_faces_at(F64(height), grain) }
-    }
-}
-
-// Wood is judged every 10 mm, and at the log's last whole millimeter.
-spec fn is_judged(height: Int, length: Mm) -> Bool {
-  top = length.units / 100
-  height == top or (height < top and height % 10 == 0)
 }

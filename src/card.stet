@@ -1,6 +1,7 @@
 // One board's part of the picture: its grade, its two faces with the base downward, and its end.
 import ./board { Board, Face }
 import ./branch { Condition }
+import ./faces { end_height }
 import ./grade { Graded }
 import ./grain { Grain }
 import ./paint { Painter, View, backdrop }
@@ -99,7 +100,7 @@ fn end_view(board: Board, grain: Grain, scale: F64) -> View {
   View {
     top_left: board.place_in_log(
       vec2(board.low_corner().x, board.high_corner().y),
-      board.end_height(grain),
+      end_height(board, grain),
     ),
     right: Vec3.of(board.across * (size.x / F64(width)), 0),
     down: Vec3.of(board.up * (-size.y / F64(height)), 0),

@@ -1,8 +1,10 @@
 // Trims a sawn piece to one stretch, and rips that into a row of square-edged boards.
 import parallel
-import ./board { Board, is_long_enough, search_step }
+import ./board { Board }
+import ./faces { search_step }
 import ./grain { Grain }
 import ./mill { Block, Kerf }
+import ./slab { is_long_enough }
 import ./spans { Span }
 import ./stock { Stock, Width, room_for }
 import ./strips { Strip, covers }

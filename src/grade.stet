@@ -1,8 +1,9 @@
 // Judges each board by its ring angle and its knots, and puts the boards in order.
 import parallel
 import ./angle { Figure }
-import ./board { Board, Spot, search_step }
+import ./board { Board, Spot }
 import ./branch { Condition, PinLimit }
+import ./faces
 import ./grain { Grain }
 import ./knot { Knot }
 import ./overlap { Overlap }
@@ -135,23 +136,12 @@ fn grade(number: Int, board: Board, grain: Grain, pins: PinLimit? = none) -> Gra
   }
 
   knots = grain.knots.filter_map(knot => mark_of(knot, board, grain, pins))
-  whole = board.span(grain)
-  clear = spans.longest_clear(whole, knots.map(mark => mark.span) + run_outs(board, whole, grain))
+  clear = spans.longest_clear(
+    board.span(grain),
+    knots.map(mark => mark.span) + faces.run_outs(board, grain),
+  )
   (ring_angle, figure) = angle.measure(board, grain)
   Graded { number, board, ring_angle, figure, knots, clear }
-}
-
-// The stretches where a board runs out of a tapered or bowed log, so that a face has no wood.
-fn run_outs(board: Board, whole: Span, grain: Grain) -> List<Span> {
-  var found = List<Span>()
-  for from in whole.from..whole.to by search_step {
-    to = min(from + search_step, whole.to)
-    if not [from, to].all(height => board.has_both_faces_at(F64(height), grain)) {
-      found.push(Span { from, to })
-    }
-  }
-
-  found
 }
 
 fn mark_of(knot: Knot, board: Board, grain: Grain, pins: PinLimit? = none) -> KnotMark? {

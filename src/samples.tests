@@ -4,6 +4,7 @@ import ./batches { Batches }
 import ./board { Board, Face }
 import ./branch { Rise }
 import ./cuts
+import ./faces
 import ./grade { Graded }
 import ./grain { Grain }
 import ./knot { Knot }
@@ -119,9 +120,7 @@ pub fn sawn_pieces(cuts_text: Str, grain: Grain) -> List<Board> {
   log = cuts.carry_out(cuts_text, grain)
   log.mill.pieces
     .filter_map(piece => Board(piece.block, try piece.board_from, log.carriage))
-    .filter(
-      piece => Face.all.all(face => piece.wood_on_level(piece.level_of(face), grain).size > 0)
-    )
+    .filter(piece => Face.all.all(face => faces.wood_on(piece, face, grain).size > 0))
 }
 
 // A board that has a place just inside its lower face. It reaches `left` and `right` from there.
@@ -179,7 +178,7 @@ pub fn bowed_sawing(seed: Seed, is_edged: Bool) -> (Grain, Sawing) {
 pub fn height_of_end(board: Board, grain: Grain) -> F64 {
   if board.trimmed_to is some(stretch) { return F64(stretch.from) }
 
-  var height = 0.0
-  while not board.has_both_faces_at(height, grain) { height += 10 }
-  height
+  var height = 0
+  while not faces.both_have_wood(board, height, grain) { height += 10 }
+  F64(height)
 }

@@ -8,6 +8,7 @@ import ./cuts { SawnLog }
 import ./edging { Edger, is_part_of, is_row_from }
 import ./grain { Grain }
 import ./mill { Kerf, Mill, are_apart, is_solid }
+import ./slab
 
 pub type Sawing {
   pub readonly carriage: Carriage,
@@ -53,14 +54,14 @@ pub fn sawn_pieces(mill: Mill, carriage: Carriage) -> List<Board> {
 pub fn boards_from(piece: Board, edger: Edger?, grain: Grain) -> List<Board> {
   claim if edger is some(given) {
     identical(result, given.boards_from(piece, grain))
-  } else if piece.has_stretch(grain) {
+  } else if slab.has_stretch(piece, grain) {
     identical(result, [piece])
   } else {
     result.size == 0
   }
 
   if edger is some(given) { return given.boards_from(piece, grain) }
-  if piece.is_slab(grain) { [] } else { [piece] }
+  if slab.is_slab(piece, grain) { [] } else { [piece] }
 }
 
 // `rows` has the boards from each sawn piece. This is the one place where they're turned.
