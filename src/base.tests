@@ -230,7 +230,7 @@ test "the pattern shows every board's wood, from as low down as both of its face
     end = painter.picture(View { ..view, top_left: corner, width, height })
     expect eye.has_wood(end)
 
-    pattern = with_cuts(whole, view, grade.grade_all([board], grain), painter)
+    pattern = with_cuts(whole, view, grade.grade_all([board], grain, none), painter)
     expect pattern.crop(left, top, width, height) == end
   }
 }

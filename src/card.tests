@@ -1,5 +1,6 @@
 import ./eye { places_of }
 import ./forest
+import ./marks { KnotMark }
 import ./mill { Kerf, Side }
 import ./samples { SampleTree, boards_of, grades_of, grown, sawn_pieces, trimmed }
 import ./script { Bearing }
@@ -161,7 +162,7 @@ test "at any scale, the gauge marks a knot of any size, within a pixel of where 
   grain = grown("length 400\nrings 40 40")
   var graded = copy grades_of("cut top at 70\nsaw top 10", grain)[0]
   span = Span { from, to: min(from + size, 400) }
-  graded.knots = [grade.KnotMark { span, condition, is_pin: false }]
+  graded.knots = [KnotMark { span, condition, is_pin: false }]
 
   strip = gauge(graded, grain, F64(percent) / 100)
   expect strip.pixels.has(style.knot_color(condition))
@@ -336,7 +337,7 @@ test "every board's card ends with its wood, from as low down as both faces have
     expect view.top_left.z == samples.height_of_end(board, grain)
 
     end = painter.picture(view).trim_sides(backdrop)
-    card = draw(grade.grade_all([board], grain)[0], painter, 0.1)
+    card = draw(grade.grade_all([board], grain, none)[0], painter, 0.1)
     expect eye.has_wood(end)
       and card.crop(12, card.height - end.height, end.width, end.height) == end
   }

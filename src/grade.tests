@@ -1,5 +1,6 @@
 import random
 import ./forest
+import ./knot { Knot }
 import ./samples {
   SampleTree, board_on, boards_of, grades_of, grown, is_near, place_in, plain_log, sawing_of,
   sawn_pieces, trimmed,
@@ -55,7 +56,7 @@ test "a board that tapers away is only clear as far as it has wood on both faces
   // outer face runs out after about 300 mm, and its inner face after about 500.
   grain = grown("length 900\ntaper 200\nrings {"5 ".repeat(20)}")
   side = each("top", "bottom", "left", "right")
-  board = grade_all(sawn_pieces("cut {side} at 70\nsaw {side} 20", grain), grain)[0]
+  board = grade_all(sawn_pieces("cut {side} at 70\nsaw {side} 20", grain), grain, none)[0]
   expect board.clear.from == 0 and 250 < board.clear.to < 350
 }
 
@@ -76,7 +77,7 @@ test "no board from the outside of a tree with no branches is a scrap" (seed: Se
     return
   }
 
-  outermost = grade_all(sawing.boards.last_items(1), grain)[0]
+  outermost = grade_all(sawing.boards.last_items(1), grain, none)[0]
   expect F64(outermost.clear.length()) >= min(300, grain.trunk.length / 2)
 }
 
@@ -125,7 +126,7 @@ test "a clear length has no knot in it, and no loose knot is missed" (
   grain = sample.grain()
   pieces =
     sawn_pieces("turn {turn}\ncut top at 2 as a\nsaw top 6\nload a\nsaw left 14 x all", grain)
-  for board in grade_all(pieces, grain) {
+  for board in grade_all(pieces, grain, none) {
     for (height, condition) in knot_wood(board.board, grain) {
       expect not (F64(board.clear.from) < height < F64(board.clear.to))
       expect board.knots.any(mark => {
@@ -141,7 +142,7 @@ test "no board has a loose knot unless the trunk outlived a branch" (sample: Sam
   for edit branch in living.branches { branch.years = [branch.years[0], 12, 12] }
 
   grain = living.grain()
-  boards = grade_all(sawn_pieces("cut top at 2\nsaw top 6 x all", grain), grain)
+  boards = grade_all(sawn_pieces("cut top at 2\nsaw top 6 x all", grain), grain, none)
   expect boards.all(board => board.count(:loose) == 0)
 }
 
@@ -156,7 +157,7 @@ test "no board has a loose knot if every branch was pruned alive" (
   }
 
   grain = pruned.grain()
-  boards = grade_all(sawn_pieces("turn {turn}\ncut top at 8\nsaw top 6 x all", grain), grain)
+  boards = grade_all(sawn_pieces("turn {turn}\ncut top at 8\nsaw top 6 x all", grain), grain, none)
   expect boards.all(board => board.count(:loose) == 0)
 }
 
@@ -214,8 +215,8 @@ test "a board that only grazes the tip of a stub still has its knot" (
     (place, condition) = tip_of(index, around, F64(percent) / 100, grain) else continue
     for up in [knot.branch.facing, turn] {
       for left in [Mm.units(0), 40] {
-        mark =
-          mark_of(knot, board_on(place, up, left, 40, 20), grain) else panic("the knot was missed")
+        mark = mark_of(knot, board_on(place, up, left, 40, 20), grain, none)
+          else panic("the knot was missed")
 
         expect F64(mark.span.from) <= place.z <= F64(mark.span.to)
         expect condition == :sound or mark.condition == :loose
@@ -241,7 +242,7 @@ test "a stub is loose if the dead ring only bulges into the rim of its end" {
   grain = grown("length 600\ntaper 0\nyears 30 good\nyears 10 fair\n{tree}")
   (place, condition) = tip_of(0, around, 0.995, grain) else panic("the line is in the knot")
   expect condition == :loose
-  expect mark_of(grain.knots[0], board_on(place, up, 80, 80, 20), grain)?.condition == :loose
+  expect mark_of(grain.knots[0], board_on(place, up, 80, 80, 20), grain, none)?.condition == :loose
 }
 
 test "a stub is only marked at heights where the board has a ring that's old enough to hold it" (
@@ -255,7 +256,7 @@ test "a stub is only marked at heights where the board has a ring that's old eno
     for short_of_end in [0.1, 1, 3] {
       place = place_in(knot, knot.fades_from - short_of_end, around, F64(percent) / 100)
       needle = board_on(place, 0, 0, 0.01, 0.01)
-      mark = mark_of(knot, needle, grain) else continue
+      mark = mark_of(knot, needle, grain, none) else continue
 
       // A mark is rounded outward, so its ends may be a little past the knot.
       for end in [mark.span.from, mark.span.to] {
@@ -270,7 +271,7 @@ test "a stub is only marked at heights where the board has a ring that's old eno
 
 // Whether a board's mark covers a place in a knot, and is loose if the knot is loose there.
 fn is_marked(place: Vec3, index: Size, board: Board, grain: Grain) -> Bool {
-  mark = mark_of(grain.knots[index], board, grain) else return false
+  mark = mark_of(grain.knots[index], board, grain, none) else return false
   is_loose = grain.at(place) is :knot(found) and found.condition == :loose
   around = Heights { low: place.z, high: place.z.ceil() }.span_within(board.ends(grain))
   mark.span.from <= around.from
@@ -428,7 +429,7 @@ fn expect_sound_short_of_dead_ring(seed: Seed) {
     if first_dead - 1 <= knot.start or short.z > grain.trunk.length { continue }
 
     board = board_on(short, (knot.branch.facing + 180) % 360, 600, 600, 20)
-    condition = mark_of(knot, board, grain)?.condition
+    condition = mark_of(knot, board, grain, none)?.condition
 
     // A swelling can push the branch's first ring out beyond such a board, and its knot with it.
     is_born = grain.depth_at(short) > grain.tree.rings.depth_after(knot.branch.born - 1)
@@ -453,7 +454,7 @@ test "a board that stops at the side or the root of any knot doesn't have it" (s
       // `board_on` moves the face back by up to a hundredth of a millimeter.
       up = (knot.branch.facing + turn) % 360
       place = knot.origin + Vec3.of(space.toward(F64(up)) * (distance + 0.01), 0)
-      expect mark_of(knot, board_on(place, up, 9000, 9000, 20), grain) is none
+      expect mark_of(knot, board_on(place, up, 9000, 9000, 20), grain, none) is none
     }
   }
 }
@@ -473,7 +474,7 @@ test "a mark only begins and ends where the board is at its knot" (seed: Seed) {
     knot = grain.knots[rng.below(grain.knots.size)]
     reach = knot.end + 2 - rng.float().powi(2) * (knot.end - knot.start + 4)
     place = place_in(knot, reach, rng.below(360), 1.3)
-    mark = mark_of(knot, board_on(place, rng.below(360), 0, 0.01, 0.01), grain) else continue
+    mark = mark_of(knot, board_on(place, rng.below(360), 0, 0.01, 0.01), grain, none) else continue
 
     // A mark is rounded to whole millimeters.
     for end in [mark.span.from, mark.span.to] {
@@ -504,7 +505,7 @@ test "no clear length has a knot in it, in the boards of a tree of any shape" (
   pieces = sawn_pieces(cuts_text, grain) catch _ { [] }
   expect pieces.size > 0 or grain.tree.rings.radius() < 3  // It may be too thin to give a board.
 
-  for listed in grade_all(pieces, grain) {
+  for listed in grade_all(pieces, grain, none) {
     for knot in grain.knots {
       for step in 1..50 {
         place = place_in(knot, space.mix(knot.start, knot.end, F64(step) / 50), 45 * step, 0.99)
@@ -526,16 +527,17 @@ test "a knot that was trimmed away doesn't count, even if it touches the board's
     (500, 900, 1, Span { from: 510, to: 900 }),
   )
 
-  board = grade(1, trimmed(piece, from, to), grain)
+  board = grade(1, trimmed(piece, from, to), grain, none)
   expect board.knots.size == knots and board.clear == clear
 }
 
 test "a knot whose loose part was trimmed away is sound" {
   grain = plain_log("branch at 500 facing 0 diameter 10 rise 45 died 12")
   piece = boards_of("cut left at 10\nsaw left 20", grain)[0]
-  expect grade(1, trimmed(piece, 0, 540), grain).knots.map(mark => mark.condition) == [:sound]
-  expect grade(1, trimmed(piece, 0, 600), grain).knots.map(mark => mark.condition) == [:loose]
-  expect grade(1, trimmed(piece, 590, 900), grain).knots.map(mark => mark.condition) == [:loose]
+  expect grade(1, trimmed(piece, 0, 540), grain, none).knots.map(mark => mark.condition) == [:sound]
+  expect grade(1, trimmed(piece, 0, 600), grain, none).knots.map(mark => mark.condition) == [:loose]
+  expect grade(1, trimmed(piece, 590, 900), grain, none).knots.map(mark => mark.condition)
+    == [:loose]
 }
 
 test "a board that's trimmed through any knot has what's left of it, and no more" (seed: Seed) {
@@ -557,10 +559,10 @@ test "a board that's trimmed through any knot has what's left of it, and no more
 
     // A needle through the place has no knot beyond the heights that it's marked at.
     needle = board_on(place, 0, 0, 0.01, 0.01)
-    span = mark_of(knot, needle, grain)?.span else panic("the knot was missed")
+    span = mark_of(knot, needle, grain, none)?.span else panic("the knot was missed")
     for (from, to) in [(0, span.from), (span.to, top)] {
       if from < to {
-        expect mark_of(knot, trimmed(needle, from, to), grain) is none
+        expect mark_of(knot, trimmed(needle, from, to), grain, none) is none
       }
     }
   }
@@ -583,7 +585,7 @@ test "an edged board's clear length is between its ends, and has no knot in it" 
     return
   }
 
-  for listed in grade_all(sawing.boards, grain) {
+  for listed in grade_all(sawing.boards, grain, none) {
     ends = listed.board.ends(grain)
     expect ends.holds(F64(listed.clear.from)) and ends.holds(F64(listed.clear.to))
     for (height, condition) in knot_wood(listed.board, grain) {
@@ -658,7 +660,7 @@ test "a board that reaches only so far along any knot is judged by the diameter 
     inward = board_on(place, (knot.branch.facing + 180) % 360, 40, 40, 20)
     for board in [inward, board_on(place, rng.below(360), 0, 40, 20)] {
       mark = mark_of(knot, board, grain, under) else panic("the knot was missed")
-      expect not mark.is_pin and mark == mark_of(knot, board, grain)
+      expect not mark.is_pin and mark == mark_of(knot, board, grain, none)
     }
 
     // `board_on` moves the face back by up to a hundredth of a millimeter.

@@ -1,5 +1,5 @@
-// The part of a knot's outline that's in a board. Unlike a patch it's never too large, so a board
-// that only touches a knot has none.
+// The part of a knot's outline that's in a board. It's never too large, so a board that only
+// touches a knot has none. marks.stet says how it differs from a patch.
 import ./board { Board, Spot }
 import ./grain { Grain }
 import ./knot { Knot }

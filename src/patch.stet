@@ -1,5 +1,6 @@
 // The heights at which a knot passes through a board, found one thin slice at a time. They err on
-// the wide side, so that a clear length errs on the short side.
+// the wide side, so that a clear length errs on the short side. marks.stet says how a patch differs
+// from an overlap.
 import ./board { Board }
 import ./grain { Grain }
 import ./knot { Knot }
