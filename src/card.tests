@@ -2,7 +2,7 @@ import ./eye { places_of }
 import ./forest
 import ./marks { KnotMark }
 import ./mill { Kerf, Side }
-import ./samples { SampleTree, boards_of, grades_of, grown, sawn_pieces, trimmed }
+import ./samples { SampleTree, boards_of, grade_of, grades_of, grown, sawn_pieces, trimmed }
 import ./script { Bearing }
 import ./tree { Seed }
 import ./units { Mm }
@@ -337,7 +337,7 @@ test "every board's card ends with its wood, from as low down as both faces have
     expect view.top_left.z == samples.height_of_end(board, grain)
 
     end = painter.picture(view).trim_sides(backdrop)
-    card = draw(grade.grade_all([board], grain, none)[0], painter, 0.1)
+    card = draw(grade_of(board, grain, none), painter, 0.1)
     expect eye.has_wood(end)
       and card.crop(12, card.height - end.height, end.width, end.height) == end
   }

@@ -1,6 +1,8 @@
 import random
 import ./forest
-import ./samples { board_on, place_in }
+import ./marks { mark_of }
+import ./samples { SampleTree, board_on, is_near, place_in }
+import ./script { Bearing }
 import ./space { Vec3 }
 import ./tree { Seed }
 
@@ -43,6 +45,58 @@ test "a slice's heights are soon found, wherever the edge of a ring crosses it o
       for place in places_within(depths, reach, knot, board, grain) {
         expect found.low <= place.z <= found.high
       }
+    }
+  }
+}
+
+type Percent = Int where 0 <= it <= 99
+
+test "a stub is only marked at heights where the board has a ring that's old enough to hold it" (
+  sample: SampleTree,
+  around: Bearing,
+  percent: Percent,
+) {
+  grain = sample.with_all_shed().grain()
+  for knot in grain.knots {
+    healed = grain.tree.rings.depth_after(knot.branch.shed else panic("every branch was shed"))
+    for short_of_end in [0.1, 1, 3] {
+      place = place_in(knot, knot.fades_from - short_of_end, around, F64(percent) / 100)
+      needle = board_on(place, 0, 0, 0.01, 0.01)
+      mark = mark_of(knot, needle, grain, none) else continue
+
+      // A mark is rounded outward, so its ends may be a little past the knot.
+      for end in [mark.span.from, mark.span.to] {
+        expect [-1.5, -1, -0.5, 0, 0.5, 1, 1.5].any(nudge => {
+          height = (F64(end) + nudge).clamp(0, grain.trunk.length)
+          grain.depth_at(Vec3.of(place.xy(), height)) < healed + 0.25
+        })
+      }
+    }
+  }
+}
+
+// Whether a place is within a few tenths of a millimeter of a knot's outline, and of the rings that
+// the knot fills.
+fn is_at_knot(place: Vec3, knot: Knot, grain: Grain) -> Bool {
+  rings = grain.tree.rings
+  is_near(knot, place, 0.6)
+    and grain.depth_at(place) < rings.depth_after(knot.branch.shed else rings.years()) + 0.25
+}
+
+test "a mark only begins and ends where the board is at its knot" (seed: Seed) {
+  grain = forest.grown(seed)
+  var rng = random.new(seed)
+  for _ in 0..8 {
+    knot = grain.knots[rng.below(grain.knots.size)]
+    reach = knot.end + 2 - rng.float().powi(2) * (knot.end - knot.start + 4)
+    place = place_in(knot, reach, rng.below(360), 1.3)
+    mark = mark_of(knot, board_on(place, rng.below(360), 0, 0.01, 0.01), grain, none) else continue
+
+    // A mark is rounded to whole millimeters.
+    for end in [mark.span.from, mark.span.to] {
+      heights =
+        List.filled_by(21, step => (F64(end - 1) + F64(step) / 10).clamp(0, grain.trunk.length))
+      expect heights.any(height => is_at_knot(Vec3.of(place.xy(), height), knot, grain))
     }
   }
 }

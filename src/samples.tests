@@ -2,7 +2,7 @@
 import random
 import ./batches { Batches }
 import ./board { Board, Face }
-import ./branch { Rise }
+import ./branch { PinLimit, Rise }
 import ./cuts
 import ./faces
 import ./grade { Graded }
@@ -97,6 +97,10 @@ pub fn boards_of(cuts_text: Str, grain: Grain) -> List<Board> { sawing_of(cuts_t
 pub fn grades_of(cuts_text: Str, grain: Grain) -> List<Graded> {
   sawing = sawing_of(cuts_text, grain)
   grade.grade_all(sawing.boards, grain, sawing.pins)
+}
+
+pub fn grade_of(board: Board, grain: Grain, pins: PinLimit?) -> Graded {
+  grade.grade_all([board], grain, pins)[0]
 }
 
 // A meter of straight log that's 200 mm across, in 20 even rings, with these lines about branches.
