@@ -1,12 +1,11 @@
 // Two views of the base of the log as it lies on the carriage: whole, and with the cuts laid out.
-import ./board { Board, Face }
 import ./carriage { Carriage }
 import ./faces
 import ./grade { Graded }
 import ./grain { Grain }
 import ./paint { Painter, View, backdrop }
 import ./picture { Color, Picture }
-import ./plates { Choices, Plate }
+import ./plates
 import ./space { Vec3, vec3 }
 import ./style { column, label }
 import ./units
@@ -47,7 +46,7 @@ pub fn draw(painter: Painter, carriage: Carriage, boards: [Graded], scale: F64) 
   view = view_of(carriage, usual_pixels)
   small = painter.picture(view)
   var pattern = with_cuts(small, view, boards, painter)
-  left_out = add_numbers(edit pattern, view, boards, painter.grain)
+  left_out = plates.add_numbers(edit pattern, view, boards, painter.grain)
   whole = if size.pixels == usual_pixels {
     small
   } else {
@@ -87,8 +86,8 @@ fn with_cuts(whole: Picture, view: View, boards: [Graded], painter: Painter) -> 
   var pattern = Picture.of(whole.width, whole.height, (x, y) => dimmed(whole.at(x, y)))
   for graded in boards {
     board = graded.board
-    (x1, y1) = pixel_of(board.place_in_log(board.low_corner(), 0), view)
-    (x2, y2) = pixel_of(board.place_in_log(board.high_corner(), 0), view)
+    (x1, y1) = view.pixel_of(board.place_in_log(board.low_corner(), 0))
+    (x2, y2) = view.pixel_of(board.place_in_log(board.high_corner(), 0))
     (left, top) = (min(x1, x2), min(y1, y2))
     (width, height) = ((x1 - x2).abs(), (y1 - y2).abs())
 
@@ -111,63 +110,6 @@ fn with_cuts(whole: Picture, view: View, boards: [Graded], painter: Painter) -> 
   pattern
 }
 
-// Returns how many numbers there's no room for.
-fn add_numbers(edit pattern: Picture, view: View, boards: [Graded], grain: Grain) -> Int {
-  // The boards with the least room choose first.
-  all = boards
-    .map(graded => choices_for(graded, view, grain))
-    .sorted_by(choices => (choices.others.size, choices.number))
-
-  places = plates.arrange(all)
-  for index, place in places {
-    if place is some(plate) {
-      pattern.paste(plate_of(all[index].number), plate.left, plate.top)
-    }
-  }
-
-  places.count(place => place is none)
-}
-
-fn plate_of(number: Int) -> Picture {
-  label("{number}", style.ink).with_border(plates.border, backdrop)
-}
-
-// A number may slide from the middle of its board, as far as the wood that's shown goes.
-fn choices_for(graded: Graded, view: View, grain: Grain) -> Choices {
-  (board, size) = (graded.board, plate_of(graded.number))
-  middle = Vec3.of(middle_of_wood(board, grain).xy(), faces.end_height(board, grain))
-  (x, y) = pixel_of(middle, view)
-  usual = Plate {
-    left: x - size.width / 2,
-    top: y - size.height / 2,
-    width: size.width,
-    height: size.height,
-  }
-
-  var others = List<Plate>()
-  for distance in 1..view.width {
-    for (right, down) in [(1, 0), (-1, 0), (0, 1), (0, -1)] {
-      step = view.right * F64(right) + view.down * F64(down)
-      half = (if down == 0 { size.width } else { size.height }) / 2
-      if [-half, 0, half].all(
-        part => is_on_wood(middle + step * F64(distance + part), board, grain)
-      ) {
-        others.push(Plate {
-          ..usual,
-          left: usual.left + right * distance,
-          top: usual.top + down * distance,
-        })
-      }
-    }
-  }
-
-  Choices { number: graded.number, usual, others }
-}
-
-fn is_on_wood(place: Vec3, board: Board, grain: Grain) -> Bool {
-  board.holds(board.in_section(place.xy())) and grain.has_wood_at(place)
-}
-
 // Moves a color three quarters of the way to the backdrop.
 fn dimmed(color: Color) -> Color {
   var result = Color(0)
@@ -177,23 +119,4 @@ fn dimmed(color: Color) -> Color {
   }
 
   result
-}
-
-// The corner between pixels that's nearest to a place, seen from the base.
-fn pixel_of(place: Vec3, view: View) -> (Int, Int) {
-  offset = place - view.top_left
-  x = offset.dot(view.right) / view.right.length_squared()
-  y = offset.dot(view.down) / view.down.length_squared()
-  (x.round().to_int_clamped(0, view.width), y.round().to_int_clamped(0, view.height))
-}
-
-// A board's own middle may be air, if it still has the round of the log on one edge.
-fn middle_of_wood(board: Board, grain: Grain) -> Vec3 {
-  var middle = Vec3.zero()
-  for face in Face.all {
-    places = faces.wood_on(board, face, grain)
-    for place in places { middle += place / F64(2 * places.size) }
-  }
-
-  middle
 }

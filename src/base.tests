@@ -1,4 +1,4 @@
-import random
+import ./board { Board }
 import ./eye
 import ./forest
 import ./mill { Side }
@@ -35,7 +35,7 @@ test "the pattern lights up edged boards, and not the edgings or the kerf betwee
   whole = painter.picture(view)
   pattern = with_cuts(whole, view, boards, painter)
   for (across, is_lit) in [(-80, false), (-55, true), (0, false), (55, true), (80, false)] {
-    (x, y) = pixel_of(vec3(F64(across), 0, 0), view)
+    (x, y) = view.pixel_of(vec3(F64(across), 0, 0))
     expect whole.at(x, y) != backdrop
     expect pattern.at(x, y) == if is_lit { whole.at(x, y) } else { dimmed(whole.at(x, y)) }
   }
@@ -52,13 +52,13 @@ test "the pattern shows a board from a log's bow, though the base has no wood at
   pattern = with_cuts(whole, view, boards, painter)
 
   board = sawing.boards[0]
-  (x, y) = pixel_of(board.place_in_log(board.low_corner() + vec2(3, 3), 0), view)
+  (x, y) = view.pixel_of(board.place_in_log(board.low_corner() + vec2(3, 3), 0))
   expect whole.at(x, y) == backdrop and pattern.at(x, y) != backdrop
 }
 
 // Each pixel of a view from the pith to one side. These take far less time to paint than all of it.
 fn pith_to(side: Side, view: View) -> List<View> {
-  (x, y) = pixel_of(Vec3.zero(), view)
+  (x, y) = view.pixel_of(Vec3.zero())
   pixels = match side {
     :top => List.filled_by(y + 1, step => (x, y - step))
     :bottom => List.filled_by(view.height - y, step => (x, y + step))
@@ -139,7 +139,7 @@ test "all 150 rings of an oak with 60 lean years can be counted, along any line 
     """))
 
   view = whole_view(painter.grain, 0, 1)
-  (x, y) = pixel_of(Vec3.zero(), view)
+  (x, y) = view.pixel_of(Vec3.zero())
   counts = List.filled_by(360, bearing => {
     eye.rings_along(
       vec2(F64(x), F64(y)),
@@ -177,10 +177,8 @@ test "in the base of a tree of any shape, every ring is about 3 pixels or more, 
     for edge in edges[1..edges.size - 1] {
       colors = List.filled_by(9, step => {
         // The corner that's nearest to this place is the top left of the pixel that holds it.
-        (x, y) = pixel_of(
-          outward * (edge + pixel * F64(step - 4) / 2) - (view.right + view.down) / 2,
-          view,
-        )
+        (x, y) =
+          view.pixel_of(outward * (edge + pixel * F64(step - 4) / 2) - (view.right + view.down) / 2)
         pixel_in(view, x, y, painter)
       })
 
@@ -209,9 +207,9 @@ test "a base with broad rings stays 760 pixels wide at any scale, and doesn't ne
 }
 
 // The pixels of a view that a board takes up, as left, top, width and height.
-fn place_of(board: Board, view: View) -> (Int, Int, Int, Int) {
-  (x1, y1) = pixel_of(board.place_in_log(board.low_corner(), 0), view)
-  (x2, y2) = pixel_of(board.place_in_log(board.high_corner(), 0), view)
+pub fn place_of(board: Board, view: View) -> (Int, Int, Int, Int) {
+  (x1, y1) = view.pixel_of(board.place_in_log(board.low_corner(), 0))
+  (x2, y2) = view.pixel_of(board.place_in_log(board.high_corner(), 0))
   (min(x1, x2), min(y1, y2), (x1 - x2).abs(), (y1 - y2).abs())
 }
 
@@ -236,7 +234,7 @@ test "the pattern shows every board's wood, from as low down as both of its face
 }
 
 // Boards with no grade, which the pattern doesn't show.
-fn numbered(boards: [Board]) -> List<Graded> {
+pub fn numbered(boards: [Board]) -> List<Graded> {
   List.filled_by(boards.size, index => Graded {
     number: index + 1,
     board: boards[index],
@@ -246,6 +244,8 @@ fn numbered(boards: [Board]) -> List<Graded> {
     clear: spans.Span { from: 0, to: 0 },
   })
 }
+
+pub fn view_of_pattern(carriage: Carriage) -> View { view_of(carriage, 760) }
 
 // The pattern of cuts, and the label over it.
 fn pattern_and_label(painter: Painter, sawing: Sawing) -> (Picture, Picture) {
@@ -273,49 +273,4 @@ test "the label says how many numbers have no room on their boards" {
   (pattern, heading) = pattern_and_label(painter, sawing_of(cuts_text, painter.grain))
   expect eye.plates_in(pattern, count).count(place => place is not none) == 1
   expect heading == label("where each board comes from: {ending}")
-}
-
-// Whether a plate of this size, centered on each of two pixels, would overlap.
-fn would_overlap(first: (Int, Int), second: (Int, Int), size: Picture) -> Bool {
-  (first.0 - second.0).abs() < size.width and (first.1 - second.1).abs() < size.height
-}
-
-test "each number is legible on its own board or said to be left out, and moves only if it must" (
-  seed: Seed,
-  side: Side,
-  is_edged: Bool,
-) {
-  set_time_limit(120s)
-  var rng = random.new(seed)
-  grain = grown("seed {seed}\nlength 100\nlean {rng.below(30)} toward 70\nrings 50 50")
-  kerf = rng.below(3)
-  var cuts_text = "kerf {kerf}\nturn {rng.below(360)}"
-  if is_edged { cuts_text += "\nedge {rng.between(20, 60)}" }
-  for _ in 0..4 {
-    thickness = rng.between(1, 8)
-    cuts_text += "\nsaw {side.name} {thickness} x {20 / (thickness + kerf)}"
-  }
-
-  sawing = sawing_of(cuts_text, grain)
-  (boards, view) = (sawing.boards, view_of(sawing.carriage, 760))
-  var pattern = Picture.blank(760, 760, 0)
-  left_out = add_numbers(edit pattern, view, numbered(boards), grain)
-  found = eye.plates_in(pattern, boards.size)
-  expect found.count(place => place is none) == left_out
-
-  middles = boards.map(board => pixel_of(middle_of_wood(board, grain), view))
-  for index, board in boards {
-    plate = eye.plate(index + 1)
-    center = found[index].map(((x, y)) => (x + plate.width / 2, y + plate.height / 2))
-    if middles.count(other => would_overlap(middles[index], other, eye.plate(boards.size))) == 1 {
-      expect center == middles[index]
-    } else if center is some((x, y)) and (x, y) != middles[index] {
-      (left, top, width, height) = place_of(board, view)
-      expect left <= x <= left + width and top <= y <= top + height
-      place = view.place(F64(x), F64(y)) + vec3(0, 0, faces.end_height(board, grain))
-
-      // It has been rounded to a pixel.
-      expect grain.leeway_at(place) > -view.right.length()
-    }
-  }
 }

@@ -54,6 +54,14 @@ pub data View { top_left: Vec3, right: Vec3, down: Vec3, width: Size, height: Si
 
 pub fn View.place(self, column: F64, row: F64) -> Vec3 { @top_left + @right * column + @down * row }
 
+// The corner between pixels that's nearest to a place, seen from the base.
+pub fn View.pixel_of(self, place: Vec3) -> (Int, Int) {
+  offset = place - @top_left
+  x = offset.dot(@right) / @right.length_squared()
+  y = offset.dot(@down) / @down.length_squared()
+  (x.round().to_int_clamped(0, @width), y.round().to_int_clamped(0, @height))
+}
+
 // Where each pixel is sampled. No two share a row or a column, which keeps fine rings smooth.
 const samples: [(F64, F64); 4] = [(0.375, 0.125), (0.875, 0.375), (0.625, 0.875), (0.125, 0.625)]
 

@@ -1,10 +1,19 @@
-// Where the boards' numbers go in the pattern of cuts, so that none covers another.
+// Puts the boards' numbers on the pattern of cuts. `choices_for` finds the places on its board
+// where each could go, and `arrange` picks among them so that none covers another.
+import ./board { Board, Face }
+import ./faces
+import ./grade { Graded }
+import ./grain { Grain }
+import ./paint { View, backdrop }
+import ./picture { Picture }
+import ./space { Vec3 }
+import ./style { label }
 
 // A number is drawn on a plate, with this many blank pixels around its digits.
-pub const border = 3
+const border = 3
 
 // In pixels.
-pub data Plate { left: Int, top: Int, width: Size, height: Size }
+data Plate { left: Int, top: Int, width: Size, height: Size }
 
 // How far two plates run into each other. It's 0 or less if they're apart.
 fn overlap(a: Plate, b: Plate) -> Int {
@@ -14,10 +23,76 @@ fn overlap(a: Plate, b: Plate) -> Int {
 }
 
 // Where a board's number usually goes, and the other places that it could, with the best first.
-pub data Choices { number: Int, usual: Plate, others: List<Plate> }
+data Choices { number: Int, usual: Plate, others: List<Plate> }
+
+// Returns how many numbers there's no room for.
+pub fn add_numbers(edit pattern: Picture, view: View, boards: [Graded], grain: Grain) -> Int {
+  // The boards with the least room choose first.
+  all = boards
+    .map(graded => choices_for(graded, view, grain))
+    .sorted_by(choices => (choices.others.size, choices.number))
+
+  places = arrange(all)
+  for index, place in places {
+    if place is some(plate) {
+      pattern.paste(plate_of(all[index].number), plate.left, plate.top)
+    }
+  }
+
+  places.count(place => place is none)
+}
+
+fn plate_of(number: Int) -> Picture { label("{number}", style.ink).with_border(border, backdrop) }
+
+// A number may slide from the middle of its board, as far as the wood that's shown goes.
+fn choices_for(graded: Graded, view: View, grain: Grain) -> Choices {
+  (board, size) = (graded.board, plate_of(graded.number))
+  middle = Vec3.of(middle_of_wood(board, grain).xy(), faces.end_height(board, grain))
+  (x, y) = view.pixel_of(middle)
+  usual = Plate {
+    left: x - size.width / 2,
+    top: y - size.height / 2,
+    width: size.width,
+    height: size.height,
+  }
+
+  var others = List<Plate>()
+  for distance in 1..view.width {
+    for (right, down) in [(1, 0), (-1, 0), (0, 1), (0, -1)] {
+      step = view.right * F64(right) + view.down * F64(down)
+      half = (if down == 0 { size.width } else { size.height }) / 2
+      if [-half, 0, half].all(
+        part => is_on_wood(middle + step * F64(distance + part), board, grain)
+      ) {
+        others.push(Plate {
+          ..usual,
+          left: usual.left + right * distance,
+          top: usual.top + down * distance,
+        })
+      }
+    }
+  }
+
+  Choices { number: graded.number, usual, others }
+}
+
+// A board's own middle may be air, if it still has the round of the log on one edge.
+fn middle_of_wood(board: Board, grain: Grain) -> Vec3 {
+  var middle = Vec3.zero()
+  for face in Face.all {
+    places = faces.wood_on(board, face, grain)
+    for place in places { middle += place / F64(2 * places.size) }
+  }
+
+  middle
+}
+
+fn is_on_wood(place: Vec3, board: Board, grain: Grain) -> Bool {
+  board.holds(board.in_section(place.xy())) and grain.has_wood_at(place)
+}
 
 // Returns each number's place, or none if it has to be left out. The earlier ones choose first.
-pub fn arrange(all: [Choices]) -> List<Plate?> {
+fn arrange(all: [Choices]) -> List<Plate?> {
   claim result.size == all.size
 
   // No number covers another.
@@ -92,15 +167,4 @@ fn first_free(choices: Choices, placed: [Plate?]) -> Plate? {
 
 fn is_free(plate: Plate, placed: [Plate?]) -> Bool {
   not placed.any(each => each is some(other) and overlap(plate, other) > 0)
-}
-
-test "a number moves to its first free place, is left out if it has none, and else stays" {
-  at = [0, 10, 20, 40, 57].map(left => Plate { left, top: 0, width: 20, height: 20 })
-  expect arrange([
-    Choices { number: 1, usual: at[0], others: [] },
-    Choices { number: 2, usual: at[0], others: [at[1], at[3], at[2]] },
-    Choices { number: 3, usual: at[0], others: [at[1], at[2]] },
-    Choices { number: 4, usual: at[3], others: [] },
-    Choices { number: 5, usual: at[4], others: [] },
-  ]) == [some(at[0]), some(at[2]), none, some(at[3]), some(at[4])]
 }
