@@ -10,10 +10,9 @@ import ./script { Mistake }
 // Most logs have fewer pieces than this, and so take one batch.
 const least_batch = 16
 
-// A look at the boards so far takes longer the more there are, so batches grow to keep the looks
-// few. Each has a piece for every this many that are done, which limits the work that's wasted
-// after the boards have become too many.
-const done_for_each_in_batch = 4
+// A look at the boards so far takes longer the more there are, so batches grow, to keep the looks
+// few. They grow slowly, so that once the boards are too many, at most a quarter more work is done.
+fn batch_size(done: Int) -> Int { max(done / 4, least_batch) }
 
 pub type Batches {
   log: SawnLog,
@@ -49,8 +48,7 @@ pub fn Batches.do_next(edit self) -> Bool {
 
   if @waiting.is_empty() { return false }
 
-  done = @pieces.size - @waiting.size
-  batch = @waiting.first_items(max(done / done_for_each_in_batch, least_batch))
+  batch = @waiting.first_items(batch_size(@pieces.size - @waiting.size))
   for at, row in parallel.map(batch, index => boards_from(@pieces[index], @log.edger, @grain)) {
     @rows[batch[at]] = row
   }

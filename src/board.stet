@@ -21,7 +21,7 @@ pub data Board {
 pub fn Board.new(block: Block, sawn_from: Side, carriage: Carriage) -> Board {
   claim result.thickness() == block.thickness(sawn_from)
   claim result.is_square_to(carriage) and result.on_carriage() == block
-  claim not result.is_edged()
+  claim result.trimmed_to is none
 
   match sawn_from {
     :top | :bottom => Board {
@@ -44,7 +44,7 @@ pub fn Board.new(block: Block, sawn_from: Side, carriage: Carriage) -> Board {
 pub fn Board.broad_side_up(self, carriage: Carriage) -> Board {
   claim result.on_carriage() == @on_carriage() and result.trimmed_to == @trimmed_to
   claim if @is_square_to(carriage) { result.is_square_to(carriage) }
-  claim if @is_edged() and @thickness() > @width() {
+  claim if @trimmed_to is not none and @thickness() > @width() {
     result.thickness() == @width() and result.width() == @thickness()
   } else {
     identical(result, self)

@@ -22,7 +22,9 @@ pub type Sawing {
   // The boards are all edged, or none of them is.
   claim every board in @boards { board.is_edged() == @boards[0].is_edged() }
   // An edged board's faces are its broad sides.
-  claim every board in @boards { not board.is_edged() or board.thickness() <= board.width() }
+  claim every board in @boards {
+    board.trimmed_to is none or board.thickness() <= board.width()
+  }
   // No wood is in two boards: there's always room for the saw between them.
   claim every i in 0..@boards.size {
     every j in 0..i {
