@@ -30,7 +30,7 @@
 ### The tree
 - A good, fair or lean year is 5, 3 or 1.2 mm wide, give or take a quarter by the seed. Widths are
   those of an upright trunk at its base.
-- A leaning conifer has its wide rings under the lean, and a broadleaf tree above it. The log bows.
+- A leaning conifer has its wide rings under the lean, and a broadleaf tree above it.
 - A log is 100 to 30,000 mm long, at most 5,000 years old and 6,000 mm in radius, and leans at most
   45 degrees. A ring is 0.05 to 50 mm wide, and a kerf at most 20 mm. A number that's out of range
   is refused, with its range.
@@ -58,8 +58,6 @@
   an edged board is clear, `between` gives the height of its lower end twice.
 - A board's angle is the average over all of its wood, to within about a degree. It's then rounded
   to 5 degrees, so that the clear length decides between boards that a sawyer would call alike.
-- A board is flat below 30 degrees and quarter from 60. Between them it's rift, or mixed if more
-  than a 16th of its wood is below 15 degrees.
 - The log's two diameters are printed in whole millimeters, with halves up. Its volume is worked out
   from the exact ones.
 
