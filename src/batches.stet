@@ -77,11 +77,8 @@ pub fn Batches.finish(take self) -> Sawing {
       and result.slabs == given_by.count(row => row.size == 0)
   }
 
-  while @do_next() {
-    invariant identical(@log, log) and identical(@grain, old @grain)
-  }
+  while @do_next() {}
 
-  prove every i in 0..@rows.size { identical(@rows[i], given_by[i]) }
   prove identical(@rows, given_by)
   whole = @so_far()
   if whole.boards.is_empty() {

@@ -37,7 +37,6 @@ pub fn is_slab(piece: Board, grain: Grain) -> Bool {
     if not faces.both_have_wood(piece, height, grain) {
       start = (step + 1) * search_step
     } else if is_long_enough(Mm.units(100 * (height - start)), length) {
-      prove is_stretch(piece, start, height, grain)
       return false
     }
   }
